@@ -1,0 +1,4 @@
+// Counts the bytes that a carrier's network really delivered, by coloring packets in alternating
+// batches (RFC 9341). README.md shows how the parts fit together.
+
+pub module
