@@ -1,0 +1,100 @@
+// Divides time into periods of alternating colors, and says when each one has drained.
+
+must not panic
+
+// Periods are numbered from the start of 1970, so meters agree on them without talking.
+pub type Period = Int
+
+// The bit that a packet carries in place of its period's number.
+internal type Color = Int where 0 <= it <= 1
+
+internal fn color_of(period: Period) -> Color { period.floor_mod(2) }
+
+// The timing that every meter in a network, and its ledger, must share.
+pub type Schedule {
+  pub readonly period_length: Duration,
+  // The longest that a packet takes from an entry to an exit.
+  pub readonly max_delay: Duration,
+  // The most that any two meters' clocks differ.
+  pub readonly max_skew: Duration,
+}
+  where max_delay >= 0s
+    and max_skew >= 0s
+    and max_delay.micros() + 2 * max_skew.micros() < period_length.micros()
+
+pub Schedule is Equal
+
+pub type InvalidSchedule = negative_bound | period_too_short
+
+InvalidSchedule is Shown {
+  fn text(self) -> Text {
+    match self {
+      :negative_bound => "max_delay and max_skew can't be negative"
+      :period_too_short => "period_length must be more than max_delay plus twice max_skew"
+    }
+  }
+}
+
+// By an exit's clock, a color can show up max_skew before its period starts, and linger for
+// max_delay + max_skew after it ends. What's left of the next period is the time to read it in.
+pub fn Schedule.new(period_length: Duration, max_delay: Duration, max_skew: Duration) -> Schedule
+    fails InvalidSchedule {
+  if max_delay < 0s or max_skew < 0s { fail :negative_bound }
+  if max_delay.micros() + 2 * max_skew.micros() >= period_length.micros() { fail :period_too_short }
+  Schedule { period_length, max_delay, max_skew }
+}
+
+// The period of a packet that enters now.
+pub fn Schedule.period_at(self, now: Moment) -> Period {
+  now.micros().floor_div(@period_length.micros())
+}
+
+// The period of a packet that reaches an exit now, or none if that color has already drained.
+internal fn Schedule.period_of_arrival(self, color: Color, now: Moment) -> Period? {
+  claim if result is some(period) { color_of(period) == color and period > @last_drained(now) }
+
+  fastest_clock = now.micros() + @max_skew.micros()
+  newest = fastest_clock.floor_div(@period_length.micros())
+  if color_of(newest) == color { return newest }
+
+  since_flip = fastest_clock.floor_mod(@period_length.micros())
+  if since_flip < @max_delay.micros() + 2 * @max_skew.micros() { newest - 1 } else { none }
+}
+
+// The newest period that has no packets left in the network, which is the one to read now.
+pub fn Schedule.last_drained(self, now: Moment) -> Period {
+  oldest_in_flight = now.micros() - @max_delay.micros() - @max_skew.micros()
+  oldest_in_flight.floor_div(@period_length.micros()) - 1
+}
+
+// The first period that hasn't begun by any meter's clock, so a meter that starts now sees all of
+// it.
+pub fn Schedule.first_whole_period(self, now: Moment) -> Period {
+  (now.micros() + @max_skew.micros()).floor_div(@period_length.micros()) + 1
+}
+
+pub fn Schedule.start_of(self, period: Period) -> Moment {
+  Moment.epoch() + @period_length * period
+}
+
+// The first moment at which a period can be read.
+pub fn Schedule.drained_at(self, period: Period) -> Moment {
+  @start_of(period) + @period_length + @max_delay + @max_skew
+}
+
+// Whether a trip kept to the stated bounds. Each time is by the clock of the meter at that end.
+pub spec fn Schedule.is_timely(self, entered: Moment, arrived: Moment) -> Bool {
+  -@max_skew.micros()
+    <= arrived.micros() - entered.micros()
+    <= @max_delay.micros() + @max_skew.micros()
+}
+
+// One bit is enough for an exit to put a timely packet in the period that it entered in. That
+// period can't be read yet, and a meter that starts just then doesn't take it for a whole one.
+pub proof fn both_ends_agree(schedule: Schedule, entered: Moment, arrived: Moment) {
+  require schedule.is_timely(entered, arrived)
+
+  spec period = schedule.period_at(entered)
+  claim schedule.period_of_arrival(color_of(period), arrived) == period
+  claim schedule.last_drained(arrived) < period < schedule.first_whole_period(arrived)
+}
