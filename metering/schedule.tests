@@ -1,6 +1,4 @@
-fn minutes() -> Schedule { Schedule.new(60s, max_delay: 5s, max_skew: 1s) }
-
-fn at(seconds: Int) -> Moment { Moment.from_seconds(seconds) }
+import /tests/helpers { at, minutes }
 
 test "a schedule has to leave time to read each color" {
   expect Schedule.new(7s, 5s, 1s) fails :period_too_short

@@ -1,0 +1,43 @@
+// Packets, clocks and routers for the other tests.
+
+import addr
+import /metering/schedule { Schedule }
+import /metering/tunnel { Tunnel }
+
+pub fn minutes() -> Schedule { Schedule.new(60s, max_delay: 5s, max_skew: 1s) }
+
+pub fn at(seconds: Int) -> Moment { Moment.from_seconds(seconds) }
+
+pub fn address(text: Str) -> addr.Addr { addr.parse(text) else panic("not an address") }
+
+pub fn backbone() -> Tunnel {
+  Tunnel.between(address("2001:db8::1"), address("2001:db8::2")) else panic("both are IPv6")
+}
+
+pub fn ipv4_packet(size: Size) -> List<u8> {
+  var packet = List.filled_by(size, i => u8.wrap(i))
+  packet[0] = 0x45
+  packet.store_be16(2, u16(size))
+  packet
+}
+
+pub fn ipv6_packet(size: Size) -> List<u8> {
+  var packet = List.filled_by(size, i => u8.wrap(i))
+  packet[0] = 0x60
+  packet.store_be16(4, u16(size - 40))
+  packet
+}
+
+pub fn with_headroom(packet: [u8]) -> List<u8> { List.filled(48, u8(0xee)) + packet }
+
+// Inserts a routing header, as a router does to steer a packet around a failed link.
+pub fn detoured(frame: [u8], hops: Size) -> List<u8> {
+  var header = List.filled(8 + 16 * hops, u8(0))
+  header[0] = frame[6]
+  header[1] = u8(2 * hops)
+
+  var longer = concat([frame[..40], header, frame[40..]])
+  longer[6] = 43
+  longer.store_be16(4, u16(longer.size - 40))
+  longer
+}
