@@ -45,6 +45,8 @@ pub table Refusal | reason: Str {
   too_large       | "the packet doesn't fit in a tunnel"
   unmarked        | "the packet has no color"
   fragmented      | "the tunnel's packet has to be reassembled first"
+  unknown_flow    | "the meter has no counter for that flow"
+  late            | "the packet's period has already drained"
 }
 
 Refusal is Shown {

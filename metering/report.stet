@@ -1,0 +1,25 @@
+// What a meter tells the ledger. It's plain data, so the caller can carry it by any means.
+
+import ./schedule { Period, Schedule }
+import ./tunnel { Flow }
+
+// Entries and exits are numbered separately, so a router that is both can use one number.
+pub type MeterId = entry(Int) | exit(Int)
+
+MeterId is Shown {
+  fn text(self) -> Text {
+    match self {
+      :entry(number) => "entry {number}"
+      :exit(number) => "exit {number}"
+    }
+  }
+}
+
+// One meter's count of one flow in one period.
+pub data Tally { packets: u64 = 0, bytes: u64 = 0 }
+
+// `counted` covers the whole period, and leaves out the flows that were idle. `reset` means that
+// the meter may have missed part of it, and has no figures so that none can be billed by mistake.
+pub type Reading = counted(Map<Flow, Tally>) | reset
+
+pub data Report { meter: MeterId, schedule: Schedule, period: Period, reading: Reading }
