@@ -3,6 +3,10 @@
 
 pub module
 
+import ./metering/bank
+import ./metering/edge
+import ./metering/meter
+import ./metering/report
 import ./metering/schedule
 import ./metering/tunnel
 
@@ -16,3 +20,14 @@ pub const max_packet_size = tunnel.max_packet_size
 pub type Flow = tunnel.Flow
 pub type Tunnel = tunnel.Tunnel
 pub type Refusal = tunnel.Refusal
+
+pub type Entry = edge.Entry
+pub type Exit = edge.Exit
+pub type Delivery = edge.Delivery
+pub type FlowCount = bank.FlowCount
+pub type Unreadable = meter.Unreadable
+
+pub type MeterId = report.MeterId
+pub type Report = report.Report
+pub type Reading = report.Reading
+pub type Tally = report.Tally

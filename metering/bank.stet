@@ -3,7 +3,7 @@
 must only panic explicitly
 
 import ./report { Tally }
-import ./schedule { Period }
+import ./schedule { Period, before_all_periods }
 import ./tunnel { Flow, PacketSize, Refusal, max_flows }
 
 // A meter counts the flows from 0 up to, but not including, this.
@@ -17,7 +17,6 @@ internal type Bank { counters: List<Counter>, pub readonly period: Period, is_re
   where counters.size <= max_flows
   claim every counter in @counters { counter.period <= @period }
 
-const before_all_periods = Int.min_value()
 const unused = Counter { period: before_all_periods, tally: Tally {} }
 
 internal fn Bank.new(flow_count: FlowCount) -> Bank {
@@ -84,6 +83,8 @@ internal fn Bank.read(edit self, period: Period) -> Map<Flow, Tally>? {
 
   tallies
 }
+
+internal fn Bank.clear(edit self) { @counters.fill(unused) }
 
 internal spec fn Bank.tally(self, flow: Flow, period: Period) -> Tally {
   if @counters.get(flow) is some(counter) and counter.period == period {

@@ -2,8 +2,11 @@
 
 must not panic
 
-// Periods are numbered from the start of 1970, so meters agree on them without talking.
-pub type Period = Int
+// Periods are numbered from the start of 1970, so meters agree on them without talking. The range
+// has room for any Moment's period.
+pub type Period = Int where before_all_periods <= it <= 1 << 61
+
+internal const before_all_periods = -(1 << 61)
 
 // The bit that a packet carries in place of its period's number.
 internal type Color = Int where 0 <= it <= 1

@@ -1,0 +1,90 @@
+// The two ends of the network. Entry.admit and Exit.deliver are all that runs for each packet.
+
+must only panic explicitly
+
+import ./bank { FlowCount }
+import ./meter { Meter, Unreadable }
+import ./report { MeterId, Report }
+import ./schedule { Period, Schedule, color_of }
+import ./tunnel { Flow, Mark, Refusal, Tunnel, headroom, ip_size, unwrap }
+
+// Colors and counts packets as they come into the network.
+pub type Entry { meter: Meter }
+
+pub fn Entry.new(number: Int, schedule: Schedule, flow_count: FlowCount, now: Moment) -> Entry {
+  Entry { meter: Meter.new(:entry(number), schedule, flow_count, now) }
+}
+
+pub fn Entry.id(self) -> MeterId { @meter.id }
+
+// Counts the IP packet at frame[headroom..], and writes the tunnel's headers in front of it.
+// Returns how many of the frame's bytes to send.
+pub fn Entry.admit(edit self, edit frame: [u8], flow: Flow, tunnel: Tunnel, now: Moment) -> Size
+    fails Refusal {
+  spec period = (old @meter).schedule.period_at(now)
+
+  claim never allocates
+  claim if fails { identical(self, old self) and frame == old frame }
+
+  // The customer's packet is all that's counted, and it isn't changed.
+  claim if succeeds {
+    @meter.tally(flow, period).bytes == (old @meter).tally(flow, period).bytes + result - headroom
+  }
+
+  claim if succeeds {
+    headroom < result <= frame.size and frame[headroom..] == (old frame)[headroom..]
+  }
+
+  if frame.size < headroom { fail :malformed }
+  size = ip_size(frame[headroom..])
+  current = @meter.schedule.period_at(now)
+  @meter.count(flow, current, size)
+  tunnel.wrap(edit frame, size, Mark { flow, color: color_of(current) })
+  headroom + size
+}
+
+// Reads a period that has drained. It can be read again until its color is next used.
+pub fn Entry.report(edit self, period: Period, now: Moment) -> Report fails Unreadable {
+  @meter.report(period, now)
+}
+
+// Wipes the counters. Every period that has begun will be reported as reset.
+pub fn Entry.reset(edit self, now: Moment) { @meter.reset(now) }
+
+// Counts packets by their color as they leave the network. It takes any flow from any entry, so it
+// needn't be told when a route changes.
+pub type Exit { meter: Meter }
+
+// The customer's packet, which is borrowed from the frame that it came in.
+pub data Delivery { flow: Flow, period: Period, packet: [u8] }
+
+pub fn Exit.new(number: Int, schedule: Schedule, flow_count: FlowCount, now: Moment) -> Exit {
+  Exit { meter: Meter.new(:exit(number), schedule, flow_count, now) }
+}
+
+pub fn Exit.id(self) -> MeterId { @meter.id }
+
+// Takes the customer's packet out of its tunnel, and counts it.
+pub fn Exit.deliver(edit self, frame: [u8], now: Moment) -> Delivery fails Refusal {
+  claim never allocates
+  claim if fails { identical(self, old self) }
+
+  // The customer is counted for exactly the bytes that they're handed.
+  claim if succeeds {
+    @meter.tally(result.flow, result.period).bytes
+      == (old @meter).tally(result.flow, result.period).bytes + result.packet.size
+  }
+
+  unwrapped = unwrap(frame)
+  period = @meter.schedule.period_of_arrival(unwrapped.mark.color, now) else fail :late
+  @meter.count(unwrapped.mark.flow, period, unwrapped.packet.size)
+  Delivery { flow: unwrapped.mark.flow, period, packet: unwrapped.packet }
+}
+
+// Reads a period that has drained. It can be read again until its color is next used.
+pub fn Exit.report(edit self, period: Period, now: Moment) -> Report fails Unreadable {
+  @meter.report(period, now)
+}
+
+// Wipes the counters. Every period that has begun will be reported as reset.
+pub fn Exit.reset(edit self, now: Moment) { @meter.reset(now) }

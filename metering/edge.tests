@@ -1,0 +1,85 @@
+import ./report { Reading, Tally }
+import /tests/helpers { at, backbone, detoured, ipv4_packet, minutes, with_headroom }
+
+fn new_entry() -> Entry { Entry.new(1, minutes(), flow_count: 8, now: at(-30)) }
+
+fn new_exit() -> Exit { Exit.new(1, minutes(), flow_count: 8, now: at(-30)) }
+
+fn Entry.send(edit self, size: Size, now: Moment) -> List<u8> {
+  var frame = with_headroom(ipv4_packet(size))
+  frame.truncate(@admit(edit frame, 7, backbone(), now))
+  frame
+}
+
+fn counted(packets: u64, bytes: u64) -> Reading {
+  :counted(Map<Flow, Tally>.of_pairs([(7, Tally { packets, bytes })]))
+}
+
+test "a straggler is counted in the period that it entered in, though it's overtaken" {
+  var entry = new_entry(), exit = new_exit()
+  straggler = entry.send(100, at(59))
+  expect exit.deliver(entry.send(300, at(60)), at(61)).period == 1
+  expect exit.deliver(straggler, at(64))
+    == Delivery { flow: 7, period: 0, packet: ipv4_packet(100) }
+
+  expect entry.report(0, at(66)).reading == counted(1, 100)
+  expect exit.report(0, at(66)).reading == counted(1, 100)
+  expect entry.report(1, at(126)).reading == counted(1, 300)
+  expect exit.report(1, at(126)).reading == counted(1, 300)
+}
+
+test "neither end counts headers, detours or padding" {
+  var entry = new_entry(), exit = new_exit()
+  var frame = with_headroom(ipv4_packet(28) + List.filled(18, u8(0)))
+  size = entry.admit(edit frame, 7, backbone(), at(1))
+  expect size == 48 + 28
+  expect exit.deliver(detoured(frame[..size], 3) + [0, 0], at(2)).packet == ipv4_packet(28)
+  expect entry.report(0, at(66)).reading == counted(1, 28)
+  expect exit.report(0, at(66)).reading == counted(1, 28)
+}
+
+test "a period can be read from when it drains until its color is reused" {
+  var entry = new_entry()
+  expect entry.report(0, at(66) - 1us) fails :not_drained
+  idle = Report { meter: :entry(1), schedule: minutes(), period: 0, reading: :counted(Map()) }
+  expect entry.report(0, at(66)) == idle
+  _ = entry.send(100, at(119))
+  expect entry.report(0, at(119)) == idle
+  _ = entry.send(100, at(120))
+  expect entry.report(0, at(120)) fails :overwritten
+}
+
+test "a packet that comes after its period has drained isn't counted" {
+  var entry = new_entry(), exit = new_exit()
+  expect exit.deliver(entry.send(100, at(59)), at(66)) fails :late
+  expect exit.report(0, at(67)).reading == :counted(Map())
+}
+
+test "a clock that steps back can't change what was reported" {
+  var entry = new_entry()
+  _ = entry.report(0, at(66))
+  expect entry.send(100, at(59)) fails :late
+}
+
+test "a frame with no room for the headers is refused" {
+  var entry = new_entry(), frame = ipv4_packet(40)
+  expect entry.admit(edit frame, 7, backbone(), at(1)) fails :malformed
+}
+
+test "a reset or a restart spoils the current period and the unread one, but not the next" {
+  var entry = new_entry(), exit = new_exit()
+  _ = exit.deliver(entry.send(100, at(30)), at(31))
+  if each(true, false) { exit.reset(at(62)) } else { exit = Exit.new(1, minutes(), 8, at(62)) }
+  _ = exit.deliver(entry.send(200, at(63)), at(64))
+  expect exit.report(0, at(66)).reading == :reset
+  _ = exit.deliver(entry.send(300, at(120)), at(121))
+  expect exit.report(1, at(126)).reading == :reset
+  expect exit.report(2, at(186)).reading == counted(1, 300)
+}
+
+test "a reset that also sends the clock back is still reported" {
+  var entry = new_entry()
+  _ = entry.send(100, at(600))
+  entry.reset(at(0))
+  expect entry.report(10, at(666)).reading == :reset
+}

@@ -1,0 +1,91 @@
+// What entries and exits have in common: a bank for each color, and the rules for reporting them.
+
+must only panic explicitly
+
+import ./bank { Bank, FlowCount }
+import ./report { MeterId, Report, Tally }
+import ./schedule { Period, Schedule, color_of }
+import ./tunnel { Flow, PacketSize, Refusal }
+
+internal type Meter {
+  pub readonly id: MeterId,
+  pub readonly schedule: Schedule,
+  // The meter started or was reset too late to have all the counts of any earlier period.
+  pub readonly first_whole_period: Int,
+  banks: [Bank; 2],
+}
+
+// Why a meter has no report for a period.
+pub type Unreadable = not_drained | overwritten
+
+Unreadable is Shown {
+  fn text(self) -> Text {
+    match self {
+      :not_drained => "the period's packets may still be in the network"
+      :overwritten => "a later period has reused the counters"
+    }
+  }
+}
+
+internal fn Meter.new(
+  id: MeterId,
+  schedule: Schedule,
+  flow_count: FlowCount,
+  now: Moment,
+) -> Meter {
+  claim result.first_whole_period == schedule.first_whole_period(now)
+
+  Meter {
+    id,
+    schedule,
+    first_whole_period: schedule.first_whole_period(now),
+    banks: [Bank.new(flow_count), Bank.new(flow_count)],
+  }
+}
+
+internal fn Meter.count(edit self, flow: Flow, period: Period, size: PacketSize) fails Refusal {
+  @banks[color_of(period)].count(flow, period, size)
+}
+
+internal fn Meter.report(edit self, period: Period, now: Moment) -> Report fails Unreadable {
+  claim fails == (period > @schedule.last_drained(now) or (old self).has_moved_past(period))
+  claim if succeeds { result.meter == @id and result.period == period }
+  claim if succeeds { (result.reading is :reset) == (period < @first_whole_period) }
+  claim if succeeds and result.reading is :counted(tallies) {
+    every flow: Flow {
+      (tallies.get(flow) else Tally {}) == (old self).tally(flow, period)
+    }
+  }
+
+  if period > @schedule.last_drained(now) { fail :not_drained }
+  tallies = @banks[color_of(period)].read(period) else fail :overwritten
+  Report {
+    meter: @id,
+    schedule: @schedule,
+    period,
+    reading: if period < @first_whole_period { :reset } else { :counted(tallies) },
+  }
+}
+
+internal fn Meter.reset(edit self, now: Moment) {
+  claim @first_whole_period >= max(old @first_whole_period, @schedule.first_whole_period(now))
+
+  // No period that loses a count can pass for whole, even if the reset sent the clock back.
+  claim every flow: Flow, period: Period {
+    period < @first_whole_period or @tally(flow, period) == (old self).tally(flow, period)
+  }
+
+  newest_used = max(@banks[0].period, @banks[1].period)
+  first_untouched = max(newest_used + 1, @schedule.first_whole_period(now))
+  @first_whole_period = max(@first_whole_period, first_untouched)
+  @banks[0].clear()
+  @banks[1].clear()
+}
+
+internal spec fn Meter.tally(self, flow: Flow, period: Period) -> Tally {
+  @banks[color_of(period)].tally(flow, period)
+}
+
+internal spec fn Meter.has_moved_past(self, period: Period) -> Bool {
+  period < @banks[color_of(period)].period
+}
