@@ -1,5 +1,4 @@
-import ./report { Reading, Tally }
-import /tests/helpers { at, backbone, detoured, ipv4_packet, minutes, with_headroom }
+import /tests/helpers { at, backbone, counted, detoured, ipv4_packet, minutes, with_headroom }
 
 fn new_entry() -> Entry { Entry.new(1, minutes(), flow_count: 8, now: at(-30)) }
 
@@ -9,10 +8,6 @@ fn Entry.send(edit self, size: Size, now: Moment) -> List<u8> {
   var frame = with_headroom(ipv4_packet(size))
   frame.truncate(@admit(edit frame, 7, backbone(), now))
   frame
-}
-
-fn counted(packets: u64, bytes: u64) -> Reading {
-  :counted(Map<Flow, Tally>.of_pairs([(7, Tally { packets, bytes })]))
 }
 
 test "a straggler is counted in the period that it entered in, though it's overtaken" {

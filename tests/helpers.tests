@@ -1,8 +1,9 @@
 // Packets, clocks and routers for the other tests.
 
 import addr
+import /metering/report { Reading, Tally }
 import /metering/schedule { Schedule }
-import /metering/tunnel { Tunnel }
+import /metering/tunnel { Flow, Tunnel }
 
 pub fn minutes() -> Schedule { Schedule.new(60s, max_delay: 5s, max_skew: 1s) }
 
@@ -40,4 +41,9 @@ pub fn detoured(frame: [u8], hops: Size) -> List<u8> {
   longer[6] = 43
   longer.store_be16(4, u16(longer.size - 40))
   longer
+}
+
+// A reading in which only flow 7 has traffic.
+pub fn counted(packets: u64, bytes: u64) -> Reading {
+  :counted(Map<Flow, Tally>.of_pairs([(7, Tally { packets, bytes })]))
 }

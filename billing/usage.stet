@@ -1,0 +1,28 @@
+// A flow's traffic, added up over meters and periods.
+
+import /metering/report { Tally }
+
+// These are wider than a meter's counters, so no report's figures can overflow them.
+pub data Total { packets: i128 = 0, bytes: i128 = 0 }
+
+internal fn Total.of(tally: Tally) -> Total { Total { packets: tally.packets, bytes: tally.bytes } }
+
+internal fn Total.add(edit self, other: Total) {
+  @packets += other.packets
+  @bytes += other.bytes
+}
+
+// `delivered.bytes` is the amount to bill.
+pub data Usage { entered: Total = Total {}, delivered: Total = Total {} }
+
+pub fn Usage.lost(self) -> Total {
+  claim @entered.bytes == @delivered.bytes + result.bytes
+
+  Total { packets: @entered.packets - @delivered.packets, bytes: @entered.bytes - @delivered.bytes }
+}
+
+// False if dropped packets can't be the reason for the difference between the two ends.
+internal fn Usage.is_consistent(self) -> Bool {
+  @entered == @delivered
+    or (@entered.packets > @delivered.packets and @entered.bytes > @delivered.bytes)
+}
