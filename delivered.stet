@@ -3,6 +3,9 @@
 
 pub module
 
+import ./billing/cycle
+import ./billing/reconcile
+import ./billing/usage
 import ./metering/bank
 import ./metering/edge
 import ./metering/meter
@@ -31,3 +34,10 @@ pub type MeterId = report.MeterId
 pub type Report = report.Report
 pub type Reading = report.Reading
 pub type Tally = report.Tally
+
+pub type Outcome = reconcile.Outcome
+pub type Doubt = reconcile.Doubt
+pub type Cycle = cycle.Cycle
+pub type Statement = cycle.Statement
+pub type Usage = usage.Usage
+pub type Total = usage.Total
