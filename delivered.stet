@@ -4,6 +4,7 @@
 pub module
 
 import ./billing/cycle
+import ./billing/ledger
 import ./billing/reconcile
 import ./billing/usage
 import ./metering/bank
@@ -35,6 +36,9 @@ pub type Report = report.Report
 pub type Reading = report.Reading
 pub type Tally = report.Tally
 
+pub type Ledger = ledger.Ledger
+pub type Rejection = ledger.Rejection
+pub type ClosedPeriod = ledger.ClosedPeriod
 pub type Outcome = reconcile.Outcome
 pub type Doubt = reconcile.Doubt
 pub type Cycle = cycle.Cycle

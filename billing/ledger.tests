@@ -1,0 +1,83 @@
+import /metering/report { Reading }
+import /tests/helpers { at, counted, minutes }
+
+fn new_ledger() -> Ledger {
+  Ledger.new(minutes(), [:entry(1), :exit(1)], 0, max_wait: 100s)
+}
+
+fn report(meter: MeterId, period: Period, reading: Reading = counted(1, 100)) -> Report {
+  Report { meter, schedule: minutes(), period, reading }
+}
+
+fn Ledger.submit_both(edit self, period: Period) {
+  @submit(report(:exit(1), period))
+  @submit(report(:entry(1), period))
+}
+
+fn billed(cycle: Cycle) -> i128 { cycle.statement(7).usage.delivered.bytes }
+
+test "a period closes as soon as it has drained and all its reports are in" {
+  var ledger = new_ledger()
+  ledger.submit_both(0)
+  expect ledger.close_next(at(66) - 1us) is none
+  expect ledger.close_next(at(66))?.outcome is some(:settled(_))
+  expect ledger.close_next(at(66)) is none
+  expect billed(ledger.cycle) == 100 and ledger.open.is_empty()
+}
+
+test "a missing report holds up later periods only until the wait is over" {
+  var ledger = new_ledger()
+  ledger.submit_both(1)
+  ledger.submit(report(:entry(1), 0))
+  expect ledger.close_next(at(166) - 1us) is none
+  expect ledger.close_next(at(166))
+    == ClosedPeriod { period: 0, outcome: :unverified([:missing(:exit(1))]) }
+  expect ledger.close_next(at(166))?.period == 1
+  expect billed(ledger.cycle) == 100 and ledger.cycle.unverified == [0]
+}
+
+test "a period that nobody reported is unverified, and not taken for an idle one" {
+  var ledger = new_ledger()
+  expect ledger.close_next(at(166))?.outcome
+    == :unverified([:missing(:entry(1)), :missing(:exit(1))])
+}
+
+test "reports that are sent again aren't billed again, in this cycle or the next" {
+  var ledger = new_ledger()
+  for period in [0, 1, 0] { ledger.submit_both(period) }
+  _ = ledger.close_next(at(126))
+  expect billed(ledger.end_cycle()) == 100
+
+  expect ledger.submit_both(0) fails :period_closed
+  ledger.submit_both(1)
+  _ = ledger.close_next(at(126))
+  expect billed(ledger.end_cycle()) == 100
+}
+
+test "one exit can take over from another" {
+  var ledger = new_ledger()
+  ledger.retire(:exit(1), from: 1)
+  ledger.enroll(:exit(2), from: 1)
+  expect ledger.submit(report(:exit(2), 0)) fails :not_enrolled
+  expect ledger.submit(report(:exit(1), 1)) fails :not_enrolled
+
+  ledger.submit_both(0)
+  ledger.submit(report(:entry(1), 1))
+  ledger.submit(report(:exit(2), 1))
+  while ledger.close_next(at(126)) is not none {}
+  expect billed(ledger.cycle) == 200
+}
+
+test "a meter that's retired after it reported still counts" {
+  var ledger = new_ledger()
+  ledger.submit_both(0)
+  ledger.retire(:exit(1), from: 0)
+  _ = ledger.close_next(at(66))
+  expect billed(ledger.cycle) == 100
+}
+
+test "a meter on another schedule is rejected" {
+  var ledger = new_ledger()
+  stray = Report { ..report(:exit(1), 0), schedule: Schedule.new(60s, 4s, 1s) }
+  expect ledger.submit(stray) fails :wrong_schedule
+}
