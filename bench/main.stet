@@ -11,10 +11,12 @@ const packet_size = 80
 const frame_size = headroom + packet_size
 
 fn main() {
-  for flow_count in [1024, 65_536, max_flows] { time_period(flow_count) }
+  for flow_count in [1024, 65_536, max_flows] {
+    for prefetches in [false, true] { time_period(flow_count, prefetches) }
+  }
 }
 
-fn time_period(flow_count: FlowCount) {
+fn time_period(flow_count: FlowCount, prefetches: Bool) {
   schedule = Schedule.new(60s, max_delay: 5s, max_skew: 1s)
   booted = schedule.start_of(30_000_000)
   period = schedule.first_whole_period(booted)
@@ -34,8 +36,16 @@ fn time_period(flow_count: FlowCount) {
     flows = List.filled_by(batch_size, _ => rng.below(flow_count))
 
     began = Clock.monotonic()
+    if prefetches {
+      for flow in flows { entry.prefetch(flow, now) }
+    }
+
     for i, flow in flows { _ = entry.admit(edit frames[i], flow, tunnel, now + i * 1us) }
     admitted = Clock.monotonic()
+    if prefetches {
+      for frame in frames { exit.prefetch(frame) }
+    }
+
     for i, frame in frames { _ = exit.deliver(frame, now + i * 1us) }
     delivering += Clock.monotonic() - admitted
     admitting += admitted - began
@@ -51,8 +61,9 @@ fn time_period(flow_count: FlowCount) {
 
   billed = ledger.cycle.flows.values().sum(usage => usage.delivered.bytes)
   if billed != packet_count * packet_size { panic("every byte should have been billed") }
+  label = "{flow_count} flows" + if prefetches { ", prefetched" } else { "" }
   Console.print(
-    "{flow_count} flows: admit {per_packet(admitting)}, deliver {per_packet(delivering)}, "
+    "{label}: admit {per_packet(admitting)}, deliver {per_packet(delivering)}, "
       + "report and settle {settling}"
   )
 }

@@ -57,6 +57,8 @@ internal fn Bank.count(edit self, flow: Flow, period: Period, size: PacketSize) 
     else panic("a flow carries less than 2^64 bytes in a period")
 }
 
+internal fn Bank.prefetch(self, flow: Flow) { @counters.prefetch(flow) }
+
 // Returns a period's tallies, which are then final. Returns none if a later period has taken over.
 internal fn Bank.read(edit self, period: Period) -> Map<Flow, Tally>? {
   claim (result is none) == (period < old @period)

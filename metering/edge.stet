@@ -43,6 +43,12 @@ pub fn Entry.admit(edit self, edit frame: [u8], flow: Flow, tunnel: Tunnel, now:
   headroom + size
 }
 
+// An optional hint, which starts loading the counter that `admit` will need. Calling it for a whole
+// batch of packets first lets their cache misses overlap.
+pub fn Entry.prefetch(self, flow: Flow, now: Moment) {
+  @meter.prefetch(Mark { flow, color: color_of(@meter.schedule.period_at(now)) })
+}
+
 // Reads a period that has drained. It can be read again until its color is next used.
 pub fn Entry.report(edit self, period: Period, now: Moment) -> Report fails Unreadable {
   @meter.report(period, now)
@@ -79,6 +85,12 @@ pub fn Exit.deliver(edit self, frame: [u8], now: Moment) -> Delivery fails Refus
   period = @meter.schedule.period_of_arrival(unwrapped.mark.color, now) else fail :late
   @meter.count(unwrapped.mark.flow, period, unwrapped.packet.size)
   Delivery { flow: unwrapped.mark.flow, period, packet: unwrapped.packet }
+}
+
+// The same hint as Entry.prefetch. A bad frame is left for `deliver` to refuse.
+pub fn Exit.prefetch(self, frame: [u8]) {
+  unwrapped = unwrap(frame) catch _ { return }
+  @meter.prefetch(unwrapped.mark)
 }
 
 // Reads a period that has drained. It can be read again until its color is next used.

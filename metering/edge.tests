@@ -78,3 +78,12 @@ test "a reset that also sends the clock back is still reported" {
   entry.reset(at(0))
   expect entry.report(10, at(666)).reading == :reset
 }
+
+test "a prefetch takes anything, and counts nothing" (flow: Flow, noise: List<u8>) {
+  var entry = new_entry(), exit = new_exit()
+  entry.prefetch(flow, at(1))
+  exit.prefetch(noise)
+  exit.prefetch(entry.send(100, at(1)))
+  expect entry.report(0, at(66)).reading == counted(1, 100)
+  expect exit.report(0, at(66)).reading == :counted(Map())
+}

@@ -5,7 +5,7 @@ must only panic explicitly
 import ./bank { Bank, FlowCount }
 import ./report { MeterId, Report, Tally }
 import ./schedule { Period, Schedule, color_of }
-import ./tunnel { Flow, PacketSize, Refusal }
+import ./tunnel { Flow, Mark, PacketSize, Refusal }
 
 internal type Meter {
   pub readonly id: MeterId,
@@ -46,6 +46,8 @@ internal fn Meter.new(
 internal fn Meter.count(edit self, flow: Flow, period: Period, size: PacketSize) fails Refusal {
   @banks[color_of(period)].count(flow, period, size)
 }
+
+internal fn Meter.prefetch(self, mark: Mark) { @banks[mark.color].prefetch(mark.flow) }
 
 internal fn Meter.report(edit self, period: Period, now: Moment) -> Report fails Unreadable {
   claim fails == (period > @schedule.last_drained(now) or (old self).has_moved_past(period))
