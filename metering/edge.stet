@@ -6,10 +6,13 @@ import ./bank { FlowCount }
 import ./meter { Meter, Unreadable }
 import ./report { MeterId, Report }
 import ./schedule { Period, Schedule, color_of }
-import ./tunnel { Flow, Mark, Refusal, Tunnel, headroom, ip_size, unwrap }
+import ./tunnel {
+  Flow, Mark, Refusal, Tunnel, carries, fits_in_tunnel, headroom, ip_size, is_as_admitted,
+  stated_size, unwrap,
+}
 
 // Colors and counts packets as they come into the network.
-pub type Entry { meter: Meter }
+pub type Entry { internal meter: Meter }
 
 pub fn Entry.new(number: Int, schedule: Schedule, flow_count: FlowCount, now: Moment) -> Entry {
   Entry { meter: Meter.new(:entry(number), schedule, flow_count, now) }
@@ -35,6 +38,18 @@ pub fn Entry.admit(edit self, edit frame: [u8], flow: Flow, tunnel: Tunnel, now:
     headroom < result <= frame.size and frame[headroom..] == (old frame)[headroom..]
   }
 
+  claim if succeeds { result == headroom + stated_size(frame[headroom..]) }
+
+  claim if succeeds {
+    is_as_admitted(frame[..result])
+      and carries(frame[..result], Mark { flow, color: color_of(period) })
+  }
+
+  claim succeeds
+    == (frame.size >= headroom
+      and fits_in_tunnel((old frame)[headroom..])
+      and (old @meter).accepts(flow, period))
+
   if frame.size < headroom { fail :malformed }
   size = ip_size(frame[headroom..])
   current = @meter.schedule.period_at(now)
@@ -59,7 +74,7 @@ pub fn Entry.reset(edit self, now: Moment) { @meter.reset(now) }
 
 // Counts packets by their color as they leave the network. It takes any flow from any entry, so it
 // needn't be told when a route changes.
-pub type Exit { meter: Meter }
+pub type Exit { internal meter: Meter }
 
 // The customer's packet, which is borrowed from the frame that it came in.
 pub data Delivery { flow: Flow, period: Period, packet: [u8] }
@@ -75,7 +90,8 @@ pub fn Exit.deliver(edit self, frame: [u8], now: Moment) -> Delivery fails Refus
   claim never allocates
   claim if fails { identical(self, old self) }
 
-  // The customer is counted for exactly the bytes that they're handed.
+  // The customer is counted for exactly the bytes that they're handed, which are one IP packet.
+  claim if succeeds { result.packet.size == stated_size(result.packet) }
   claim if succeeds {
     @meter.tally(result.flow, result.period).bytes
       == (old @meter).tally(result.flow, result.period).bytes + result.packet.size

@@ -44,6 +44,13 @@ internal fn Meter.new(
 }
 
 internal fn Meter.count(edit self, flow: Flow, period: Period, size: PacketSize) fails Refusal {
+  // No other flow's count changes, and nor does any count of the other color.
+  claim every other: Flow, other_period: Period {
+    if color_of(other_period) != color_of(period) or other != flow {
+      @tally(other, other_period) == (old self).tally(other, other_period)
+    }
+  }
+
   @banks[color_of(period)].count(flow, period, size)
 }
 
@@ -86,6 +93,11 @@ internal fn Meter.reset(edit self, now: Moment) {
 
 internal spec fn Meter.tally(self, flow: Flow, period: Period) -> Tally {
   @banks[color_of(period)].tally(flow, period)
+}
+
+// Whether it has a counter for the flow, and has neither read the period nor moved past it.
+internal spec fn Meter.accepts(self, flow: Flow, period: Period) -> Bool {
+  @banks[color_of(period)].accepts(flow, period)
 }
 
 internal spec fn Meter.has_moved_past(self, period: Period) -> Bool {

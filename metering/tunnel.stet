@@ -65,7 +65,8 @@ pub fn Tunnel.between(entry: Addr, exit: Addr) -> Tunnel? {
 
 // The size that an IP packet gives for itself, which leaves out any padding after it.
 internal fn ip_size(packet: [u8]) -> PacketSize fails Refusal {
-  claim if succeeds { result <= packet.size }
+  claim succeeds == fits_in_tunnel(packet)
+  claim if succeeds { result <= packet.size and result == stated_size(packet) }
 
   if packet.size < ipv4_header_size { fail :malformed }
   size = match packet[0] >> 4 {
@@ -83,6 +84,9 @@ internal fn ip_size(packet: [u8]) -> PacketSize fails Refusal {
 // Fills in a frame's headroom, for the packet of this size that follows it.
 internal fn Tunnel.wrap(self, edit frame: [u8], size: PacketSize, mark: Mark) {
   require frame.size >= headroom + size
+
+  claim frame[headroom..] == (old frame)[headroom..]
+  claim has_plain_headers(frame[..headroom + size]) and carries(frame, mark)
 
   frame.store_be32(0, 6 << 28)
   frame.store_be16(4, u16(mark_size + size))
@@ -103,6 +107,10 @@ internal data Unwrapped { mark: Mark, packet: [u8] }
 internal fn unwrap(frame: [u8]) -> Unwrapped fails Refusal {
   claim terminates
   claim if succeeds { ipv4_header_size <= result.packet.size <= max_packet_size }
+  claim if succeeds { result.packet.size == stated_size(result.packet) }
+  claim if is_as_admitted(frame) {
+    succeeds and carries(frame, result.mark) and result.packet == frame[headroom..]
+  }
 
   if frame.size < ipv6_header_size { fail :malformed }
   if frame[0] >> 4 != 6 { fail :unmarked }
@@ -124,6 +132,7 @@ internal fn unwrap(frame: [u8]) -> Unwrapped fails Refusal {
 fn find_mark(frame: [u8]) -> Size fails Refusal {
   require frame.size >= ipv6_header_size
   claim if succeeds { ipv6_header_size <= result <= frame.size - mark_size }
+  claim if has_plain_headers(frame) { succeeds and result == ipv6_header_size }
 
   var kind = frame[6], at = ipv6_header_size
   loop {
@@ -143,4 +152,38 @@ fn find_mark(frame: [u8]) -> Size fails Refusal {
     kind = next
     at += size
   }
+}
+
+// The claims above are written in terms of these definitions, which are never compiled.
+
+internal spec fn stated_size(packet: [u8]) -> Int {
+  if packet.size < 20 { return 0 }
+  if packet[0] >> 4 == 4 { Int(packet.load_be16(2)) } else { 40 + Int(packet.load_be16(4)) }
+}
+
+internal spec fn fits_in_tunnel(packet: [u8]) -> Bool {
+  20 <= stated_size(packet) <= min(packet.size, 65_527)
+    and (packet[0] >> 4 == 4
+      or (packet[0] >> 4 == 6 and (stated_size(packet) > 40 or packet[6] != 0)))
+}
+
+// An IPv6 header, and then at once the mark.
+spec fn has_plain_headers(frame: [u8]) -> Bool {
+  frame.size >= 48
+    and frame[0] >> 4 == 6
+    and frame.load_be16(4) == frame.size - 40
+    and frame[6] == 60
+    and (frame[40] == 4 or frame[40] == 41)
+    and frame[41] == 0
+    and frame.load_be16(42) == 0x1204
+}
+
+internal spec fn carries(frame: [u8], mark: Mark) -> Bool {
+  frame.size >= 48 and Int(frame.load_be32(44)) / 2048 == 2 * mark.flow + mark.color
+}
+
+internal spec fn is_as_admitted(frame: [u8]) -> Bool {
+  has_plain_headers(frame)
+    and fits_in_tunnel(frame[48..])
+    and stated_size(frame[48..]) == frame.size - 48
 }
