@@ -78,4 +78,7 @@ Statement is Shown {
   }
 }
 
-fn amount(total: Total) -> Text { "{total.bytes} bytes, {total.packets} packets" }
+fn amount(total: Total) -> Text {
+  noun = if total.packets == 1 { "packet" } else { "packets" }
+  "{total.bytes} bytes, {total.packets} {noun}"
+}

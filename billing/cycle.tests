@@ -32,3 +32,5 @@ test "an idle flow owes nothing, and is still told of unverified periods" {
   statement = three_periods().statement(8)
   expect statement.usage == Usage {} and statement.unverified == [11]
 }
+
+expect amount(Total { packets: 1, bytes: 20 }) == "20 bytes, 1 packet"
