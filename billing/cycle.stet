@@ -1,7 +1,7 @@
 // Adds closed periods up into statements.
 
-import /metering/schedule { Period, Schedule }
-import /metering/tunnel { Flow }
+import ../metering/schedule { Period, Schedule }
+import ../metering/tunnel { Flow }
 import ./reconcile { Outcome, usage_of }
 import ./usage { Total, Usage }
 

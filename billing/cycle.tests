@@ -1,4 +1,4 @@
-import /tests/helpers { minutes }
+import ../tests/helpers { minutes }
 import ./usage { Total }
 
 fn three_periods() -> Cycle {

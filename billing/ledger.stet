@@ -1,7 +1,7 @@
 // Collects the meters' reports, and closes each period once, in order.
 
-import /metering/report { MeterId, Report }
-import /metering/schedule { Period, Schedule }
+import ../metering/report { MeterId, Report }
+import ../metering/schedule { Period, Schedule }
 import ./cycle { Cycle }
 import ./reconcile { Inbox, Outcome }
 import ./roster { Roster }

@@ -1,5 +1,5 @@
-import /metering/report { Reading }
-import /tests/helpers { at, counted, minutes }
+import ../metering/report { Reading }
+import ../tests/helpers { at, counted, minutes }
 
 fn new_ledger() -> Ledger {
   Ledger.new(minutes(), [:entry(1), :exit(1)], 0, max_wait: 100s)

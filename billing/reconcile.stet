@@ -1,7 +1,7 @@
 // Decides, from one period's readings, whether it's settled and what each flow used.
 
-import /metering/report { MeterId, Reading, Tally }
-import /metering/tunnel { Flow }
+import ../metering/report { MeterId, Reading, Tally }
+import ../metering/tunnel { Flow }
 import ./usage { Total, Usage }
 
 // A settled period leaves out the flows that were idle. An unverified one has no figures at all.

@@ -1,4 +1,4 @@
-import /tests/helpers { counted }
+import ../tests/helpers { counted }
 
 const meters: List<MeterId> = [:entry(1), :entry(2), :exit(1), :exit(2)]
 

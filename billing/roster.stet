@@ -1,7 +1,7 @@
 // Which meters have to report for each period, as the network grows and shrinks.
 
-import /metering/report { MeterId }
-import /metering/schedule { Period }
+import ../metering/report { MeterId }
+import ../metering/schedule { Period }
 
 // A change holds from its period on, and overrides those that were made before it.
 type Change { from: Period, is_enrolled: Bool }

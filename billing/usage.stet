@@ -1,6 +1,6 @@
 // A flow's traffic, added up over meters and periods.
 
-import /metering/report { Tally }
+import ../metering/report { Tally }
 
 // These are wider than a meter's counters, so no report's figures can overflow them.
 pub data Total { packets: i128 = 0, bytes: i128 = 0 }

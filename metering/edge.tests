@@ -1,4 +1,4 @@
-import /tests/helpers { at, backbone, counted, detoured, ipv4_packet, minutes, with_headroom }
+import ../tests/helpers { at, backbone, counted, detoured, ipv4_packet, minutes, with_headroom }
 
 fn new_entry() -> Entry { Entry.new(1, minutes(), flow_count: 8, now: at(-30)) }
 

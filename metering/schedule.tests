@@ -1,4 +1,4 @@
-import /tests/helpers { at, minutes }
+import ../tests/helpers { at, minutes }
 
 test "a schedule has to leave time to read each color" {
   expect Schedule.new(7s, 5s, 1s) fails :period_too_short

@@ -1,5 +1,5 @@
 import codec
-import /tests/helpers { address, backbone, detoured, ipv4_packet, ipv6_packet, with_headroom }
+import ../tests/helpers { address, backbone, detoured, ipv4_packet, ipv6_packet, with_headroom }
 
 fn wrapped(packet: [u8], mark: Mark = Mark { flow: 7, color: 0 }) -> List<u8> {
   var frame = with_headroom(packet)

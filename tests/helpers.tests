@@ -1,9 +1,9 @@
 // Packets, clocks and routers for the other tests.
 
 import addr
-import /metering/report { Reading, Tally }
-import /metering/schedule { Schedule }
-import /metering/tunnel { Flow, Tunnel }
+import ../metering/report { Reading, Tally }
+import ../metering/schedule { Schedule }
+import ../metering/tunnel { Flow, Tunnel }
 
 pub fn minutes() -> Schedule { Schedule.new(60s, max_delay: 5s, max_skew: 1s) }
 
