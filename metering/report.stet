@@ -1,10 +1,13 @@
 // What a meter tells the ledger. It's plain data, so the caller can carry it by any means.
 
+import bytes { Bytes }
 import ./schedule { Period, Schedule }
 import ./tunnel { Flow }
 
 // Entries and exits are numbered separately, so a router that is both can use one number.
 pub type MeterId = entry(Int) | exit(Int)
+
+pub MeterId is Bytes
 
 MeterId is Shown {
   fn text(self) -> Text {
@@ -23,3 +26,5 @@ pub data Tally { packets: u64 = 0, bytes: u64 = 0 }
 pub type Reading = counted(Map<Flow, Tally>) | reset
 
 pub data Report { meter: MeterId, schedule: Schedule, period: Period, reading: Reading }
+
+pub Report is Bytes

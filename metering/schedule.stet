@@ -2,6 +2,8 @@
 
 must not panic
 
+import bytes { Bytes }
+
 // Periods are numbered from the start of 1970, so meters agree on them without talking. The range
 // has room for any Moment's period.
 pub type Period = Int where before_all_periods <= it <= 1 << 61
@@ -26,6 +28,7 @@ pub type Schedule {
     and max_delay.micros() + 2 * max_skew.micros() < period_length.micros()
 
 pub Schedule is Equal
+pub Schedule is Bytes
 
 pub type InvalidSchedule = negative_bound | period_too_short
 
