@@ -13,6 +13,7 @@ pub type Ledger {
   roster: Roster,
   open: Map<Period, Inbox> = Map(),
 }
+  claim every method { @cycle.end_period >= (old @cycle).end_period }
 
 pub data ClosedPeriod { period: Period, outcome: Outcome }
 

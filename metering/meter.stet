@@ -14,6 +14,7 @@ internal type Meter {
   pub readonly first_whole_period: Int,
   banks: [Bank; 2],
 }
+  claim every method { @first_whole_period >= old @first_whole_period }
 
 // Why a meter has no report for a period.
 pub type Unreadable = not_drained | overwritten
