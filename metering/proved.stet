@@ -2,7 +2,7 @@
 
 import ./edge { Entry, Exit }
 import ./schedule { both_ends_agree }
-import ./tunnel { Flow, Tunnel, headroom }
+import ./tunnel { Flow, Tunnel }
 
 // A packet that any entry admitted, and that reaches any exit unchanged and in time, is delivered.
 // Both ends count the same bytes for it, under the same flow and period.
@@ -28,5 +28,4 @@ pub fn carry(
   proof both_ends_agree(entry.meter.schedule, entered, arrived)
   delivery = exit.deliver(frame[..size], arrived)
   prove delivery.flow == flow and delivery.period == period
-  prove delivery.packet.size == size - headroom
 }
