@@ -2,7 +2,8 @@
 
 must only panic explicitly
 
-import ./bank { FlowCount }
+import cost
+import ./bank { Bank, FlowCount }
 import ./meter { Meter, Unreadable }
 import ./report { MeterId, Report }
 import ./schedule { Period, Schedule, color_of }
@@ -26,7 +27,11 @@ pub fn Entry.admit(edit self, edit frame: [u8], flow: Flow, tunnel: Tunnel, now:
     fails Refusal {
   spec period = (old @meter).schedule.period_at(now)
 
+  // It takes one lookup, and keeps no record. The four steps write the tunnel's addresses.
+  claim Bank.count.calls.size <= 1
+  claim cost.steps() <= 4
   claim never allocates
+
   claim if fails { identical(self, old self) and frame == old frame }
 
   // The customer's packet is all that's counted, and it isn't changed.
@@ -61,6 +66,8 @@ pub fn Entry.admit(edit self, edit frame: [u8], flow: Flow, tunnel: Tunnel, now:
 // An optional hint, which starts loading the counter that `admit` will need. Calling it for a whole
 // batch of packets first lets their cache misses overlap.
 pub fn Entry.prefetch(self, flow: Flow, now: Moment) {
+  claim cost.steps() <= 0
+
   @meter.prefetch(Mark { flow, color: color_of(@meter.schedule.period_at(now)) })
 }
 
@@ -87,7 +94,15 @@ pub fn Exit.id(self) -> MeterId { @meter.id }
 
 // Takes the customer's packet out of its tunnel, and counts it.
 pub fn Exit.deliver(edit self, frame: [u8], now: Moment) -> Delivery fails Refusal {
+  // It takes one lookup, and keeps no record. Each step passes a header of at least 8 bytes.
+  claim Bank.count.calls.size <= 1
+  claim cost.steps() <= frame.size / 8
+  claim if succeeds {
+    cost.steps() <= 1 + (frame.size - headroom - result.packet.size) / 8
+  }
+
   claim never allocates
+
   claim if fails { identical(self, old self) }
 
   // The customer is counted for exactly the bytes that they're handed, which are one IP packet.
@@ -105,6 +120,8 @@ pub fn Exit.deliver(edit self, frame: [u8], now: Moment) -> Delivery fails Refus
 
 // The same hint as Entry.prefetch. A bad frame is left for `deliver` to refuse.
 pub fn Exit.prefetch(self, frame: [u8]) {
+  claim cost.steps() <= frame.size / 8
+
   unwrapped = unwrap(frame) catch _ { return }
   @meter.prefetch(unwrapped.mark)
 }
