@@ -13,9 +13,13 @@ import ./tunnel {
 }
 
 // Colors and counts packets as they come into the network.
-pub type Entry { internal meter: Meter }
+pub type Entry { internal readonly meter: Meter }
+  claim every method { @meter.continues(old @meter) }
 
 pub fn Entry.new(number: Int, schedule: Schedule, flow_count: FlowCount, now: Moment) -> Entry {
+  claim result.meter.id == :entry(number) and result.meter.schedule == schedule
+  claim result.meter.is_new(flow_count, now)
+
   Entry { meter: Meter.new(:entry(number), schedule, flow_count, now) }
 }
 
@@ -73,20 +77,36 @@ pub fn Entry.prefetch(self, flow: Flow, now: Moment) {
 
 // Reads a period that has drained. It can be read again until its color is next used.
 pub fn Entry.report(edit self, period: Period, now: Moment) -> Report fails Unreadable {
+  claim succeeds == (old @meter).can_report(period, now)
+  claim if succeeds {
+    result.period == period and (old @meter).is_reported_by(result)
+  }
+
+  claim if succeeds { @meter.is_after_reading(old @meter, period) }
+  claim if fails { identical(self, old self) }
+
   @meter.report(period, now)
 }
 
 // Wipes the counters. Every period that has begun will be reported as reset.
-pub fn Entry.reset(edit self, now: Moment) { @meter.reset(now) }
+pub fn Entry.reset(edit self, now: Moment) {
+  claim @meter.is_after_reset(old @meter, now)
+
+  @meter.reset(now)
+}
 
 // Counts packets by their color as they leave the network. It takes any flow from any entry, so it
 // needn't be told when a route changes.
-pub type Exit { internal meter: Meter }
+pub type Exit { internal readonly meter: Meter }
+  claim every method { @meter.continues(old @meter) }
 
 // The customer's packet, which is borrowed from the frame that it came in.
 pub data Delivery { flow: Flow, period: Period, packet: [u8] }
 
 pub fn Exit.new(number: Int, schedule: Schedule, flow_count: FlowCount, now: Moment) -> Exit {
+  claim result.meter.id == :exit(number) and result.meter.schedule == schedule
+  claim result.meter.is_new(flow_count, now)
+
   Exit { meter: Meter.new(:exit(number), schedule, flow_count, now) }
 }
 
@@ -128,8 +148,20 @@ pub fn Exit.prefetch(self, frame: [u8]) {
 
 // Reads a period that has drained. It can be read again until its color is next used.
 pub fn Exit.report(edit self, period: Period, now: Moment) -> Report fails Unreadable {
+  claim succeeds == (old @meter).can_report(period, now)
+  claim if succeeds {
+    result.period == period and (old @meter).is_reported_by(result)
+  }
+
+  claim if succeeds { @meter.is_after_reading(old @meter, period) }
+  claim if fails { identical(self, old self) }
+
   @meter.report(period, now)
 }
 
 // Wipes the counters. Every period that has begun will be reported as reset.
-pub fn Exit.reset(edit self, now: Moment) { @meter.reset(now) }
+pub fn Exit.reset(edit self, now: Moment) {
+  claim @meter.is_after_reset(old @meter, now)
+
+  @meter.reset(now)
+}

@@ -1,4 +1,5 @@
 import ../tests/helpers { at, backbone, counted, detoured, ipv4_packet, minutes, with_headroom }
+import ./report { Reading }
 
 fn new_entry() -> Entry { Entry.new(1, minutes(), flow_count: 8, now: at(-30)) }
 
@@ -44,6 +45,14 @@ test "a period can be read from when it drains until its color is reused" {
   expect entry.report(0, at(120)) fails :overwritten
 }
 
+test "an exit isn't read while the slowest packet could still arrive" {
+  var entry = new_entry(), exit = new_exit()
+  slowest = entry.send(100, at(60) - 1us)
+  expect exit.report(0, each(at(60), at(61), at(66) - 1us)) fails :not_drained
+  expect exit.deliver(slowest, at(66) - 1us).period == 0
+  expect exit.report(0, at(66)).reading == counted(1, 100)
+}
+
 test "a packet that comes after its period has drained isn't counted" {
   var entry = new_entry(), exit = new_exit()
   expect exit.deliver(entry.send(100, at(59)), at(66)) fails :late
@@ -70,6 +79,21 @@ test "a reset or a restart spoils the current period and the unread one, but not
   _ = exit.deliver(entry.send(300, at(120)), at(121))
   expect exit.report(1, at(126)).reading == :reset
   expect exit.report(2, at(186)).reading == counted(1, 300)
+}
+
+test "a reset or a restart spoils the next period once the fastest clock may have begun it" {
+  (now, reading) = each((at(59) - 1us, Reading.counted(Map())), (at(59), Reading.reset))
+  var entry = new_entry(), exit = new_exit()
+  if each(true, false) {
+    entry.reset(now)
+    exit.reset(now)
+  } else {
+    entry = Entry.new(1, minutes(), 8, now)
+    exit = Exit.new(1, minutes(), 8, now)
+  }
+
+  expect entry.report(1, at(126)).reading == reading
+  expect exit.report(1, at(126)).reading == reading
 }
 
 test "a reset that also sends the clock back is still reported" {

@@ -104,3 +104,62 @@ internal spec fn Meter.accepts(self, flow: Flow, period: Period) -> Bool {
 internal spec fn Meter.has_moved_past(self, period: Period) -> Bool {
   period < @banks[color_of(period)].period
 }
+
+// Entries and exits both claim these of the methods that their callers use.
+
+internal spec fn Meter.is_new(self, flow_count: FlowCount, now: Moment) -> Bool {
+  every flow: Flow, period: Period {
+    @tally(flow, period) == Tally {}
+      and @accepts(flow, period) == (flow < flow_count)
+      and not @has_moved_past(period)
+      and (period < @first_whole_period) == @schedule.may_have_begun(period, now)
+  }
+}
+
+internal spec fn Meter.can_report(self, period: Period, now: Moment) -> Bool {
+  @schedule.has_drained(period, now) and not @has_moved_past(period)
+}
+
+// A report has exactly the counters' figures, or none if the meter may have missed a packet.
+internal spec fn Meter.is_reported_by(self, report: Report) -> Bool {
+  report.meter == @id and report.schedule == @schedule and match report.reading {
+    :reset => report.period < @first_whole_period
+    :counted(tallies) => report.period >= @first_whole_period and every flow: Flow {
+      (tallies.get(flow) else Tally {}) == @tally(flow, report.period)
+    }
+  }
+}
+
+// Reading a period makes it final. It changes no count, and does nothing to a later period.
+internal spec fn Meter.is_after_reading(self, before: Meter, period: Period) -> Bool {
+  @first_whole_period == before.first_whole_period and every flow: Flow, other: Period {
+    @tally(flow, other) == before.tally(flow, other)
+      and @has_moved_past(other) == (before.has_moved_past(other) or overwrites(period, other))
+      and @accepts(flow, other)
+        == (before.accepts(flow, other) and other != period and not overwrites(period, other))
+  }
+}
+
+// A reset spoils the periods that have begun or been used, and the others lose no count.
+internal spec fn Meter.is_after_reset(self, before: Meter, now: Moment) -> Bool {
+  every flow: Flow, period: Period {
+    spec is_spoiled = period < before.first_whole_period
+      or @schedule.may_have_begun(period, now)
+      or period <= max(before.banks[0].period, before.banks[1].period)
+    (period < @first_whole_period) == is_spoiled
+      and (is_spoiled or @tally(flow, period) == before.tally(flow, period))
+      and @has_moved_past(period) == before.has_moved_past(period)
+      and @accepts(flow, period) == before.accepts(flow, period)
+  }
+}
+
+// It's the same meter as before, and hasn't forgotten a reset.
+internal spec fn Meter.continues(self, before: Meter) -> Bool {
+  @id == before.id
+    and @schedule == before.schedule
+    and @first_whole_period >= before.first_whole_period
+}
+
+spec fn overwrites(period: Period, earlier: Period) -> Bool {
+  earlier < period and color_of(earlier) == color_of(period)
+}

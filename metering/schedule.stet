@@ -45,6 +45,12 @@ InvalidSchedule is Shown {
 // max_delay + max_skew after it ends. What's left of the next period is the time to read it in.
 pub fn Schedule.new(period_length: Duration, max_delay: Duration, max_skew: Duration) -> Schedule
     fails InvalidSchedule {
+  claim if succeeds {
+    result.period_length == period_length
+      and result.max_delay == max_delay
+      and result.max_skew == max_skew
+  }
+
   if max_delay < 0s or max_skew < 0s { fail :negative_bound }
   if max_delay.micros() + 2 * max_skew.micros() >= period_length.micros() { fail :period_too_short }
   Schedule { period_length, max_delay, max_skew }
@@ -52,6 +58,8 @@ pub fn Schedule.new(period_length: Duration, max_delay: Duration, max_skew: Dura
 
 // The period of a packet that enters now.
 pub fn Schedule.period_at(self, now: Moment) -> Period {
+  claim @start_micros(result) <= now.micros() < @start_micros(result + 1)
+
   now.micros().floor_div(@period_length.micros())
 }
 
@@ -69,6 +77,8 @@ internal fn Schedule.period_of_arrival(self, color: Color, now: Moment) -> Perio
 
 // The newest period that has no packets left in the network, which is the one to read now.
 pub fn Schedule.last_drained(self, now: Moment) -> Period {
+  claim every period: Period { (period <= result) == @has_drained(period, now) }
+
   oldest_in_flight = now.micros() - @max_delay.micros() - @max_skew.micros()
   oldest_in_flight.floor_div(@period_length.micros()) - 1
 }
@@ -76,6 +86,8 @@ pub fn Schedule.last_drained(self, now: Moment) -> Period {
 // The first period that hasn't begun by any meter's clock, so a meter that starts now sees all of
 // it.
 pub fn Schedule.first_whole_period(self, now: Moment) -> Period {
+  claim every period: Period { (period < result) == @may_have_begun(period, now) }
+
   (now.micros() + @max_skew.micros()).floor_div(@period_length.micros()) + 1
 }
 
@@ -86,6 +98,20 @@ pub fn Schedule.start_of(self, period: Period) -> Moment {
 // The first moment at which a period can be read.
 pub fn Schedule.drained_at(self, period: Period) -> Moment {
   @start_of(period) + @period_length + @max_delay + @max_skew
+}
+
+internal spec fn Schedule.start_micros(self, period: Int) -> Int {
+  period * @period_length.micros()
+}
+
+// Whether the fastest clock in the network may have reached the period.
+internal spec fn Schedule.may_have_begun(self, period: Period, now: Moment) -> Bool {
+  now.micros() + @max_skew.micros() >= @start_micros(period)
+}
+
+// Whether the period has been over for the longest delay, even by the slowest clock.
+internal spec fn Schedule.has_drained(self, period: Period, now: Moment) -> Bool {
+  now.micros() - @max_skew.micros() >= @start_micros(period + 1) + @max_delay.micros()
 }
 
 // Whether a trip kept to the stated bounds. Each time is by the clock of the meter at that end.
