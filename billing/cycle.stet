@@ -20,21 +20,15 @@ internal fn Cycle.new(schedule: Schedule, first_period: Period) -> Cycle {
 }
 
 internal fn Cycle.add_period(edit self, outcome: Outcome) {
-  claim @end_period == old @end_period + 1
-
-  claim if outcome is :settled(flows) {
-    @unverified == old @unverified and every flow: Flow {
-      spec before = usage_of(old @flows, flow)
-      spec added = usage_of(flows, flow)
-      usage_of(@flows, flow).entered.bytes == before.entered.bytes + added.entered.bytes
-        and usage_of(@flows, flow).delivered.bytes == before.delivered.bytes + added.delivered.bytes
-    }
-  } else {
-    @unverified == old @unverified + [old @end_period] and identical(@flows, old @flows)
-  }
+  claim @is_after_adding(old self, outcome)
 
   match outcome {
     :settled(flows) => for flow, usage in flows {
+      invariant every other: Flow {
+        spec added = if _rest.has(other) { Usage {} } else { usage_of(flows, other) }
+        is_sum(usage_of(@flows, other), usage_of(old @flows, other), added)
+      }
+
       edit total = @flows.get_or_insert(flow, Usage {})
       total.entered.add(usage.entered)
       total.delivered.add(usage.delivered)
@@ -43,6 +37,27 @@ internal fn Cycle.add_period(edit self, outcome: Outcome) {
   }
 
   @end_period += 1
+}
+
+// One more period is covered. A settled one adds just its usage, and an unverified one is listed.
+internal spec fn Cycle.is_after_adding(self, before: Cycle, outcome: Outcome) -> Bool {
+  @schedule == before.schedule
+    and @first_period == before.first_period
+    and @end_period == before.end_period + 1
+    and match outcome {
+      :settled(flows) => @unverified == before.unverified and every flow: Flow {
+        is_sum(usage_of(@flows, flow), usage_of(before.flows, flow), usage_of(flows, flow))
+      }
+      :unverified(_) =>
+        @unverified == before.unverified + [before.end_period] and identical(@flows, before.flows)
+    }
+}
+
+spec fn is_sum(sum: Usage, a: Usage, b: Usage) -> Bool {
+  sum.entered.packets == a.entered.packets + b.entered.packets
+    and sum.entered.bytes == a.entered.bytes + b.entered.bytes
+    and sum.delivered.packets == a.delivered.packets + b.delivered.packets
+    and sum.delivered.bytes == a.delivered.bytes + b.delivered.bytes
 }
 
 // `usage` covers only the settled periods from `start` up to `end`. `unverified` lists the others.
@@ -56,6 +71,7 @@ pub data Statement {
 
 pub fn Cycle.statement(self, flow: Flow) -> Statement {
   claim result.usage == usage_of(@flows, flow) and result.unverified == @unverified
+  claim result.flow == flow
 
   Statement {
     flow,

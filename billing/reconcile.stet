@@ -1,6 +1,6 @@
 // Decides, from one period's readings, whether it's settled and what each flow used.
 
-import ../metering/report { MeterId, Reading, Tally }
+import ../metering/report { MeterId, Reading, Tally, Unit, amount_of }
 import ../metering/tunnel { Flow }
 import ./usage { Total, Usage }
 
@@ -47,17 +47,14 @@ internal fn Inbox.reconcile(self, expected: [MeterId]) -> Outcome {
       and every meter in expected { @readings.get(meter) is some(:counted(_)) }
   }
 
-  claim if result is :settled(flows) {
-    every flow: Flow {
-      spec usage = usage_of(flows, flow)
-      usage.entered.bytes == @bytes_entered(flow)
-        and usage.delivered.bytes == @bytes_delivered(flow)
-    }
-  }
+  claim if result is :settled(flows) { @adds_up_to(flows) }
 
   // Whatever the meters say, nobody is billed for more than they sent.
   claim if result is :settled(flows) {
-    every _, usage in flows { usage.delivered.bytes <= usage.entered.bytes }
+    every _, usage in flows {
+      usage.delivered.bytes <= usage.entered.bytes
+        and usage.delivered.packets <= usage.entered.packets
+    }
   }
 
   // A period is never unverified without cause.
@@ -67,7 +64,7 @@ internal fn Inbox.reconcile(self, expected: [MeterId]) -> Outcome {
         :missing(meter) => expected.has(meter) and not @readings.has(meter)
         :reset(meter) => @readings.get(meter) is some(:reset)
         :conflicting(meter) => @conflicting.has(meter)
-        :inconsistent(flow) => not usage_of(@totals(), flow).is_consistent()
+        :inconsistent(flow) => not @is_explained_by_loss(flow)
       }
     }
   }
@@ -90,33 +87,52 @@ fn Inbox.doubts_about_meters(self, expected: [MeterId]) -> List<Doubt> {
 }
 
 fn Inbox.totals(self) -> Map<Flow, Usage> {
-  claim every flow: Flow { usage_of(result, flow).entered.bytes == @bytes_entered(flow) }
-  claim every flow: Flow {
-    usage_of(result, flow).delivered.bytes == @bytes_delivered(flow)
-  }
+  claim @adds_up_to(result)
 
   var flows = Map<Flow, Usage>()
+  spec var done = 0
   for meter, reading in @readings {
+    invariant done == @readings.size - _rest.size()
+    invariant every flow: Flow, unit: Unit {
+      usage_of(flows, flow).entered.amount(unit)
+        == @readings.entry_list()[..done].sum(each => entered_at(each.key, each.value, flow, unit))
+    }
+
+    invariant every flow: Flow, unit: Unit {
+      usage_of(flows, flow).delivered.amount(unit) == @readings.entry_list()[..done]
+        .sum(each => delivered_at(each.key, each.value, flow, unit))
+    }
+
     if reading is :counted(tallies) { add_tallies(edit flows, meter, tallies) }
+    spec done += 1
   }
 
   flows
 }
 
 fn add_tallies(edit flows: Map<Flow, Usage>, meter: MeterId, tallies: Map<Flow, Tally>) {
-  claim every flow: Flow {
-    usage_of(flows, flow).entered.bytes
-      == usage_of(old flows, flow).entered.bytes
-        + if meter is :entry(_) { bytes_of(tallies, flow) } else { 0 }
+  claim every flow: Flow, unit: Unit {
+    usage_of(flows, flow).entered.amount(unit)
+      == usage_of(old flows, flow).entered.amount(unit)
+        + if meter is :entry(_) { amount_of(tallies, flow, unit) } else { 0 }
   }
 
-  claim every flow: Flow {
-    usage_of(flows, flow).delivered.bytes
-      == usage_of(old flows, flow).delivered.bytes
-        + if meter is :exit(_) { bytes_of(tallies, flow) } else { 0 }
+  claim every flow: Flow, unit: Unit {
+    usage_of(flows, flow).delivered.amount(unit)
+      == usage_of(old flows, flow).delivered.amount(unit)
+        + if meter is :exit(_) { amount_of(tallies, flow, unit) } else { 0 }
   }
 
   for flow, tally in tallies {
+    invariant every other: Flow, unit: Unit {
+      spec added = if _rest.has(other) { 0 } else { amount_of(tallies, other, unit) }
+      spec before = usage_of(old flows, other)
+      usage_of(flows, other).entered.amount(unit)
+          == before.entered.amount(unit) + (if meter is :entry(_) { added } else { 0 })
+        and usage_of(flows, other).delivered.amount(unit)
+          == before.delivered.amount(unit) + (if meter is :exit(_) { added } else { 0 })
+    }
+
     edit usage = flows.get_or_insert(flow, Usage {})
     match meter {
       :entry(_) => usage.entered.add(Total.of(tally))
@@ -129,24 +145,40 @@ internal spec fn usage_of(flows: Map<Flow, Usage>, flow: Flow) -> Usage {
   flows.get(flow) else Usage {}
 }
 
-spec fn bytes_of(tallies: Map<Flow, Tally>, flow: Flow) -> Int { tallies.get(flow)?.bytes else 0 }
-
-spec fn Inbox.bytes_entered(self, flow: Flow) -> Int {
-  @readings.entry_list().sum(each => {
-    if each.key is :entry(_) and each.value is :counted(tallies) {
-      bytes_of(tallies, flow)
-    } else {
-      0
-    }
-  })
+internal spec fn entered_at(meter: MeterId, reading: Reading, flow: Flow, unit: Unit) -> Int {
+  if meter is :entry(_) and reading is :counted(tallies) {
+    amount_of(tallies, flow, unit)
+  } else {
+    0
+  }
 }
 
-spec fn Inbox.bytes_delivered(self, flow: Flow) -> Int {
-  @readings.entry_list().sum(each => {
-    if each.key is :exit(_) and each.value is :counted(tallies) {
-      bytes_of(tallies, flow)
-    } else {
-      0
-    }
-  })
+internal spec fn delivered_at(meter: MeterId, reading: Reading, flow: Flow, unit: Unit) -> Int {
+  if meter is :exit(_) and reading is :counted(tallies) {
+    amount_of(tallies, flow, unit)
+  } else {
+    0
+  }
+}
+
+internal spec fn Inbox.entered(self, flow: Flow, unit: Unit) -> Int {
+  @readings.entry_list().sum(each => entered_at(each.key, each.value, flow, unit))
+}
+
+internal spec fn Inbox.delivered(self, flow: Flow, unit: Unit) -> Int {
+  @readings.entry_list().sum(each => delivered_at(each.key, each.value, flow, unit))
+}
+
+internal spec fn Inbox.adds_up_to(self, flows: Map<Flow, Usage>) -> Bool {
+  every flow: Flow, unit: Unit {
+    usage_of(flows, flow).entered.amount(unit) == @entered(flow, unit)
+      and usage_of(flows, flow).delivered.amount(unit) == @delivered(flow, unit)
+  }
+}
+
+// Either nothing is missing at the exits, or both packets and bytes are.
+internal spec fn Inbox.is_explained_by_loss(self, flow: Flow) -> Bool {
+  packets = @entered(flow, :packets) - @delivered(flow, :packets)
+  bytes = @entered(flow, :bytes) - @delivered(flow, :bytes)
+  (packets == 0 and bytes == 0) or (packets > 0 and bytes > 0)
 }

@@ -1,6 +1,6 @@
 // A flow's traffic, added up over meters and periods.
 
-import ../metering/report { Tally }
+import ../metering/report { Tally, Unit }
 
 // These are wider than a meter's counters, so no report's figures can overflow them.
 pub data Total { packets: i128 = 0, bytes: i128 = 0 }
@@ -12,11 +12,19 @@ internal fn Total.add(edit self, other: Total) {
   @bytes += other.bytes
 }
 
+internal spec fn Total.amount(self, unit: Unit) -> Int {
+  match unit {
+    :packets => @packets
+    :bytes => @bytes
+  }
+}
+
 // `delivered.bytes` is the amount to bill.
 pub data Usage { entered: Total = Total {}, delivered: Total = Total {} }
 
 pub fn Usage.lost(self) -> Total {
   claim @entered.bytes == @delivered.bytes + result.bytes
+  claim @entered.packets == @delivered.packets + result.packets
 
   Total { packets: @entered.packets - @delivered.packets, bytes: @entered.bytes - @delivered.bytes }
 }

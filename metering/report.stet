@@ -28,3 +28,14 @@ pub type Reading = counted(Map<Flow, Tally>) | reset
 pub data Report { meter: MeterId, schedule: Schedule, period: Period, reading: Reading }
 
 pub Report is Bytes
+
+// Lets one claim cover both of a tally's figures.
+pub spec type Unit = packets | bytes
+
+pub spec fn amount_of(tallies: Map<Flow, Tally>, flow: Flow, unit: Unit) -> Int {
+  tally = tallies.get(flow) else Tally {}
+  match unit {
+    :packets => tally.packets
+    :bytes => tally.bytes
+  }
+}
