@@ -19,6 +19,14 @@ internal fn Cycle.new(schedule: Schedule, first_period: Period) -> Cycle {
   Cycle { schedule, first_period, end_period: first_period }
 }
 
+internal spec fn Cycle.is_empty_at(self, schedule: Schedule, period: Period) -> Bool {
+  @schedule == schedule
+    and @first_period == period
+    and @end_period == period
+    and @flows.is_empty()
+    and @unverified.is_empty()
+}
+
 internal fn Cycle.add_period(edit self, outcome: Outcome) {
   claim @is_after_adding(old self, outcome)
 

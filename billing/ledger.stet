@@ -14,6 +14,17 @@ pub type Ledger {
   open: Map<Period, Inbox> = Map(),
 }
   claim every method { @cycle.end_period >= (old @cycle).end_period }
+  claim every method {
+    @cycle.schedule == (old @cycle).schedule and @max_wait == old @max_wait
+  }
+  claim every method except [enroll, retire] { identical(@roster, old @roster) }
+  claim every method except [close_next, end_cycle] { identical(@cycle, old @cycle) }
+  // A report is kept until its period closes.
+  claim every method except [submit] {
+    every period: Period {
+      period < @cycle.end_period or identical(@open.get(period), (old @open).get(period))
+    }
+  }
 
 pub data ClosedPeriod { period: Period, outcome: Outcome }
 
@@ -40,6 +51,12 @@ pub fn Ledger.new(
 ) -> Ledger {
   require max_wait >= 0s
 
+  claim result.cycle.is_empty_at(schedule, first_period)
+  claim result.max_wait == max_wait and result.open.is_empty()
+  claim every meter: MeterId, period: Period {
+    result.expects(meter, period) == (meters.has(meter) and period >= first_period)
+  }
+
   var ledger = Ledger { cycle: Cycle.new(schedule, first_period), max_wait, roster: Roster.new() }
   for meter in meters { ledger.enroll(meter, first_period) }
   ledger
@@ -47,19 +64,43 @@ pub fn Ledger.new(
 
 // Expects a meter's reports from this period on. Periods that have closed stay as they are.
 pub fn Ledger.enroll(edit self, meter: MeterId, from: Period) {
+  claim every other: MeterId, period: Period {
+    @expects(other, period)
+      == ((old self).expects(other, period) or (other == meter and period >= from))
+  }
+
   @roster.set(meter, from, is_enrolled: true)
 }
 
 // Stops expecting a meter's reports from this period on, when it must carry no more traffic.
 pub fn Ledger.retire(edit self, meter: MeterId, from: Period) {
+  claim every other: MeterId, period: Period {
+    @expects(other, period)
+      == ((old self).expects(other, period) and (other != meter or period < from))
+  }
+
   @roster.set(meter, from, is_enrolled: false)
 }
 
 // Takes a report. They may come in any order, and more than once.
 pub fn Ledger.submit(edit self, take report: Report) fails Rejection {
-  claim identical(@cycle, old @cycle)
-  claim if (old report).period < @cycle.end_period { fails }
+  spec sent = old report
+
+  claim succeeds
+    == (sent.schedule == @cycle.schedule
+      and sent.period >= @cycle.end_period
+      and @expects(sent.meter, sent.period))
+
   claim if fails { identical(self, old self) }
+
+  // It's filed under its own meter and period, and nowhere else.
+  claim if succeeds {
+    @inbox(sent.period).is_after_adding((old self).inbox(sent.period), sent.meter, sent.reading)
+  }
+
+  claim every other: Period {
+    other == sent.period or identical(@open.get(other), (old @open).get(other))
+  }
 
   if report.schedule != @cycle.schedule { fail :wrong_schedule }
   if report.period < @cycle.end_period { fail :period_closed }
@@ -101,12 +142,17 @@ pub fn Ledger.close_next(edit self, now: Moment) -> ClosedPeriod? {
 // Hands over the cycle for billing, and starts the next one at the oldest open period.
 pub fn Ledger.end_cycle(edit self) -> Cycle {
   claim identical(result, old @cycle)
-  claim @cycle.first_period == result.end_period and @cycle.end_period == result.end_period
-  claim @cycle.flows.is_empty() and @cycle.unverified.is_empty()
+  claim @cycle.is_empty_at(result.schedule, result.end_period)
 
   next = Cycle.new(@cycle.schedule, @cycle.end_period)
   replace(edit @cycle, next)
 }
+
+internal spec fn Ledger.expects(self, meter: MeterId, period: Period) -> Bool {
+  @roster.has(meter, period)
+}
+
+internal spec fn Ledger.inbox(self, period: Period) -> Inbox { @open.get(period) else Inbox.new() }
 
 spec fn Ledger.has_whole_counts(self, period: Period) -> Bool {
   every meter: MeterId {

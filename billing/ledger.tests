@@ -54,6 +54,18 @@ test "reports that are sent again aren't billed again, in this cycle or the next
   expect billed(ledger.end_cycle()) == 100
 }
 
+test "reports and conflicts that are waiting when a cycle ends are kept for the next" {
+  var ledger = new_ledger()
+  for period in 0..3 { ledger.submit_both(period) }
+  ledger.submit(report(:exit(1), 2, counted(1, 99)))
+  _ = ledger.close_next(at(186))
+  expect billed(ledger.end_cycle()) == 100
+
+  expect ledger.close_next(at(186))?.outcome is some(:settled(_))
+  expect ledger.close_next(at(186))?.outcome == :unverified([:conflicting(:exit(1))])
+  expect billed(ledger.cycle) == 100 and ledger.cycle.unverified == [2]
+}
+
 test "one exit can take over from another" {
   var ledger = new_ledger()
   ledger.retire(:exit(1), from: 1)

@@ -30,13 +30,34 @@ internal type Inbox {
 internal fn Inbox.new() -> Inbox { Inbox {} }
 
 internal fn Inbox.add(edit self, meter: MeterId, take reading: Reading) {
-  claim if (old @readings).has(meter) { identical(@readings, old @readings) }
+  claim @is_after_adding(old self, meter, old reading)
   claim if (old @readings).get(meter) == old reading { identical(self, old self) }
 
   if @readings.get(meter) is some(earlier) {
     if earlier != reading { @conflicting.add(meter) }
   } else {
     @readings[meter] = reading
+  }
+}
+
+// A meter's first reading is kept, and a later one that differs from it is noted as a conflict.
+internal spec fn Inbox.is_after_adding(
+  self,
+  before: Inbox,
+  meter: MeterId,
+  reading: Reading,
+) -> Bool {
+  if before.readings.get(meter) is some(earlier) {
+    identical(@readings, before.readings) and every other: MeterId {
+      @conflicting.has(other)
+        == (before.conflicting.has(other) or (other == meter and reading != earlier))
+    }
+  } else {
+    identical(@conflicting, before.conflicting)
+      and identical(
+        @readings.entry_list(),
+        before.readings.entry_list() + [MapEntry { key: meter, value: reading }],
+      )
   }
 }
 
