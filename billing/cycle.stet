@@ -80,6 +80,8 @@ pub data Statement {
 pub fn Cycle.statement(self, flow: Flow) -> Statement {
   claim result.usage == usage_of(@flows, flow) and result.unverified == @unverified
   claim result.flow == flow
+  claim result.start == @schedule.start_of(@first_period)
+  claim result.end == @schedule.start_of(@end_period)
 
   Statement {
     flow,

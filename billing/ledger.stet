@@ -3,7 +3,7 @@
 import ../metering/report { MeterId, Report }
 import ../metering/schedule { Period, Schedule }
 import ./cycle { Cycle }
-import ./reconcile { Inbox, Outcome }
+import ./reconcile { Doubt, Inbox, Outcome }
 import ./roster { Roster }
 
 pub type Ledger {
@@ -19,7 +19,8 @@ pub type Ledger {
   }
   claim every method except [enroll, retire] { identical(@roster, old @roster) }
   claim every method except [close_next, end_cycle] { identical(@cycle, old @cycle) }
-  // A report is kept until its period closes.
+  // A report is kept until its period closes, and no longer.
+  claim every period, _ in @open { period >= @cycle.end_period }
   claim every method except [submit] {
     every period: Period {
       period < @cycle.end_period or identical(@open.get(period), (old @open).get(period))
@@ -113,10 +114,23 @@ pub fn Ledger.submit(edit self, take report: Report) fails Rejection {
 pub fn Ledger.close_next(edit self, now: Moment) -> ClosedPeriod? {
   spec oldest = (old @cycle).end_period
 
+  claim (result is not none) == (old self).is_due(oldest, now)
+
+  // What it returns is just what it adds to the bill.
   claim if result is some(closed) {
-    closed.period == oldest and @cycle.end_period == oldest + 1
+    closed.period == oldest and @cycle.is_after_adding(old @cycle, closed.outcome)
   } else {
     identical(self, old self)
+  }
+
+  // It settles with the sums of the period's reports, unless there's cause for doubt.
+  claim if result is some(closed) {
+    match closed.outcome {
+      :settled(flows) => (old self).inbox(oldest).adds_up_to(flows)
+        and every doubt: Doubt { not (old self).has_cause(oldest, doubt) }
+      :unverified(doubts) => not doubts.is_empty()
+        and every doubt in doubts { (old self).has_cause(oldest, doubt) }
+    }
   }
 
   // Unless every enrolled meter counted the whole period, it's unverified and no bill changes.
@@ -159,5 +173,24 @@ spec fn Ledger.has_whole_counts(self, period: Period) -> Bool {
     if @roster.has(meter, period) {
       @open.get(period) is some(inbox) and inbox.readings.get(meter) is some(:counted(_))
     }
+  }
+}
+
+spec fn Ledger.is_due(self, period: Period, now: Moment) -> Bool {
+  drained = @cycle.schedule.drained_at(period)
+  has_all_reports = @open.has(period) and every meter: MeterId {
+    if @expects(meter, period) { @inbox(period).readings.has(meter) }
+  }
+
+  now >= drained and (has_all_reports or now >= drained + @max_wait)
+}
+
+spec fn Ledger.has_cause(self, period: Period, doubt: Doubt) -> Bool {
+  inbox = @inbox(period)
+  match doubt {
+    :missing(meter) => @expects(meter, period) and not inbox.readings.has(meter)
+    :reset(meter) => inbox.readings.get(meter) is some(:reset)
+    :conflicting(meter) => inbox.conflicting.has(meter)
+    :inconsistent(flow) => not inbox.is_explained_by_loss(flow)
   }
 }

@@ -68,7 +68,9 @@ internal fn Inbox.reconcile(self, expected: [MeterId]) -> Outcome {
       and every meter in expected { @readings.get(meter) is some(:counted(_)) }
   }
 
-  claim if result is :settled(flows) { @adds_up_to(flows) }
+  claim if result is :settled(flows) {
+    @adds_up_to(flows) and every flow: Flow { @is_explained_by_loss(flow) }
+  }
 
   // Whatever the meters say, nobody is billed for more than they sent.
   claim if result is :settled(flows) {

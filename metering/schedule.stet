@@ -92,16 +92,27 @@ pub fn Schedule.first_whole_period(self, now: Moment) -> Period {
 }
 
 pub fn Schedule.start_of(self, period: Period) -> Moment {
+  claim if @is_in_range(period) { result.micros() == @start_micros(period) }
+
   Moment.epoch() + @period_length * period
 }
 
 // The first moment at which a period can be read.
 pub fn Schedule.drained_at(self, period: Period) -> Moment {
+  claim if @is_in_range(period) {
+    every now: Moment { (now >= result) == @has_drained(period, now) }
+  }
+
   @start_of(period) + @period_length + @max_delay + @max_skew
 }
 
 internal spec fn Schedule.start_micros(self, period: Int) -> Int {
   period * @period_length.micros()
+}
+
+// Whether this period and the next are within a Moment's range, which is 18,000 years from 1970.
+spec fn Schedule.is_in_range(self, period: Period) -> Bool {
+  -(1 << 59) <= @start_micros(period) and @start_micros(period + 2) <= 1 << 59
 }
 
 // Whether the fastest clock in the network may have reached the period.
