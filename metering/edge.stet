@@ -8,8 +8,8 @@ import ./meter { Meter, Unreadable }
 import ./report { MeterId, Report }
 import ./schedule { Period, Schedule, color_of }
 import ./tunnel {
-  Flow, Mark, Refusal, Tunnel, carries, fits_in_tunnel, headroom, ip_size, is_as_admitted,
-  stated_size, unwrap,
+  Flow, Mark, Refusal, Tunnel, carries, fits_in_tunnel, headroom, inner_packet, ip_size,
+  is_as_admitted, is_routed, stated_size, unwrap,
 }
 
 // Colors and counts packets as they come into the network.
@@ -130,6 +130,11 @@ pub fn Exit.deliver(edit self, frame: [u8], now: Moment) -> Delivery fails Refus
   claim if succeeds {
     @meter.tally(result.flow, result.period).bytes
       == (old @meter).tally(result.flow, result.period).bytes + result.packet.size
+  }
+
+  // Whenever it comes, none of the headers that its route added are among those bytes.
+  claim every added: Size {
+    if succeeds and is_routed(frame, added) { result.packet == inner_packet(frame, added) }
   }
 
   unwrapped = unwrap(frame)

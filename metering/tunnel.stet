@@ -108,8 +108,12 @@ internal fn unwrap(frame: [u8]) -> Unwrapped fails Refusal {
   claim terminates
   claim if succeeds { ipv4_header_size <= result.packet.size <= max_packet_size }
   claim if succeeds { result.packet.size == stated_size(result.packet) }
-  claim if is_as_admitted(frame) {
-    succeeds and carries(frame, result.mark) and result.packet == frame[headroom..]
+  claim every added: Size {
+    if is_routed(frame, added) {
+      succeeds
+        and carries(frame[added..], result.mark)
+        and result.packet == inner_packet(frame, added)
+    }
   }
 
   if frame.size < ipv6_header_size { fail :malformed }
@@ -132,11 +136,18 @@ internal fn unwrap(frame: [u8]) -> Unwrapped fails Refusal {
 fn find_mark(frame: [u8]) -> Size fails Refusal {
   require frame.size >= ipv6_header_size
   claim if succeeds { ipv6_header_size <= result <= frame.size - mark_size }
-  claim if has_plain_headers(frame) { succeeds and result == ipv6_header_size }
+  claim every added: Size {
+    if has_mark_after(frame, added) { succeeds and result == ipv6_header_size + added }
+  }
 
   var kind = frame[6], at = ipv6_header_size
   loop {
     decreases frame.size - at
+    invariant every added: Size {
+      if has_mark_after(frame, added) {
+        at <= 40 + added and are_route_headers(kind, frame[at..40 + added])
+      }
+    }
 
     if kind == fragment { fail :fragmented }
     if kind != destination_options and kind != routing and kind != hop_by_hop { fail :unmarked }
@@ -186,4 +197,37 @@ internal spec fn is_as_admitted(frame: [u8]) -> Bool {
   has_plain_headers(frame)
     and fits_in_tunnel(frame[48..])
     and stated_size(frame[48..]) == frame.size - 48
+}
+
+// Any number of whole hop-by-hop, routing or destination headers. Each names the kind of the next,
+// and the last names the mark's.
+pub spec fn are_route_headers(first_kind: u8, headers: [u8]) -> Bool {
+  if headers.size < 8 { return headers.size == 0 and first_kind == 60 }
+  size = 8 + 8 * Int(headers[1])
+  first_kind is 0 | 43 | 60
+    and size <= headers.size
+    and are_route_headers(headers[0], headers[size..])
+}
+
+// An IPv6 header, then `added` bytes of the route's headers, and then the mark.
+spec fn has_mark_after(frame: [u8], added: Size) -> Bool {
+  frame.size >= 48 + added
+    and are_route_headers(frame[6], frame[40..40 + added])
+    and frame[40 + added] is 4 | 41
+    and frame[41 + added] == 0
+    and frame.load_be16(42 + added) == 0x1204
+}
+
+// What lies between the mark and the end that the outer header gives.
+internal spec fn inner_packet(frame: [u8], added: Size) -> [u8] {
+  frame.slice(48 + added, stated_size(frame)) else []
+}
+
+// An admitted frame, once its route has added that many bytes of headers, and maybe padding.
+internal spec fn is_routed(frame: [u8], added: Size) -> Bool {
+  packet = inner_packet(frame, added)
+  has_mark_after(frame, added)
+    and frame[0] >> 4 == 6
+    and fits_in_tunnel(packet)
+    and stated_size(packet) == packet.size
 }

@@ -34,10 +34,17 @@ test "options that routers add are passed over" {
   expect unwrap(frame).packet == ipv4_packet(20)
 }
 
+test "a header that runs past the frame's stated end is refused, whatever the padding holds" {
+  var frame = detoured(wrapped(ipv4_packet(20)), 1)
+  frame.store_be16(4, each(0, 8, 24, 31))
+  expect unwrap(frame) fails :malformed
+}
+
 test "a packet's size leaves out padding, and has to be possible" {
   expect ip_size(ipv4_packet(28) + List.filled(18, u8(0))) == 28
   expect ip_size(ipv4_packet(100)[..99]) fails :malformed
   expect ip_size(ipv6_packet(100)[..99]) fails :malformed
+  expect ip_size(ipv4_packet(20)[..each(0, 19)]) fails :malformed
   expect ip_size(ipv4_packet(19) + [0]) fails :malformed
   expect ip_size(List.filled(60, u8(0x55))) fails :malformed
 }

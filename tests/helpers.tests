@@ -39,6 +39,7 @@ pub fn detoured(frame: [u8], hops: Size) -> List<u8> {
 
   var longer = concat([frame[..40], header, frame[40..]])
   longer[6] = 43
+  longer[7] -= 1  // The hop limit.
   longer.store_be16(4, u16(longer.size - 40))
   longer
 }
