@@ -4,6 +4,7 @@ must only panic explicitly
 
 import cost
 import ./bank { Bank, FlowCount }
+import ./history { Packet }
 import ./meter { Meter, Unreadable }
 import ./report { MeterId, Report }
 import ./schedule { Period, Schedule, color_of }
@@ -15,6 +16,7 @@ import ./tunnel {
 // Colors and counts packets as they come into the network.
 pub type Entry { internal readonly meter: Meter }
   claim every method { @meter.continues(old @meter) }
+  claim every method except [admit] { @meter.history == (old @meter).history }
 
 pub fn Entry.new(number: Int, schedule: Schedule, flow_count: FlowCount, now: Moment) -> Entry {
   claim result.meter.id == :entry(number) and result.meter.schedule == schedule
@@ -48,6 +50,9 @@ pub fn Entry.admit(edit self, edit frame: [u8], flow: Flow, tunnel: Tunnel, now:
   }
 
   claim if succeeds { result == headroom + stated_size(frame[headroom..]) }
+  claim if succeeds {
+    @meter.is_after_counting(old @meter, Packet { flow, period, size: result - headroom })
+  }
 
   claim if succeeds {
     is_as_admitted(frame[..result])
@@ -99,6 +104,7 @@ pub fn Entry.reset(edit self, now: Moment) {
 // needn't be told when a route changes.
 pub type Exit { internal readonly meter: Meter }
   claim every method { @meter.continues(old @meter) }
+  claim every method except [deliver] { @meter.history == (old @meter).history }
 
 // The customer's packet, which is borrowed from the frame that it came in.
 pub data Delivery { flow: Flow, period: Period, packet: [u8] }
@@ -132,9 +138,20 @@ pub fn Exit.deliver(edit self, frame: [u8], now: Moment) -> Delivery fails Refus
       == (old @meter).tally(result.flow, result.period).bytes + result.packet.size
   }
 
+  claim if succeeds {
+    spec packet = Packet { flow: result.flow, period: result.period, size: result.packet.size }
+    @meter.is_after_counting(old @meter, packet)
+  }
+
   // Whenever it comes, none of the headers that its route added are among those bytes.
   claim every added: Size {
     if succeeds and is_routed(frame, added) { result.packet == inner_packet(frame, added) }
+  }
+
+  // Even a late packet isn't put in a period that has drained, or that no clock has reached.
+  claim if succeeds {
+    @meter.schedule.may_have_begun(result.period, now)
+      and not @meter.schedule.has_drained(result.period, now)
   }
 
   unwrapped = unwrap(frame)

@@ -3,7 +3,8 @@
 must only panic explicitly
 
 import ./bank { Bank, FlowCount }
-import ./report { MeterId, Report, Tally }
+import ./history { Packet, traffic_in }
+import ./report { MeterId, Report, Tally, Unit, amount_of }
 import ./schedule { Period, Schedule, color_of }
 import ./tunnel { Flow, Mark, PacketSize, Refusal }
 
@@ -13,7 +14,17 @@ internal type Meter {
   // The meter started or was reset too late to have all the counts of any earlier period.
   pub readonly first_whole_period: Int,
   banks: [Bank; 2],
+  // Every packet that it has counted, even before a reset.
+  pub readonly history: ProofOnly<List<Packet>> = proof_only([]),
 }
+  // Any period that could be reported with figures has counted each of its packets once.
+  claim every flow: Flow, period: Period {
+    if period >= @first_whole_period and period >= @banks[color_of(period)].period {
+      spec tally = @banks[color_of(period)].tally(flow, period)
+      tally.packets == traffic_in(@history, flow, period, :packets)
+        and tally.bytes == traffic_in(@history, flow, period, :bytes)
+    }
+  }
   claim every method { @first_whole_period >= old @first_whole_period }
 
 // Why a meter has no report for a period.
@@ -53,6 +64,7 @@ internal fn Meter.count(edit self, flow: Flow, period: Period, size: PacketSize)
   }
 
   @banks[color_of(period)].count(flow, period, size)
+  @history = proof_only(@history + [Packet { flow, period, size }])
 }
 
 internal fn Meter.prefetch(self, mark: Mark) { @banks[mark.color].prefetch(mark.flow) }
@@ -108,7 +120,7 @@ internal spec fn Meter.has_moved_past(self, period: Period) -> Bool {
 // Entries and exits both claim these of the methods that their callers use.
 
 internal spec fn Meter.is_new(self, flow_count: FlowCount, now: Moment) -> Bool {
-  every flow: Flow, period: Period {
+  @history.is_empty() and every flow: Flow, period: Period {
     @tally(flow, period) == Tally {}
       and @accepts(flow, period) == (flow < flow_count)
       and not @has_moved_past(period)
@@ -116,16 +128,29 @@ internal spec fn Meter.is_new(self, flow_count: FlowCount, now: Moment) -> Bool 
   }
 }
 
+// Counting adds one packet. It spoils no period, and only displaces earlier ones of its color.
+internal spec fn Meter.is_after_counting(self, before: Meter, packet: Packet) -> Bool {
+  before.accepts(packet.flow, packet.period)
+    and @history == before.history + [packet]
+    and @first_whole_period == before.first_whole_period
+    and every flow: Flow, other: Period {
+      spec is_displaced = overwrites(packet.period, other)
+      @has_moved_past(other) == (before.has_moved_past(other) or is_displaced)
+        and @accepts(flow, other) == (before.accepts(flow, other) and not is_displaced)
+    }
+}
+
 internal spec fn Meter.can_report(self, period: Period, now: Moment) -> Bool {
   @schedule.has_drained(period, now) and not @has_moved_past(period)
 }
 
-// A report has exactly the counters' figures, or none if the meter may have missed a packet.
+// A report adds up all of the period's packets, or has no figures if the meter may have missed one.
 internal spec fn Meter.is_reported_by(self, report: Report) -> Bool {
   report.meter == @id and report.schedule == @schedule and match report.reading {
     :reset => report.period < @first_whole_period
-    :counted(tallies) => report.period >= @first_whole_period and every flow: Flow {
+    :counted(tallies) => report.period >= @first_whole_period and every flow: Flow, unit: Unit {
       (tallies.get(flow) else Tally {}) == @tally(flow, report.period)
+        and amount_of(tallies, flow, unit) == traffic_in(@history, flow, report.period, unit)
     }
   }
 }
@@ -153,11 +178,14 @@ internal spec fn Meter.is_after_reset(self, before: Meter, now: Moment) -> Bool 
   }
 }
 
-// It's the same meter as before, and hasn't forgotten a reset.
+// It's the same meter as before, and has neither forgotten a reset nor reopened a period.
 internal spec fn Meter.continues(self, before: Meter) -> Bool {
   @id == before.id
     and @schedule == before.schedule
     and @first_whole_period >= before.first_whole_period
+    and every flow: Flow, period: Period {
+      before.accepts(flow, period) or not @accepts(flow, period)
+    }
 }
 
 spec fn overwrites(period: Period, earlier: Period) -> Bool {

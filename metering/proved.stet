@@ -1,6 +1,7 @@
 // This file is only here for its proof, which is about an entry and an exit together.
 
 import ./edge { Entry, Exit }
+import ./history { Packet }
 import ./schedule { both_ends_agree }
 import ./tunnel {
   Flow, Mark, Tunnel, are_route_headers, carries, fits_in_tunnel, inner_packet, is_as_admitted,
@@ -45,6 +46,7 @@ pub fn carry(
   spec sent = (old frame).slice(48, (old frame).size) else []
   spec period = (old entry).meter.schedule.period_at(entered)
   spec is_admitted = fits_in_tunnel(sent) and (old entry).meter.accepts(flow, period)
+  spec packet = Packet { flow, period, size: stated_size(sent) }
 
   proved require entry.meter.schedule == exit.meter.schedule
   proved require entry.meter.schedule.is_timely(entered, arrived)
@@ -54,8 +56,12 @@ pub fn carry(
   claim succeeds
   claim entry.meter.tally(flow, period).bytes - (old entry).meter.tally(flow, period).bytes
     == exit.meter.tally(flow, period).bytes - (old exit).meter.tally(flow, period).bytes
-  claim exit.meter.tally(flow, period).bytes - (old exit).meter.tally(flow, period).bytes
-    == if is_admitted { stated_size(sent) } else { 0 }
+  claim if is_admitted {
+    entry.meter.history == (old entry).meter.history + [packet]
+      and exit.meter.history == (old exit).meter.history + [packet]
+  } else {
+    identical(entry, old entry) and identical(exit, old exit)
+  }
 
   size = entry.admit(edit frame, flow, tunnel, entered) catch _ { return }
   routed = route.forward(frame[..size])
