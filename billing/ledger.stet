@@ -185,7 +185,7 @@ spec fn Ledger.is_due(self, period: Period, now: Moment) -> Bool {
   now >= drained and (has_all_reports or now >= drained + @max_wait)
 }
 
-spec fn Ledger.has_cause(self, period: Period, doubt: Doubt) -> Bool {
+internal spec fn Ledger.has_cause(self, period: Period, doubt: Doubt) -> Bool {
   inbox = @inbox(period)
   match doubt {
     :missing(meter) => @expects(meter, period) and not inbox.readings.has(meter)

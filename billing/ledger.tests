@@ -42,6 +42,12 @@ test "a period that nobody reported is unverified, and not taken for an idle one
     == :unverified([:missing(:entry(1)), :missing(:exit(1))])
 }
 
+test "a period with no meters enrolled is settled as idle, once the wait is over" {
+  var ledger = Ledger.new(minutes(), [], 0, max_wait: 100s)
+  expect ledger.close_next(at(166) - 1us) is none
+  expect ledger.close_next(at(166))?.outcome == :settled(Map())
+}
+
 test "reports that are sent again aren't billed again, in this cycle or the next" {
   var ledger = new_ledger()
   for period in [0, 1, 0] { ledger.submit_both(period) }

@@ -1,6 +1,6 @@
 // Decides, from one period's readings, whether it's settled and what each flow used.
 
-import ../metering/report { MeterId, Reading, Tally, Unit, amount_of }
+import ../metering/report { MeterId, Reading, Tally, Unit, amount_of, delivered_at, entered_at }
 import ../metering/tunnel { Flow }
 import ./usage { Total, Usage }
 
@@ -168,22 +168,6 @@ internal spec fn usage_of(flows: Map<Flow, Usage>, flow: Flow) -> Usage {
   flows.get(flow) else Usage {}
 }
 
-internal spec fn entered_at(meter: MeterId, reading: Reading, flow: Flow, unit: Unit) -> Int {
-  if meter is :entry(_) and reading is :counted(tallies) {
-    amount_of(tallies, flow, unit)
-  } else {
-    0
-  }
-}
-
-internal spec fn delivered_at(meter: MeterId, reading: Reading, flow: Flow, unit: Unit) -> Int {
-  if meter is :exit(_) and reading is :counted(tallies) {
-    amount_of(tallies, flow, unit)
-  } else {
-    0
-  }
-}
-
 internal spec fn Inbox.entered(self, flow: Flow, unit: Unit) -> Int {
   @readings.entry_list().sum(each => entered_at(each.key, each.value, flow, unit))
 }
@@ -199,9 +183,14 @@ internal spec fn Inbox.adds_up_to(self, flows: Map<Flow, Usage>) -> Bool {
   }
 }
 
-// Either nothing is missing at the exits, or both packets and bytes are.
 internal spec fn Inbox.is_explained_by_loss(self, flow: Flow) -> Bool {
-  packets = @entered(flow, :packets) - @delivered(flow, :packets)
-  bytes = @entered(flow, :bytes) - @delivered(flow, :bytes)
+  is_loss(
+    @entered(flow, :packets) - @delivered(flow, :packets),
+    @entered(flow, :bytes) - @delivered(flow, :bytes),
+  )
+}
+
+// Either nothing is missing at the exits, or both packets and bytes are.
+pub spec fn is_loss(packets: Int, bytes: Int) -> Bool {
   (packets == 0 and bytes == 0) or (packets > 0 and bytes > 0)
 }

@@ -39,3 +39,21 @@ pub spec fn amount_of(tallies: Map<Flow, Tally>, flow: Flow, unit: Unit) -> Int 
     :bytes => tally.bytes
   }
 }
+
+pub spec fn entered_at(meter: MeterId, reading: Reading, flow: Flow, unit: Unit) -> Int {
+  :counted(tallies) = reading else return 0
+  if meter is :entry(_) { amount_of(tallies, flow, unit) } else { 0 }
+}
+
+pub spec fn delivered_at(meter: MeterId, reading: Reading, flow: Flow, unit: Unit) -> Int {
+  :counted(tallies) = reading else return 0
+  if meter is :exit(_) { amount_of(tallies, flow, unit) } else { 0 }
+}
+
+pub spec fn entered_in(reports: [Report], flow: Flow, unit: Unit) -> Int {
+  reports.sum(report => entered_at(report.meter, report.reading, flow, unit))
+}
+
+pub spec fn delivered_in(reports: [Report], flow: Flow, unit: Unit) -> Int {
+  reports.sum(report => delivered_at(report.meter, report.reading, flow, unit))
+}
