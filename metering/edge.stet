@@ -15,6 +15,7 @@ import ./tunnel {
 
 // Colors and counts packets as they come into the network.
 pub type Entry { internal readonly meter: Meter }
+  claim @meter.id is :entry(_)
   claim every method { @meter.continues(old @meter) }
   claim every method except [admit] { @meter.history == (old @meter).history }
 
@@ -103,6 +104,7 @@ pub fn Entry.reset(edit self, now: Moment) {
 // Counts packets by their color as they leave the network. It takes any flow from any entry, so it
 // needn't be told when a route changes.
 pub type Exit { internal readonly meter: Meter }
+  claim @meter.id is :exit(_)
   claim every method { @meter.continues(old @meter) }
   claim every method except [deliver] { @meter.history == (old @meter).history }
 

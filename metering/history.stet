@@ -6,7 +6,7 @@ import ./schedule { Period }
 import ./tunnel { Flow }
 
 // A customer's packet, whose size is the one in its own IP header.
-pub spec data Packet { flow: Flow, period: Period, size: Int }
+pub spec data Packet { flow: Flow, period: Period, size: Int } where size > 0
 
 // How much of a flow's traffic in a period is among these packets.
 pub spec fn traffic_in(packets: [Packet], flow: Flow, period: Period, unit: Unit) -> Int {

@@ -1,8 +1,10 @@
-// This file is only here for its proof, which is about an entry and an exit together.
+// This file is only here for its proofs, which are about entries and exits together.
 
 import ./edge { Entry, Exit }
-import ./history { Packet }
-import ./schedule { both_ends_agree }
+import ./history { Packet, traffic_in }
+import ./meter { Meter }
+import ./report { MeterId, Report, Unit, delivered_in, entered_in }
+import ./schedule { Period, Schedule, both_ends_agree }
 import ./tunnel {
   Flow, Mark, Tunnel, are_route_headers, carries, fits_in_tunnel, inner_packet, is_as_admitted,
   is_routed, stated_size,
@@ -68,4 +70,129 @@ pub fn carry(
   proof both_ends_agree(entry.meter.schedule, entered, arrived)
   delivery = exit.deliver(routed, arrived)
   prove delivery.flow == flow and delivery.period == period
+}
+
+// All of a network's meters.
+pub type Meters { entries: List<Entry>, exits: List<Exit> }
+
+// If a period is whole and readable on every meter, their reports add up to all of its packets.
+pub fn Meters.read_all(
+  edit self,
+  schedule: ProofOnly<Schedule>,
+  period: Period,
+  now: Moment,
+) -> List<Report> {
+  proved require @are_ready(schedule, period, now)
+
+  claim succeeds and are_whole(result, (old self).ids(), schedule, period)
+  claim succeeds and every flow: Flow, unit: Unit {
+    entered_in(result, flow, unit) == traffic_in((old self).admitted(), flow, period, unit)
+      and delivered_in(result, flow, unit) == traffic_in((old self).delivered(), flow, period, unit)
+  }
+
+  read_entries(edit @entries, schedule, period, now)
+    + read_exits(edit @exits, schedule, period, now)
+}
+
+fn read_entries(
+  edit entries: [Entry],
+  schedule: ProofOnly<Schedule>,
+  period: Period,
+  now: Moment,
+) -> List<Report> {
+  proved require every entry in entries { is_ready(entry.meter, schedule, period, now) }
+
+  claim succeeds and are_entry_reports(result, old entries, schedule, period)
+
+  var reports = List<Report>()
+  for at in 0..entries.size {
+    invariant every later in at..entries.size { identical(entries[later], (old entries)[later]) }
+    invariant are_entry_reports(reports, (old entries)[..at], schedule, period)
+
+    reports.push(entries[at].report(period, now))
+  }
+
+  reports
+}
+
+spec fn are_entry_reports(
+  reports: [Report],
+  entries: [Entry],
+  schedule: Schedule,
+  period: Period,
+) -> Bool {
+  are_whole(reports, entries.map(entry => entry.meter.id), schedule, period)
+    and every flow: Flow, unit: Unit {
+      entered_in(reports, flow, unit) == traffic_in(admitted_by(entries), flow, period, unit)
+        and delivered_in(reports, flow, unit) == 0
+    }
+}
+
+spec fn admitted_by(entries: [Entry]) -> [Packet] { entries.flat_map(entry => entry.meter.history) }
+
+fn read_exits(
+  edit exits: [Exit],
+  schedule: ProofOnly<Schedule>,
+  period: Period,
+  now: Moment,
+) -> List<Report> {
+  proved require every exit in exits { is_ready(exit.meter, schedule, period, now) }
+
+  claim succeeds and are_exit_reports(result, old exits, schedule, period)
+
+  var reports = List<Report>()
+  for at in 0..exits.size {
+    invariant every later in at..exits.size { identical(exits[later], (old exits)[later]) }
+    invariant are_exit_reports(reports, (old exits)[..at], schedule, period)
+
+    reports.push(exits[at].report(period, now))
+  }
+
+  reports
+}
+
+spec fn are_exit_reports(
+  reports: [Report],
+  exits: [Exit],
+  schedule: Schedule,
+  period: Period,
+) -> Bool {
+  are_whole(reports, exits.map(exit => exit.meter.id), schedule, period)
+    and every flow: Flow, unit: Unit {
+      delivered_in(reports, flow, unit) == traffic_in(delivered_by(exits), flow, period, unit)
+        and entered_in(reports, flow, unit) == 0
+    }
+}
+
+spec fn delivered_by(exits: [Exit]) -> [Packet] { exits.flat_map(exit => exit.meter.history) }
+
+pub spec fn Meters.ids(self) -> [MeterId] {
+  @entries.map(entry => entry.meter.id) + @exits.map(exit => exit.meter.id)
+}
+
+pub spec fn Meters.admitted(self) -> [Packet] { admitted_by(@entries) }
+
+pub spec fn Meters.delivered(self) -> [Packet] { delivered_by(@exits) }
+
+pub spec fn Meters.are_ready(self, schedule: Schedule, period: Period, now: Moment) -> Bool {
+  @entries.all(entry => is_ready(entry.meter, schedule, period, now))
+    and @exits.all(exit => is_ready(exit.meter, schedule, period, now))
+}
+
+spec fn is_ready(meter: Meter, schedule: Schedule, period: Period, now: Moment) -> Bool {
+  meter.schedule == schedule
+    and meter.can_report(period, now)
+    and period >= meter.first_whole_period
+}
+
+// There's one report for each of these meters, and it has figures for the period.
+spec fn are_whole(
+  reports: [Report],
+  meters: [MeterId],
+  schedule: Schedule,
+  period: Period,
+) -> Bool {
+  reports.map(report => report.meter) == meters and every report in reports {
+    report.schedule == schedule and report.period == period and report.reading is :counted(_)
+  }
 }

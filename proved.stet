@@ -1,0 +1,93 @@
+// This file is only here for its proof, which joins the meters to the bill. It's the main rule:
+// what entered is what was delivered plus what the network dropped.
+
+import ./billing/ledger { Ledger }
+import ./billing/proved as billing { awaits, settle, total_delivered, total_entered }
+import ./billing/reconcile { is_loss }
+import ./metering/history { Packet, traffic_in }
+import ./metering/proved as metering { Meters }
+import ./metering/report { Unit }
+import ./metering/schedule { Period }
+import ./metering/tunnel { Flow }
+
+// Reads every meter, and closes the oldest open period. The meters may have counted, reported and
+// been reset any number of times before, as long as this period is whole on each of them.
+pub fn bill(
+  edit meters: Meters,
+  edit ledger: Ledger,
+  dropped: ProofOnly<List<Packet>>,
+  now: Moment,
+) {
+  spec before = (old ledger).cycle
+  spec period = before.end_period
+  spec admitted = (old meters).admitted()
+  spec delivered = (old meters).delivered()
+
+  proved require meters.are_ready(before.schedule, period, now) and awaits(ledger, meters.ids())
+  proved require now >= before.schedule.drained_at(period)
+
+  // The network neither copies a packet nor makes one up. `carry` shows that an exit counts a
+  // timely packet as the same Packet that its entry did.
+  proved require is_permutation(in_period(admitted, period), in_period(delivered, period) + dropped)
+
+  claim succeeds
+  claim ledger.cycle.end_period == period + 1 and ledger.cycle.unverified == before.unverified
+  claim every flow: Flow, unit: Unit {
+    spec entered = total_entered(ledger.cycle, flow, unit) - total_entered(before, flow, unit)
+    spec billed = total_delivered(ledger.cycle, flow, unit) - total_delivered(before, flow, unit)
+    entered == traffic_in(admitted, flow, period, unit)
+      and billed == traffic_in(delivered, flow, period, unit)
+      and entered == billed + traffic_in(dropped, flow, period, unit)
+  }
+
+  prove every flow: Flow, unit: Unit {
+    traffic_in(admitted, flow, period, unit)
+      == traffic_in(delivered, flow, period, unit) + traffic_in(dropped, flow, period, unit)
+  } by {
+    traffic_is_conserved(admitted, delivered, dropped, flow, period, unit)
+  }
+
+  prove every flow: Flow {
+    is_loss(traffic_in(dropped, flow, period, :packets), traffic_in(dropped, flow, period, :bytes))
+  } by {
+    drops_are_a_loss(dropped, flow, period)
+  }
+
+  reports = meters.read_all(proof_only(before.schedule), ledger.cycle.end_period, now)
+  settle(edit ledger, reports, now)
+}
+
+spec fn in_period(packets: [Packet], period: Period) -> [Packet] {
+  packets.filter(packet => packet.period == period)
+}
+
+proof fn traffic_is_conserved(
+  admitted: [Packet],
+  delivered: [Packet],
+  dropped: [Packet],
+  flow: Flow,
+  period: Period,
+  unit: Unit,
+) {
+  require is_permutation(in_period(admitted, period), in_period(delivered, period) + dropped)
+
+  claim traffic_in(admitted, flow, period, unit)
+    == traffic_in(delivered, flow, period, unit) + traffic_in(dropped, flow, period, unit)
+
+  other_periods_add_nothing(admitted, flow, period, unit)
+  other_periods_add_nothing(delivered, flow, period, unit)
+  prove traffic_in(in_period(admitted, period), flow, period, unit)
+    == traffic_in(in_period(delivered, period) + dropped, flow, period, unit)
+}
+
+proof fn other_periods_add_nothing(packets: [Packet], flow: Flow, period: Period, unit: Unit) {
+  claim traffic_in(in_period(packets, period), flow, period, unit)
+    == traffic_in(packets, flow, period, unit)
+}
+
+proof fn drops_are_a_loss(dropped: [Packet], flow: Flow, period: Period) {
+  claim is_loss(
+    traffic_in(dropped, flow, period, :packets),
+    traffic_in(dropped, flow, period, :bytes),
+  )
+}
