@@ -96,6 +96,14 @@ test "a reset or a restart spoils the next period once the fastest clock may hav
   expect exit.report(1, at(126)).reading == reading
 }
 
+test "a period that's read again after a reset has no figures" {
+  var entry = new_entry()
+  _ = entry.send(100, at(30))
+  expect entry.report(0, at(66)).reading == counted(1, 100)
+  entry.reset(at(67))
+  expect entry.report(0, at(68)).reading == :reset
+}
+
 test "a reset that also sends the clock back is still reported" {
   var entry = new_entry()
   _ = entry.send(100, at(600))

@@ -1,7 +1,7 @@
 // Runs the package in a simulated network that knows the fate of every packet, and compares the
 // ledger with that. Periods are only microseconds long, so that packets often land on their edges.
 
-import delivered { Entry, Exit, Flow, Ledger, Outcome, Report, Schedule, Total, Usage }
+import delivered { Cycle, Entry, Exit, Flow, Ledger, Outcome, Report, Schedule, Total, Usage }
 import random
 import ./helpers { backbone, detoured, ipv4_packet, ipv6_packet, with_headroom }
 
@@ -32,9 +32,10 @@ type Network {
   trips: List<Trip> = [],
   mail: List<(Int, Report)> = [],
   outcomes: List<Outcome> = [],
+  cycles: List<Cycle> = [],
   // What really happened in each period, and the periods that lost a counter or a report.
   truth: Map<Int, Map<Flow, Usage>> = Map(),
-  dropped_bytes: Map<(Int, Flow), Int> = Map(),
+  dropped: Map<(Int, Flow), Total> = Map(),
   spoiled: Set<Int> = Set(),
 }
 
@@ -50,6 +51,7 @@ fn run(timing: Timing, seed: u64, excess_delay: Int = 0) -> Network {
   ledger = Ledger.new(schedule, meters, 0, max_wait: 4 * length * 1us)
   var network = Network { timing, schedule, excess_delay, rng: random.new(seed), routers, ledger }
   for _ in 0..(period_count + 5) * length { network.step() }
+  network.cycles.push(network.ledger.end_cycle())
   expect network.outcomes.size >= period_count
   network
 }
@@ -113,7 +115,7 @@ fn Network.send_packet(edit self) {
   record(edit @truth.get_or_insert(period, Map()).get_or_insert(flow, Usage {}).entered, size)
 
   if @rng.chance(0.2) {
-    @dropped_bytes.get_or_insert((period, flow), 0) += size
+    record(edit @dropped.get_or_insert((period, flow), Total {}), size)
     return
   }
 
@@ -152,15 +154,25 @@ fn Network.update_ledger(edit self) {
 
   tick = @tick
   @mail.retain(((arrives, _)) => arrives > tick)
+
+  // A cycle may end at any time, even while reports are waiting.
+  if @rng.below(8 * @timing.period_length()) == 0 { @cycles.push(@ledger.end_cycle()) }
   while @ledger.close_next(moment(tick)) is some(closed) {
     expect closed.period == @outcomes.size
     @outcomes.push(closed.outcome)
   }
 }
 
-fn Network.bytes_delivered(self, flow: Flow, period: Int) -> i128 {
-  flows = @truth.get(period) else return 0
-  flows.get(flow)?.delivered.bytes else 0
+fn Network.true_usage(self, flow: Flow, periods: [Int]) -> Usage {
+  usages = periods.map(period => (@truth.get(period) else Map()).get(flow) else Usage {})
+  Usage {
+    entered: sum_of(usages.map(usage => usage.entered)),
+    delivered: sum_of(usages.map(usage => usage.delivered)),
+  }
+}
+
+fn sum_of(totals: [Total]) -> Total {
+  Total { packets: totals.sum(total => total.packets), bytes: totals.sum(total => total.bytes) }
 }
 
 test "a period is exact, unless it lost a counter or a report" (timing: Timing, seed: u64) {
@@ -170,7 +182,7 @@ test "a period is exact, unless it lost a counter or a report" (timing: Timing, 
     :settled(flows) = outcome else continue
     expect flows == (network.truth.get(period) else Map())
     for flow, usage in flows {
-      expect usage.lost().bytes == (network.dropped_bytes.get((period, flow)) else 0)
+      expect usage.lost() == (network.dropped.get((period, flow)) else Total {})
     }
   }
 }
@@ -178,13 +190,22 @@ test "a period is exact, unless it lost a counter or a report" (timing: Timing, 
 test "a statement bills just what was delivered in unspoiled periods" (timing: Timing, seed: u64) {
   network = run(timing, seed)
   periods = List.filled_by(network.outcomes.size, period => Int(period))
-  whole = periods.filter(period => not network.spoiled.has(period))
-  for flow in 0..flow_count {
-    statement = network.ledger.cycle.statement(flow)
-    expect statement.usage.delivered.bytes
-      == whole.sum(period => network.bytes_delivered(flow, period))
-    expect periods.all(period => statement.unverified.has(period) == network.spoiled.has(period))
+  var next_period = 0
+  for cycle in network.cycles {
+    expect cycle.first_period == next_period
+    next_period = cycle.end_period
+
+    covered = periods[cycle.first_period..cycle.end_period]
+    whole = covered.filter(period => not network.spoiled.has(period))
+    spoiled = covered.filter(period => network.spoiled.has(period))
+    for flow in 0..flow_count {
+      statement = cycle.statement(flow)
+      expect statement.usage == network.true_usage(flow, whole)
+      expect statement.unverified.map(period => Int(period)) == spoiled
+    }
   }
+
+  expect next_period == periods.size
 }
 
 test "delays past the bound never bill more than was delivered" (
@@ -194,13 +215,14 @@ test "delays past the bound never bill more than was delivered" (
 ) {
   network = run(timing, seed, excess_delay: 1 + Int(excess) % (3 * timing.period_length()))
   for flow in 0..flow_count {
-    expect network.ledger.cycle.statement(flow).usage.delivered.bytes
-      <= network.truth.keys().sum(period => network.bytes_delivered(flow, period))
+    expect network.cycles.sum(cycle => cycle.statement(flow).usage.delivered.bytes)
+      <= network.true_usage(flow, network.truth.keys()).delivered.bytes
   }
 }
 
-test "the simulated network has losses, and both kinds of period" {
+test "the simulated network has losses, several cycles, and both kinds of period" {
   network = run(Timing { max_delay: 5, max_skew: 2, slack: 0 }, 1)
   expect network.outcomes.count(outcome => outcome is :settled(_)) >= 15
-  expect not network.spoiled.is_empty() and not network.dropped_bytes.is_empty()
+  expect not network.spoiled.is_empty() and not network.dropped.is_empty()
+  expect network.cycles.size > 1
 }
