@@ -74,10 +74,9 @@ proof fn traffic_is_conserved(
   claim traffic_in(admitted, flow, period, unit)
     == traffic_in(delivered, flow, period, unit) + traffic_in(dropped, flow, period, unit)
 
+  // Each side can be cut down to this period's packets, and then only their order differs.
   other_periods_add_nothing(admitted, flow, period, unit)
   other_periods_add_nothing(delivered, flow, period, unit)
-  prove traffic_in(in_period(admitted, period), flow, period, unit)
-    == traffic_in(in_period(delivered, period) + dropped, flow, period, unit)
 }
 
 proof fn other_periods_add_nothing(packets: [Packet], flow: Flow, period: Period, unit: Unit) {

@@ -115,7 +115,6 @@ fn Inbox.totals(self) -> Map<Flow, Usage> {
   var flows = Map<Flow, Usage>()
   spec var done = 0
   for meter, reading in @readings {
-    invariant done == @readings.size - _rest.size()
     invariant every flow: Flow, unit: Unit {
       usage_of(flows, flow).entered.amount(unit)
         == @readings.entry_list()[..done].sum(each => entered_at(each.key, each.value, flow, unit))

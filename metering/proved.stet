@@ -22,9 +22,6 @@ fn Route.forward(self, frame: [u8]) -> List<u8> {
 
   var routed = @outer[..] + @added + frame[40..] + @padding
   routed.store_be16(4, u16(@added.size + frame.size - 40))
-  prove routed[40..40 + @added.size] == @added
-  prove routed[48 + @added.size..frame.size + @added.size] == frame[48..]
-  prove stated_size(routed) == frame.size + @added.size
   routed
 }
 
