@@ -27,7 +27,11 @@ internal type Inbox {
   pub readonly conflicting: Set<MeterId> = Set(),
 }
 
-internal fn Inbox.new() -> Inbox { Inbox {} }
+internal fn Inbox.new() -> Inbox {
+  claim result.readings.is_empty() and result.conflicting.is_empty()
+
+  Inbox {}
+}
 
 internal fn Inbox.add(edit self, meter: MeterId, take reading: Reading) {
   claim @is_after_adding(old self, meter, old reading)

@@ -26,7 +26,11 @@ pub fn Entry.new(number: Int, schedule: Schedule, flow_count: FlowCount, now: Mo
   Entry { meter: Meter.new(:entry(number), schedule, flow_count, now) }
 }
 
-pub fn Entry.id(self) -> MeterId { @meter.id }
+pub fn Entry.id(self) -> MeterId {
+  claim result == @meter.id
+
+  @meter.id
+}
 
 // Counts the IP packet at frame[headroom..], and writes the tunnel's headers in front of it.
 // Returns how many of the frame's bytes to send.
@@ -118,7 +122,11 @@ pub fn Exit.new(number: Int, schedule: Schedule, flow_count: FlowCount, now: Mom
   Exit { meter: Meter.new(:exit(number), schedule, flow_count, now) }
 }
 
-pub fn Exit.id(self) -> MeterId { @meter.id }
+pub fn Exit.id(self) -> MeterId {
+  claim result == @meter.id
+
+  @meter.id
+}
 
 // Takes the customer's packet out of its tunnel, and counts it.
 pub fn Exit.deliver(edit self, frame: [u8], now: Moment) -> Delivery fails Refusal {
@@ -145,9 +153,12 @@ pub fn Exit.deliver(edit self, frame: [u8], now: Moment) -> Delivery fails Refus
     @meter.is_after_counting(old @meter, packet)
   }
 
-  // Whenever it comes, none of the headers that its route added are among those bytes.
+  // Whenever it comes, it's counted under its own flow, without the headers that its route added.
   claim every added: Size {
-    if succeeds and is_routed(frame, added) { result.packet == inner_packet(frame, added) }
+    if succeeds and is_routed(frame, added) {
+      result.packet == inner_packet(frame, added)
+        and carries(frame[added..], Mark { flow: result.flow, color: color_of(result.period) })
+    }
   }
 
   // Even a late packet isn't put in a period that has drained, or that no clock has reached.

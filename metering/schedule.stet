@@ -13,7 +13,11 @@ internal const before_all_periods = -(1 << 61)
 // The bit that a packet carries in place of its period's number.
 internal type Color = Int where 0 <= it <= 1
 
-internal fn color_of(period: Period) -> Color { period.floor_mod(2) }
+internal fn color_of(period: Period) -> Color {
+  claim (result == 0) == (period % 2 == 0)
+
+  period.floor_mod(2)
+}
 
 // The timing that every meter in a network, and its ledger, must share.
 pub type Schedule {
