@@ -20,6 +20,8 @@ SPEC.md leaves these open. Each says what the package does until the owner decid
 5. A color is read only after its stragglers have drained.
 6. Nobody pays twice, however often a report is sent.
 7. Counting a packet takes one lookup, and leaves no record of the packet.
+8. A period is unverified only for cause. A report that the ledger took is kept until its period
+   closes, even if a cycle ends first.
 
 ## Other rules
 - A billed byte is one of the customer's IP packet, including its own header but no link padding.
@@ -27,10 +29,12 @@ SPEC.md leaves these open. Each says what the package does until the owner decid
 - An exit refuses a fragment of a tunnel's packet. Fragments that a customer sends count as packets.
 - A packet that's so late that its color is in use again is counted in that later period.
 - A new meter is treated as one that was just reset, since it may have restarted.
-- A reset spoils every unread period that has begun by any meter's clock.
+- A reset spoils every period that has begun by any meter's clock, or that the meter has reached. A
+  report that was made before it still stands, but reading that period again gives one that differs.
 - A meter never goes back to an earlier period of a color. If its clock leaps ahead and returns, it
   refuses packets as late until the clock catches up, or it's replaced by a new meter.
 - A period is also unverified if one meter's reports for it differ, or if loss can't explain some
   flow's counts, as when more was delivered than entered.
+- A period with no meters enrolled and no reports is settled as idle, once `max_wait` is over.
 - A closed period is never reopened, even if its missing report turns up.
 - A statement counts a packet in the period that it entered in.

@@ -75,6 +75,8 @@ Your side of the bargain:
 - Read each meter once a period has drained, and before its color is used again. Above, that's from
   6 to 59 seconds after the period ends.
 - Enroll every meter that carries traffic. Bytes that leave by any other exit look lost.
+- Set a router's clock before you make its meter. A new meter knows which periods it missed only by
+  the time that it's given.
 - Let only your own tunnels' frames reach an exit, and don't duplicate them. With no per-packet
   records, a duplicate can hide a loss.
 
@@ -91,28 +93,63 @@ million packets to random flows. On one core of a shared x86-64 machine, it gave
 
 ## What's proved
 
-- Both ends count the size that the customer's own IP header gives, and so no tunnel overhead. A
-  refused packet changes no counter, and counting never allocates.
+These are proved of the calls in the table above, and every figure is proved in both bytes and
+packets. `stet prove --list-claims` prints the claims.
+
+**The main rule,** in proved.stet, is for any number of entries and exits. Suppose that no meter
+missed part of a period, that each packet which an exit counted in it is one that an entry counted
+in it, and that none was duplicated. Read every meter in time, and submit the reports. The period
+then settles, each flow is billed for just what the exits delivered, and what entered is that plus
+what the network dropped.
+
+**Packets**
 - An entry admits every well-formed packet that fits, if it has a counter for the flow and hasn't
-  read or moved past the period. If that packet reaches such an exit unchanged, and within the
-  stated delay and skew, it's delivered, and both ends count the same bytes in the same period.
-- An exit doesn't report a period while such a packet could still arrive. A report's figures are
-  exactly its counters, and a period that lost a count to `reset` is never reported with figures.
-- In a settled period, a flow's bytes entered and delivered are the sums of the entries' and the
-  exits' readings. Bytes lost are the difference, and are never negative.
-- If an enrolled meter's reading is missing or says that it was reset, the period closes as
-  unverified, and no flow's total changes.
-- Periods close once each, in order, and a report for a closed one is rejected.
+  read or moved past the period. If that packet reaches such an exit within the stated delay and
+  skew, it's delivered, and both ends count it under the same flow and period.
+- Both ends count the size that the customer's own IP header gives, and so no tunnel overhead.
+- Those hold even if the route rewrites the outer IPv6 header, pads the frame, or adds any number of
+  hop-by-hop, routing or destination headers before the mark.
+- A packet makes at most one call to the counters, and that call has no loop. Counting never
+  allocates, and only the frame's headers add to its work. A refused packet changes nothing.
+
+**Reports**
+- A meter reports a period just when it has drained and its color hasn't been used again, so never
+  while a timely packet could still arrive. After that, it counts nothing more in that period.
+- A report adds up every packet that its meter counted in the period, whatever calls came before.
+  If a reset or a restart may have cost it one, it has no figures. Nothing else takes them away.
+
+**The ledger**
+- It takes a report just when it's on the ledger's schedule, for an open period and from an enrolled
+  meter. It files it under that meter and period, and keeps it until the period closes, even if a
+  cycle ends. A repeat changes nothing.
+- Periods close once each, in order, when they have drained and their reports are in or the wait is
+  over.
+- A period is unverified just when a report is missing or says that its meter was reset, one meter's
+  reports differ, or loss can't explain a flow's counts. Each reason that's given is true, and no
+  flow's total changes.
+- Otherwise the bill grows by just the sums of the reports. What's lost is the difference between
+  the entries' and the exits' sums, and is never negative. A statement's fields hold those totals.
+
+**Where the proofs stop**
+- They take the times that you pass, and your side of the bargain, on trust.
+- The main rule's proof reads the meters at one moment, and submits each report once. Any other
+  order of calls is covered one call at a time, by the rules for reports and the ledger.
+- The limits on work go by Stet's model of steps, which counts loops and copies, and not single
+  reads of memory. The times under Speed are measured by hand.
+- When a period starts and can close is only proved within 18,000 years of 1970.
 
 ## What's only tested
 
-- That these add up: over many meters and periods, a statement's figures are what the network really
-  delivered and dropped. tests/network.tests compares them with a record of every packet, under
-  reordering, route changes, skewed clocks, resets, restarts, and lost or repeated reports.
+- Whole runs of many periods and cycles, with every kind of call mixed. tests/network.tests compares
+  their statements with a record of every packet, under reordering, route changes, skewed clocks,
+  resets, restarts, and lost or repeated reports.
 - That if delays break the bound, a flow is still never billed more, in all, than it received.
-- That headers added along a route are skipped, and that a mark inside a customer's packet is ignored.
-- That the ledger files each report under its meter and period, when it stops waiting, and that
-  reports which differ make a period unverified.
+- That a damaged frame is refused, or one whose only mark is inside a customer's packet, and which
+  reason a call gives when it fails.
+- The outer header's addresses, a report's encoding as bytes, and a statement's text.
+- That the example above runs in a project of its own.
 
-Overflow of a counter (64 bits) or a total (128 bits) is checked at run time, and panics, as does a
-negative `max_wait`, or a `flow` argument that doesn't fit in 20 bits.
+## What's checked at run time
+
+Overflow of a counter (64 bits) or a total (128 bits) panics, as does a negative `max_wait`, or a
+flow, a flow count or a period that's outside its type's range.
