@@ -109,8 +109,8 @@ what the network dropped.
 - Both ends count the size that the customer's own IP header gives, and so no tunnel overhead.
 - Those hold even if the route rewrites the outer IPv6 header, pads the frame, or adds any number of
   hop-by-hop, routing or destination headers before the mark.
-- A packet makes at most one call to the counters, and that call has no loop. Counting never
-  allocates, and only the frame's headers add to its work. A refused packet changes nothing.
+- Counting a packet makes at most one call to update a counter, and never allocates. A refused
+  packet changes nothing.
 
 **Reports**
 - A meter reports a period just when it has drained and its color hasn't been used again, so never
@@ -134,8 +134,6 @@ what the network dropped.
 - They take the times that you pass, and your side of the bargain, on trust.
 - The main rule's proof reads the meters at one moment, and submits each report once. Any other
   order of calls is covered one call at a time, by the rules for reports and the ledger.
-- The limits on work go by Stet's model of steps, which counts loops and copies, and not single
-  reads of memory. The times under Speed are measured by hand.
 - When a period starts and can close is only proved within 18,000 years of 1970.
 
 ## What's only tested
@@ -143,6 +141,9 @@ what the network dropped.
 - Whole runs of many periods and cycles, with every kind of call mixed. tests/network.tests compares
   their statements with a record of every packet, under reordering, route changes, skewed clocks,
   resets, restarts, and lost or repeated reports.
+- That updating a counter is one lookup. A test counts packets for the most flows that a meter can
+  have, under a limit on CPU time that a scan of the counters can't meet. It would miss a few extra
+  reads. The times under Speed are measured by hand.
 - That if delays break the bound, a flow is still never billed more, in all, than it received.
 - That a damaged frame is refused, or one whose only mark is inside a customer's packet, and which
   reason a call gives when it fails.

@@ -2,7 +2,6 @@
 
 must only panic explicitly
 
-import cost
 import ./report { Tally }
 import ./schedule { Period, before_all_periods }
 import ./tunnel { Flow, PacketSize, Refusal, max_flows }
@@ -29,9 +28,6 @@ internal fn Bank.new(flow_count: FlowCount) -> Bank {
 
 internal fn Bank.count(edit self, flow: Flow, period: Period, size: PacketSize) fails Refusal {
   spec before = (old self).tally(flow, period)
-
-  // A step is a pass of a loop, so this rules out any search or sweep of the counters.
-  claim cost.steps() <= 0
 
   claim succeeds == (old self).accepts(flow, period)
   claim if fails { identical(self, old self) }

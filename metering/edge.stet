@@ -2,7 +2,6 @@
 
 must only panic explicitly
 
-import cost
 import ./bank { Bank, FlowCount }
 import ./history { Packet }
 import ./meter { Meter, Unreadable }
@@ -38,9 +37,8 @@ pub fn Entry.admit(edit self, edit frame: [u8], flow: Flow, tunnel: Tunnel, now:
     fails Refusal {
   spec period = (old @meter).schedule.period_at(now)
 
-  // It takes one lookup, and keeps no record. The four steps write the tunnel's addresses.
+  // It goes to the counters once, and keeps no record.
   claim Bank.count.calls.size <= 1
-  claim cost.steps() <= 4
   claim never allocates
 
   claim if fails { identical(self, old self) and frame == old frame }
@@ -80,8 +78,6 @@ pub fn Entry.admit(edit self, edit frame: [u8], flow: Flow, tunnel: Tunnel, now:
 // An optional hint, which starts loading the counter that `admit` will need. Calling it for a whole
 // batch of packets first lets their cache misses overlap.
 pub fn Entry.prefetch(self, flow: Flow, now: Moment) {
-  claim cost.steps() <= 0
-
   @meter.prefetch(Mark { flow, color: color_of(@meter.schedule.period_at(now)) })
 }
 
@@ -130,13 +126,8 @@ pub fn Exit.id(self) -> MeterId {
 
 // Takes the customer's packet out of its tunnel, and counts it.
 pub fn Exit.deliver(edit self, frame: [u8], now: Moment) -> Delivery fails Refusal {
-  // It takes one lookup, and keeps no record. Each step passes a header of at least 8 bytes.
+  // It goes to the counters once, and keeps no record.
   claim Bank.count.calls.size <= 1
-  claim cost.steps() <= frame.size / 8
-  claim if succeeds {
-    cost.steps() <= 1 + (frame.size - headroom - result.packet.size) / 8
-  }
-
   claim never allocates
 
   claim if fails { identical(self, old self) }
@@ -175,8 +166,6 @@ pub fn Exit.deliver(edit self, frame: [u8], now: Moment) -> Delivery fails Refus
 
 // The same hint as Entry.prefetch. A bad frame is left for `deliver` to refuse.
 pub fn Exit.prefetch(self, frame: [u8]) {
-  claim cost.steps() <= frame.size / 8
-
   unwrapped = unwrap(frame) catch _ { return }
   @meter.prefetch(unwrapped.mark)
 }

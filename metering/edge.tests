@@ -1,5 +1,7 @@
+import tasks
 import ../tests/helpers { at, backbone, counted, detoured, ipv4_packet, minutes, with_headroom }
 import ./report { Reading }
+import ./tunnel { max_flows }
 
 fn new_entry() -> Entry { Entry.new(1, minutes(), flow_count: 8, now: at(-30)) }
 
@@ -118,4 +120,24 @@ test "a prefetch takes anything, and counts nothing" (flow: Flow, noise: List<u8
   exit.prefetch(entry.send(100, at(1)))
   expect entry.report(0, at(66)).reading == counted(1, 100)
   expect exit.report(0, at(66)).reading == :counted(Map())
+}
+
+// These are 40,000 lookups. Searching or sweeping the counters, for each packet or for each new
+// period, would be 500,000 times the work, so the limit has plenty of room on both sides.
+test "a packet's cost doesn't grow with the number of flows" {
+  gap = each(1us, 60s)
+  tasks.isolated(limits: tasks.Limits { cpu: :total(2s) }, () => {
+    var entry = Entry.new(1, minutes(), max_flows, at(-30))
+    var exit = Exit.new(1, minutes(), max_flows, at(-30))
+    var frame = with_headroom(ipv4_packet(20))
+    tunnel = backbone()
+    for i in 0..20_000 {
+      flow = max_flows / 2 + i
+      now = at(0) + gap * i
+      entry.prefetch(flow, now)
+      _ = entry.admit(edit frame, flow, tunnel, now)
+      exit.prefetch(frame)
+      expect exit.deliver(frame, now).flow == flow
+    }
+  })
 }
