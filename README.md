@@ -116,7 +116,7 @@ what the network dropped.
 - A meter reports a period just when it has drained and its color hasn't been used again, so never
   while a timely packet could still arrive. After that, it counts nothing more in that period.
 - A report adds up every packet that its meter counted in the period, whatever calls came before.
-  If a reset or a restart may have cost it one, it has no figures. Nothing else takes them away.
+  But if the meter started or was reset once the period may have begun, it has no figures.
 
 **The ledger**
 - It takes a report just when it's on the ledger's schedule, for an open period and from an enrolled
@@ -132,8 +132,9 @@ what the network dropped.
 
 **Where the proofs stop**
 - They take the times that you pass, and your side of the bargain, on trust.
-- The main rule's proof reads the meters at one moment, and submits each report once. Any other
-  order of calls is covered one call at a time, by the rules for reports and the ledger.
+- The main rule's proof is about the oldest open period. It reads the meters at one moment, and
+  submits each report once. Any other order of calls is covered one call at a time, by the rules for
+  reports and the ledger.
 - When a period starts and can close is only proved within 18,000 years of 1970.
 
 ## What's only tested
@@ -147,7 +148,8 @@ what the network dropped.
 - That if delays break the bound, a flow is still never billed more, in all, than it received.
 - That a damaged frame is refused, or one whose only mark is inside a customer's packet, and which
   reason a call gives when it fails.
-- The outer header's addresses, a report's encoding as bytes, and a statement's text.
+- Which schedules are accepted, the outer header's addresses, a report's encoding as bytes, and a
+  statement's text.
 - That the example above runs in a project of its own.
 
 ## What's checked at run time
