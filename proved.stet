@@ -3,8 +3,7 @@
 
 import ./billing/ledger { Ledger }
 import ./billing/proved as billing { awaits, settle, total_delivered, total_entered }
-import ./billing/reconcile { is_loss }
-import ./metering/history { Packet, traffic_in }
+import ./metering/history { Packet, are_whole_packets, traffic_in }
 import ./metering/proved as metering { Meters }
 import ./metering/report { Unit }
 import ./metering/schedule { Period }
@@ -48,9 +47,10 @@ pub fn bill(
   }
 
   prove every flow: Flow {
-    is_loss(traffic_in(dropped, flow, period, :packets), traffic_in(dropped, flow, period, :bytes))
+    has_whole_totals(delivered, flow, period) and has_whole_totals(dropped, flow, period)
   } by {
-    drops_are_a_loss(dropped, flow, period)
+    totals_are_whole(delivered, flow, period)
+    totals_are_whole(dropped, flow, period)
   }
 
   reports = meters.read_all(proof_only(before.schedule), ledger.cycle.end_period, now)
@@ -84,9 +84,13 @@ proof fn other_periods_add_nothing(packets: [Packet], flow: Flow, period: Period
     == traffic_in(packets, flow, period, unit)
 }
 
-proof fn drops_are_a_loss(dropped: [Packet], flow: Flow, period: Period) {
-  claim is_loss(
-    traffic_in(dropped, flow, period, :packets),
-    traffic_in(dropped, flow, period, :bytes),
+spec fn has_whole_totals(packets: [Packet], flow: Flow, period: Period) -> Bool {
+  are_whole_packets(
+    traffic_in(packets, flow, period, :packets),
+    traffic_in(packets, flow, period, :bytes),
   )
+}
+
+proof fn totals_are_whole(packets: [Packet], flow: Flow, period: Period) {
+  claim has_whole_totals(packets, flow, period)
 }

@@ -1,10 +1,11 @@
 // This file is only here for its proof, which follows a period's reports through a ledger.
 
+import ../metering/history { are_whole_packets }
 import ../metering/report { MeterId, Report, Unit, delivered_in, entered_in }
 import ../metering/tunnel { Flow }
 import ./cycle { Cycle }
 import ./ledger { Ledger }
-import ./reconcile { Doubt, is_loss, usage_of }
+import ./reconcile { Doubt, usage_of }
 
 // Given one whole report from each enrolled meter, in any order, a period that has drained is
 // settled at once, and the bill grows by just their sums.
@@ -19,7 +20,11 @@ pub fn settle(edit ledger: Ledger, reports: [Report], now: Moment) {
   }
 
   proved require every flow: Flow {
-    is_loss(
+    are_whole_packets(delivered_in(reports, flow, :packets), delivered_in(reports, flow, :bytes))
+  }
+
+  proved require every flow: Flow {
+    are_whole_packets(
       entered_in(reports, flow, :packets) - delivered_in(reports, flow, :packets),
       entered_in(reports, flow, :bytes) - delivered_in(reports, flow, :bytes),
     )

@@ -1,5 +1,6 @@
 // Decides, from one period's readings, whether it's settled and what each flow used.
 
+import ../metering/history { are_whole_packets }
 import ../metering/report { MeterId, Reading, Tally, Unit, amount_of, delivered_at, entered_at }
 import ../metering/tunnel { Flow }
 import ./usage { Total, Usage }
@@ -186,14 +187,11 @@ internal spec fn Inbox.adds_up_to(self, flows: Map<Flow, Usage>) -> Bool {
   }
 }
 
+// What entered can be split into whole packets that were delivered, and whole ones that were lost.
 internal spec fn Inbox.is_explained_by_loss(self, flow: Flow) -> Bool {
-  is_loss(
-    @entered(flow, :packets) - @delivered(flow, :packets),
-    @entered(flow, :bytes) - @delivered(flow, :bytes),
-  )
-}
-
-// Either nothing is missing at the exits, or both packets and bytes are.
-pub spec fn is_loss(packets: Int, bytes: Int) -> Bool {
-  (packets == 0 and bytes == 0) or (packets > 0 and bytes > 0)
+  are_whole_packets(@delivered(flow, :packets), @delivered(flow, :bytes))
+    and are_whole_packets(
+      @entered(flow, :packets) - @delivered(flow, :packets),
+      @entered(flow, :bytes) - @delivered(flow, :bytes),
+    )
 }

@@ -1,4 +1,5 @@
-import ../tests/helpers { counted }
+import ../metering/edge { Entry }
+import ../tests/helpers { at, backbone, counted, minutes }
 
 const meters: List<MeterId> = [:entry(1), :entry(2), :exit(1), :exit(2)]
 
@@ -39,6 +40,35 @@ test "counts that loss can't explain are unverified" {
   delivered = each(counted(3, 150), counted(1, 201), counted(2, 150), counted(1, 200))
   inbox = inbox_of([counted(2, 200), :counted(Map()), delivered, :counted(Map())])
   expect inbox.reconcile(meters) == :unverified([:inconsistent(7)])
+}
+
+// Shares the bytes evenly among the packets, and asks a real entry whether it would admit them.
+fn could_be_sent(packets: Int, bytes: Int) -> Bool {
+  if packets == 0 { return bytes == 0 }
+  var entry = Entry.new(1, minutes(), 8, at(-30))
+  var frame = List.filled(48 + 0xffff, u8(0x45))
+  for size in [bytes / packets, bytes.ceil_div(packets)] {
+    frame.store_be16(48 + 2, u16.of(size) else return false)
+    _ = entry.admit(edit frame, 7, backbone(), at(1)) catch _ { return false }
+  }
+
+  true
+}
+
+// Each total that's at, or a byte away from, what a few packets of one size would add up to.
+fn each_total() -> (Int, Int) {
+  packets = each(0, 1, 3)
+  (packets, max(packets * each(20, 1500, 65_527) + each(-1, 0, 1), 0))
+}
+
+test "counts settle just when real packets could have been delivered and lost to give them" {
+  (packets, bytes) = each_total()
+  (lost_packets, lost_bytes) = each_total()
+  entered = counted(u64(packets + lost_packets), u64(bytes + lost_bytes))
+  delivered = counted(u64(packets), u64(bytes))
+  inbox = inbox_of([entered, :counted(Map()), delivered, :counted(Map())])
+  expect (inbox.reconcile(meters) is :settled(_))
+    == (could_be_sent(packets, bytes) and could_be_sent(lost_packets, lost_bytes))
 }
 
 test "a flow that was delivered but never entered is unverified" {
