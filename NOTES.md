@@ -34,7 +34,8 @@ SPEC.md leaves these open. Each says what the package does until the owner decid
 - A meter never goes back to an earlier period of a color. If its clock leaps ahead and returns, it
   refuses packets as late until the clock catches up, or it's replaced by a new meter.
 - A period is also unverified if one meter's reports for it differ, or if loss can't explain some
-  flow's counts, as when more was delivered than entered.
+  flow's counts. What was delivered and what was lost must each be a total of packets of 20 to
+  65,527 bytes.
 - A period with no meters enrolled and no reports is settled as idle, once `max_wait` is over.
 - A closed period is never reopened, even if its missing report turns up.
 - A statement counts a packet in the period that it entered in.

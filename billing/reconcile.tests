@@ -77,7 +77,7 @@ test "a flow that was delivered but never entered is unverified" {
 }
 
 test "full counters add up without overflow" {
-  inbox = inbox_of(List.filled(4, counted(1, 0xffff_ffff_ffff_ffff)))
+  inbox = inbox_of(List.filled(4, counted(1 << 50, 0xffff_ffff_ffff_ffff)))
   :settled(flows) = inbox.reconcile(meters) else panic("unverified")
   expect "{flows[7].delivered.bytes}" == "36893488147419103230"
 }

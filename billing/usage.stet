@@ -1,6 +1,7 @@
 // A flow's traffic, added up over meters and periods.
 
 import ../metering/report { Tally, Unit }
+import ../metering/tunnel { max_packet_size, min_packet_size }
 
 // These are wider than a meter's counters, so no report's figures can overflow them.
 pub data Total { packets: i128 = 0, bytes: i128 = 0 }
@@ -10,6 +11,11 @@ internal fn Total.of(tally: Tally) -> Total { Total { packets: tally.packets, by
 internal fn Total.add(edit self, other: Total) {
   @packets += other.packets
   @bytes += other.bytes
+}
+
+// Whether packets of the sizes that a meter counts can add up to this.
+fn Total.is_possible(self) -> Bool {
+  @packets * min_packet_size <= @bytes <= @packets * max_packet_size
 }
 
 internal spec fn Total.amount(self, unit: Unit) -> Int {
@@ -30,7 +36,4 @@ pub fn Usage.lost(self) -> Total {
 }
 
 // False if dropped packets can't be the reason for the difference between the two ends.
-internal fn Usage.is_consistent(self) -> Bool {
-  @entered == @delivered
-    or (@entered.packets > @delivered.packets and @entered.bytes > @delivered.bytes)
-}
+internal fn Usage.is_consistent(self) -> Bool { @delivered.is_possible() and @lost().is_possible() }

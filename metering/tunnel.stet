@@ -15,6 +15,8 @@ const mark_size = 8
 // The bytes that an entry puts in front of a customer's packet.
 pub const headroom = ipv6_header_size + mark_size
 
+pub const min_packet_size = ipv4_header_size
+
 // The outer header's 16-bit length also has to cover the mark.
 pub const max_packet_size = 0xffff - mark_size
 
@@ -36,7 +38,7 @@ const hop_limit: u8 = 64
 // What a statement is for, such as a customer or one of their circuits.
 pub type Flow = Int where 0 <= it < max_flows
 
-internal type PacketSize = Int where ipv4_header_size <= it <= max_packet_size
+internal type PacketSize = Int where min_packet_size <= it <= max_packet_size
 internal data Mark { flow: Flow, color: Color }
 
 // Why a meter didn't count a packet. The caller should drop it.
