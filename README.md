@@ -109,6 +109,8 @@ what the network dropped.
 - Both ends count the size that the customer's own IP header gives, and so no tunnel overhead.
 - Those hold even if the route rewrites the outer IPv6 header, pads the frame, or adds any number of
   hop-by-hop, routing or destination headers before the mark.
+- An exit takes a frame only if its mark follows the outer header and nothing but such headers. So
+  it never reads a mark inside a customer's packet, or counts a fragment of a tunnel's packet.
 - Counting a packet makes at most one call to update a counter, and never allocates. A refused
   packet changes nothing.
 
@@ -146,8 +148,7 @@ what the network dropped.
   have, under a limit on CPU time that a scan of the counters can't meet. It would miss a few extra
   reads. The times under Speed are measured by hand.
 - That if delays break the bound, a flow is still never billed more, in all, than it received.
-- That a damaged frame is refused, or one whose only mark is inside a customer's packet, and which
-  reason a call gives when it fails.
+- Which reason a call gives when it fails.
 - Which schedules are accepted, the outer header's addresses, a report's encoding as bytes, and a
   statement's text.
 - That the example above runs in a project of its own.

@@ -144,6 +144,11 @@ pub fn Exit.deliver(edit self, frame: [u8], now: Moment) -> Delivery fails Refus
     @meter.is_after_counting(old @meter, packet)
   }
 
+  // It takes only a tunnel's own mark, so a customer can't forge one and have someone else billed.
+  claim if succeeds {
+    any added: Size { is_routed(frame, added) }
+  }
+
   // Whenever it comes, it's counted under its own flow, without the headers that its route added.
   claim every added: Size {
     if succeeds and is_routed(frame, added) {

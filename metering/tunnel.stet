@@ -110,6 +110,10 @@ internal fn unwrap(frame: [u8]) -> Unwrapped fails Refusal {
   claim terminates
   claim if succeeds { ipv4_header_size <= result.packet.size <= max_packet_size }
   claim if succeeds { result.packet.size == stated_size(result.packet) }
+  claim if succeeds {
+    any added: Size { is_routed(frame, added) }
+  }
+
   claim every added: Size {
     if is_routed(frame, added) {
       succeeds
@@ -130,6 +134,7 @@ internal fn unwrap(frame: [u8]) -> Unwrapped fails Refusal {
   // counted.
   if ip_size(packet) != packet.size { fail :malformed }
 
+  prove is_routed(frame, at - ipv6_header_size)
   bits = Int(frame.load_be32(at + 4))
   Unwrapped { mark: Mark { flow: bits >> 12, color: (bits >> 11) & 1 }, packet }
 }
@@ -138,6 +143,7 @@ internal fn unwrap(frame: [u8]) -> Unwrapped fails Refusal {
 fn find_mark(frame: [u8]) -> Size fails Refusal {
   require frame.size >= ipv6_header_size
   claim if succeeds { ipv6_header_size <= result <= frame.size - mark_size }
+  claim if succeeds { has_mark_after(frame, result - ipv6_header_size) }
   claim every added: Size {
     if has_mark_after(frame, added) { succeeds and result == ipv6_header_size + added }
   }
@@ -148,6 +154,12 @@ fn find_mark(frame: [u8]) -> Size fails Refusal {
     invariant every added: Size {
       if has_mark_after(frame, added) {
         at <= 40 + added and are_route_headers(kind, frame[at..40 + added])
+      }
+    }
+
+    invariant every added: Size {
+      if at <= 40 + added <= frame.size and are_route_headers(kind, frame[at..40 + added]) {
+        are_route_headers(frame[6], frame[40..40 + added])
       }
     }
 

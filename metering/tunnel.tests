@@ -92,4 +92,5 @@ test "a mark that a customer forged is never read" {
   unmetered.store_be16(4, u16(forged.size))
   unmetered[6] = 41
   expect unwrap(unmetered) fails :unmarked
+  expect unwrap(detoured(unmetered, 1)) fails :unmarked
 }
