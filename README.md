@@ -102,6 +102,9 @@ in it, and that none was duplicated. Read every meter in time, and submit the re
 then settles, each flow is billed for just what the exits delivered, and what entered is that plus
 what the network dropped.
 
+**Schedules** are accepted just when neither bound is negative, and the period is longer than the
+delay plus twice the skew.
+
 **Packets**
 - An entry admits every well-formed packet that fits, if it has a counter for the flow and hasn't
   read or moved past the period. If that packet reaches such an exit within the stated delay and
@@ -149,8 +152,7 @@ what the network dropped.
   reads. The times under Speed are measured by hand.
 - That if delays break the bound, a flow is still never billed more, in all, than it received.
 - Which reason a call gives when it fails.
-- Which schedules are accepted, the outer header's addresses, a report's encoding as bytes, and a
-  statement's text.
+- The outer header's addresses, a report's encoding as bytes, and a statement's text.
 - That the example above runs in a project of its own.
 
 ## What's checked at run time

@@ -49,6 +49,11 @@ InvalidSchedule is Shown {
 // max_delay + max_skew after it ends. What's left of the next period is the time to read it in.
 pub fn Schedule.new(period_length: Duration, max_delay: Duration, max_skew: Duration) -> Schedule
     fails InvalidSchedule {
+  claim succeeds
+    == (max_delay >= 0s
+      and max_skew >= 0s
+      and period_length.micros() > max_delay.micros() + 2 * max_skew.micros())
+
   claim if succeeds {
     result.period_length == period_length
       and result.max_delay == max_delay
