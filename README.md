@@ -151,7 +151,8 @@ delay plus twice the skew.
   have, under a limit on CPU time that a scan of the counters can't meet. It would miss a few extra
   reads. The times under Speed are measured by hand.
 - That if delays break the bound, a flow is still never billed more, in all, than it received.
-- Which reason a call gives when it fails.
+- Which reason a call gives when it fails, and that an unverified period names each meter that's
+  missing or reset, or else each flow that loss can't explain.
 - The outer header's addresses, a report's encoding as bytes, and a statement's text.
 - That the example above runs in a project of its own.
 

@@ -76,6 +76,13 @@ test "a flow that was delivered but never entered is unverified" {
   expect inbox.reconcile(meters) == :unverified([:inconsistent(7)])
 }
 
+test "each flow that loss can't explain is named, and no other" {
+  one = Tally { packets: 1, bytes: 20 }
+  delivered = Reading.counted(Map<Flow, Tally>.of_pairs([(3, one), (7, one), (9, one)]))
+  inbox = inbox_of([counted(1, 20), :counted(Map()), delivered, :counted(Map())])
+  expect inbox.reconcile(meters) == :unverified([:inconsistent(3), :inconsistent(9)])
+}
+
 test "full counters add up without overflow" {
   inbox = inbox_of(List.filled(4, counted(1 << 50, 0xffff_ffff_ffff_ffff)))
   :settled(flows) = inbox.reconcile(meters) else panic("unverified")
