@@ -50,6 +50,8 @@ pub fn bill(
     has_whole_totals(delivered, flow, period) and has_whole_totals(dropped, flow, period)
   } by {
     totals_are_whole(delivered, flow, period)
+
+    // The same goes for the drops, so the ledger has no cause to doubt the counts.
     totals_are_whole(dropped, flow, period)
   }
 
@@ -74,8 +76,10 @@ proof fn traffic_is_conserved(
   claim traffic_in(admitted, flow, period, unit)
     == traffic_in(delivered, flow, period, unit) + traffic_in(dropped, flow, period, unit)
 
-  // Each side can be cut down to this period's packets, and then only their order differs.
+  // Each side can be cut down to this period's packets.
   other_periods_add_nothing(admitted, flow, period, unit)
+
+  // Then only their order differs.
   other_periods_add_nothing(delivered, flow, period, unit)
 }
 
