@@ -3,8 +3,22 @@
 ## Open questions
 SPEC.md leaves these open. Each says what the package does until the owner decides otherwise.
 
+- **Can a router restart with its clock further behind than `max_skew`?** It's assumed not. If one
+  does, its meter can't tell what it missed, so the period can settle with a reset counter, against
+  rule 4. The alternative is a boot id in each report, which the ledger would watch for changes.
+- **Can the network copy a packet, or damage its mark?** It's assumed not. If it does, and real
+  losses cover the difference, a customer pays for bytes that they didn't get, against rule 2.
+  Catching copies takes per-packet records, which SPEC.md forbids, and AltMark has no checksum.
+- **Should a report from a meter that isn't enrolled void its period?** It doesn't. The report is
+  rejected, and the period can settle without that meter's traffic, as it can when two meters share
+  an id. Voiding it would be safer, but would let a stray meter stop all billing.
 - **Should one bad counter void the period for every customer?** It does. After a route change any
-  flow may have used any meter, so nobody's figures can be checked without it.
+  flow may have used any meter, so nobody's figures can be checked without it. So does one flow
+  whose counts loss can't explain, though the other flows could be billed.
+- **Should a full report stand if its meter is then reset and read again?** It doesn't, while the
+  period is open: the two differ, so it's unverified. The alternative is to bill from the first.
+- **Should a reset heal a meter whose clock leapt ahead?** It doesn't, since that would reopen
+  periods. One packet with a far-off time has it refuse that color until it's replaced.
 - **Which header carries the color?** The AltMark option (RFC 9343) of an IPv6 tunnel. Its flow id
   has 20 bits, so a network has at most 1,048,576 flows.
 - **What happens to a packet that arrives after its period has drained?** The exit refuses it, so

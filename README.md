@@ -74,11 +74,16 @@ demo/main.stet goes on to a failed link, a route change, a reset and a lost repo
 Your side of the bargain:
 - Read each meter once a period has drained, and before its color is used again. Above, that's from
   6 to 59 seconds after the period ends.
-- Enroll every meter that carries traffic. Bytes that leave by any other exit look lost.
-- Set a router's clock before you make its meter. A new meter knows which periods it missed only by
-  the time that it's given.
+- Enroll a meter for every period in which it carries any traffic, even the ones in which it starts
+  or dies. Otherwise the period can settle without it, and bytes that left by such an exit look lost.
+- Give each entry, and each exit, a number of its own, even if they share a router. The ledger takes
+  two with one number for one meter, and can settle with only one's counts.
+- Keep the clocks within `max_skew`, and set a router's before you make its meter. A new meter knows
+  which periods it missed only by the time that it's given.
 - Let only your own tunnels' frames reach an exit, and don't duplicate them. With no per-packet
-  records, a duplicate can hide a loss.
+  records, a duplicate can hide a loss. One forged frame can make a period unverified for everyone.
+- Carry frames and reports over links that detect damage. Neither a mark nor a report has a
+  checksum, so a flipped bit can change a figure, or move a packet to another flow's bill.
 
 ## Speed
 
@@ -96,11 +101,11 @@ million packets to random flows. On one core of a shared x86-64 machine, it gave
 These are proved of the calls in the table above, and every figure is proved in both bytes and
 packets. `stet prove --list-claims` prints the claims.
 
-**The main rule,** in proved.stet, is for any number of entries and exits. Suppose that no meter
-missed part of a period, that each packet which an exit counted in it is one that an entry counted
-in it, and that none was duplicated. Read every meter in time, and submit the reports. The period
-then settles, each flow is billed for just what the exits delivered, and what entered is that plus
-what the network dropped.
+**The main rule,** in proved.stet, is for any number of entries and exits, each with its own id and
+all enrolled. Suppose that no meter missed part of a period, that each packet which an exit counted
+in it is one that an entry counted in it, and that none was duplicated. Read every meter in time,
+and submit the reports. The period then settles, each flow is billed for just what the exits
+delivered, and what entered is that plus what the network dropped.
 
 **Schedules** are accepted just when neither bound is negative, and the period is longer than the
 delay plus twice the skew.
@@ -130,8 +135,8 @@ delay plus twice the skew.
 - Periods close once each, in order, when they have drained and their reports are in or the wait is
   over.
 - A period is unverified just when a report is missing or says that its meter was reset, one meter's
-  reports differ, or loss can't explain a flow's counts. Each reason that's given is true, and no
-  flow's total changes.
+  reports differ, or a flow's counts can't be split into delivered and lost packets of 20 to 65,527
+  bytes. Each reason that's given is true, and no flow's total changes.
 - Otherwise the bill grows by just the sums of the reports. What's lost is the difference between
   the entries' and the exits' sums, and is never negative. A statement's fields hold those totals.
 
@@ -148,8 +153,8 @@ delay plus twice the skew.
   their statements with a record of every packet, under reordering, route changes, skewed clocks,
   resets, restarts, and lost or repeated reports.
 - That updating a counter is one lookup. A test counts packets for the most flows that a meter can
-  have, under a limit on CPU time that a scan of the counters can't meet. It would miss a few extra
-  reads. The times under Speed are measured by hand.
+  have, under a limit on CPU time that a scan of all the counters can't meet. It would miss a short
+  scan, such as one of 64. The times under Speed are measured by hand.
 - That if delays break the bound, a flow is still never billed more, in all, than it received.
 - Which reason a call gives when it fails, and that an unverified period names each meter that's
   missing or reset, or else each flow that loss can't explain.

@@ -42,8 +42,8 @@ Rejection is Shown {
   }
 }
 
-// `meters` must be all the entries and exits that can carry traffic. `max_wait` is how long their
-// reports may take to come, once a period has drained.
+// `meters` must be all the entries and exits that can carry traffic, and no two may share an id.
+// `max_wait` is how long their reports may take to come, once a period has drained.
 pub fn Ledger.new(
   schedule: Schedule,
   meters: [MeterId],
