@@ -75,7 +75,8 @@ Your side of the bargain:
 - Read each meter once a period has drained, and before its color is used again. Above, that's from
   6 to 59 seconds after the period ends.
 - Enroll a meter for every period in which it carries any traffic, even the ones in which it starts
-  or dies. Otherwise the period can settle without it, and bytes that left by such an exit look lost.
+  or dies. Otherwise the period can settle without it, and bytes that left by such an exit look
+  lost.
 - Give each entry, and each exit, a number of its own, even if they share a router. The ledger takes
   two with one number for one meter, and can settle with only one's counts.
 - Keep the clocks within `max_skew`, and set a router's before you make its meter. A new meter knows
