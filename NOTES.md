@@ -6,23 +6,8 @@ SPEC.md leaves these open. Each says what the package does until the owner decid
 - **Can a router restart with its clock further behind than `max_skew`?** It's assumed not. If one
   does, its meter can't tell what it missed, so the period can settle with a reset counter, against
   rule 4. The alternative is a boot id in each report, which the ledger would watch for changes.
-- **Can the network copy a packet, or damage its mark?** It's assumed not. If it does, and real
-  losses cover the difference, a customer pays for bytes that they didn't get, against rule 2.
-  Catching copies takes per-packet records, which SPEC.md forbids, and AltMark has no checksum.
-- **Should a report from a meter that isn't enrolled void its period?** It doesn't. The report is
-  rejected, and the period can settle without that meter's traffic, as it can when two meters share
-  an id. Voiding it would be safer, but would let a stray meter stop all billing.
-- **Should one bad counter void the period for every customer?** It does. After a route change any
-  flow may have used any meter, so nobody's figures can be checked without it. So does one flow
-  whose counts loss can't explain, though the other flows could be billed.
-- **Should a full report stand if its meter is then reset and read again?** It doesn't, while the
-  period is open: the two differ, so it's unverified. The alternative is to bill from the first.
 - **Should a reset heal a meter whose clock leapt ahead?** It doesn't, since that would reopen
   periods. One packet with a far-off time has it refuse that color until it's replaced.
-- **Which header carries the color?** The AltMark option (RFC 9343) of an IPv6 tunnel. Its flow id
-  has 20 bits, so a network has at most 1,048,576 flows.
-- **What happens to a packet that arrives after its period has drained?** The exit refuses it, so
-  the statement is right to call it lost.
 
 ## Rules that must always hold
 1. In a settled period, the bytes that entered equal those delivered plus those that the network
@@ -41,6 +26,7 @@ SPEC.md leaves these open. Each says what the package does until the owner decid
 - A billed byte is one of the customer's IP packet, including its own header but no link padding.
 - A packet of more than 65,527 bytes doesn't fit in the tunnel, and is refused.
 - An exit refuses a fragment of a tunnel's packet. Fragments that a customer sends count as packets.
+- A packet whose period has drained is refused, and counts as lost.
 - A packet that's so late that its color is in use again is counted in that later period.
 - A new meter is treated as one that was just reset, since it may have restarted.
 - A reset spoils every period that has begun by any meter's clock, or that the meter has reached. A
@@ -50,6 +36,8 @@ SPEC.md leaves these open. Each says what the package does until the owner decid
 - A period is also unverified if one meter's reports for it differ, or if loss can't explain some
   flow's counts. What was delivered and what was lost must each be a total of packets of 20 to
   65,527 bytes.
+- One bad counter, or one flow that loss can't explain, makes the period unverified for everyone.
+- A report from a meter that isn't enrolled is rejected, and voids nothing.
 - A period with no meters enrolled and no reports is settled as idle, once `max_wait` is over.
 - A closed period is never reopened, even if its missing report turns up.
 - A statement counts a packet in the period that it entered in.

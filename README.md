@@ -71,9 +71,14 @@ demo/main.stet goes on to a failed link, a route change, a reset and a lost repo
 | `ledger.enroll`, `retire` | Add or remove a meter from some period on. |
 | `ledger.cycle`, `end_cycle` | Give the totals so far, from which `statement(flow)` is made. `end_cycle` also starts new ones. |
 
+The mark's layout hasn't been checked against the text of RFC 9343, or against another
+implementation. Its flow id has 20 bits, so a network has at most 1,048,576 flows.
+
 Your side of the bargain:
 - Read each meter once a period has drained, and before its color is used again. Above, that's from
   6 to 59 seconds after the period ends.
+- If a report may not have arrived, resend the one that you have, and don't read the meter again.
+  After a reset the second report would differ, which makes an open period unverified.
 - Enroll a meter for every period in which it carries any traffic, even the ones in which it starts
   or dies. Otherwise the period can settle without it, and bytes that left by such an exit look
   lost.
