@@ -9,21 +9,26 @@ import ./tunnel { Flow, PacketSize, Refusal, max_flows }
 // A meter counts the flows from 0 up to, but not including, this.
 pub type FlowCount = Int where 0 <= it <= max_flows
 
-// A counter names its period, and starts again with the first packet of a later one. So nothing has
-// to be swept when the color comes round, and a period that nobody read can't leak into another.
-type Counter { period: Period, tally: Tally }
+// A counter names its batch, and starts again with the first packet of a later one. So a bank drops
+// all its counts by starting a batch, with nothing to sweep. Batches are numbered in order, and not
+// by their period, so that no clock can bring an old count back.
+type Counter { batch: Int, tally: Tally }
 
-internal type Bank { counters: List<Counter>, pub readonly period: Period, is_read: Bool }
-  where counters.size <= max_flows
-  claim every counter in @counters { counter.period <= @period }
+internal type Bank {
+  counters: List<Counter>,
+  batch: Int = 1,
+  pub readonly period: Period = before_all_periods,
+  is_read: Bool = false,
+} where counters.size <= max_flows
+  claim every counter in @counters { counter.batch <= @batch }
 
-const unused = Counter { period: before_all_periods, tally: Tally {} }
+const unused = Counter { batch: 0, tally: Tally {} }
 
 internal fn Bank.new(flow_count: FlowCount) -> Bank {
   claim every flow: Flow, period: Period { result.tally(flow, period) == Tally {} }
   claim every flow: Flow, period: Period { result.accepts(flow, period) == (flow < flow_count) }
 
-  Bank { counters: List.filled(flow_count, unused), period: before_all_periods, is_read: false }
+  Bank { counters: List.filled(flow_count, unused) }
 }
 
 internal fn Bank.count(edit self, flow: Flow, period: Period, size: PacketSize) fails Refusal {
@@ -43,15 +48,10 @@ internal fn Bank.count(edit self, flow: Flow, period: Period, size: PacketSize) 
   claim every other: Flow { @accepts(other, period) == (old self).accepts(other, period) }
 
   if flow >= @counters.size { fail :unknown_flow }
-  if period > @period {
-    @period = period
-    @is_read = false
-  } else if period < @period or @is_read {
-    fail :late
-  }
+  if period > @period { @start(period) } else if period < @period or @is_read { fail :late }
 
   edit counter = @counters[flow]
-  if counter.period != period { counter = Counter { period, tally: Tally {} } }
+  if counter.batch != @batch { counter = Counter { batch: @batch, tally: Tally {} } }
   counter.tally.packets += 1
   counter.tally.bytes = counter.tally.bytes.checked_add(u64(size))
     else panic("a flow carries less than 2^64 bytes in a period")
@@ -70,7 +70,7 @@ internal fn Bank.read(edit self, period: Period) -> Map<Flow, Tally>? {
   }
 
   if period < @period { return none }
-  @period = period
+  if period > @period { @start(period) }
   @is_read = true
 
   var tallies = Map<Flow, Tally>()
@@ -80,16 +80,22 @@ internal fn Bank.read(edit self, period: Period) -> Map<Flow, Tally>? {
         == if other < flow { @tally(other, period) } else { Tally {} }
     }
 
-    if counter.period == period { tallies[flow] = counter.tally }
+    if counter.batch == @batch { tallies[flow] = counter.tally }
   }
 
   tallies
 }
 
-internal fn Bank.clear(edit self) { @counters.fill(unused) }
+internal fn Bank.clear(edit self) { @batch += 1 }
+
+fn Bank.start(edit self, period: Period) {
+  @clear()
+  @period = period
+  @is_read = false
+}
 
 internal spec fn Bank.tally(self, flow: Flow, period: Period) -> Tally {
-  if @counters.get(flow) is some(counter) and counter.period == period {
+  if period == @period and @counters.get(flow) is some(counter) and counter.batch == @batch {
     counter.tally
   } else {
     Tally {}

@@ -27,6 +27,15 @@ test "a period that has been read never changes" {
   expect bank.read(4) == first
 }
 
+test "a cleared count doesn't come back when its period is counted again" {
+  var bank = Bank.new(2)
+  bank.count(0, 4, 100)
+  bank.count(1, 4, 100)
+  bank.clear()
+  bank.count(0, 4, 20)
+  expect bank.read(4) == Map<Flow, Tally>.of_pairs([(0, Tally { packets: 1, bytes: 20 })])
+}
+
 test "a flow with no counter is refused" {
   var bank = Bank.new(2)
   expect bank.count(2, 4, 100) fails :unknown_flow

@@ -56,9 +56,12 @@ internal fn Meter.new(
 }
 
 internal fn Meter.count(edit self, flow: Flow, period: Period, size: PacketSize) fails Refusal {
-  // No other flow's count changes, and nor does any count of the other color.
+  // An overwritten period has no counts. Otherwise no other flow's count changes, and nor does any
+  // count of the other color.
   claim every other: Flow, other_period: Period {
-    if color_of(other_period) != color_of(period) or other != flow {
+    if succeeds and overwrites(period, other_period) {
+      @tally(other, other_period) == Tally {}
+    } else if color_of(other_period) != color_of(period) or other != flow {
       @tally(other, other_period) == (old self).tally(other, other_period)
     }
   }
@@ -155,10 +158,12 @@ internal spec fn Meter.is_reported_by(self, report: Report) -> Bool {
   }
 }
 
-// Reading a period makes it final. It changes no count, and does nothing to a later period.
+// Reading a period makes it final. It changes no count that can still be read, and does nothing to
+// a later period.
 internal spec fn Meter.is_after_reading(self, before: Meter, period: Period) -> Bool {
   @first_whole_period == before.first_whole_period and every flow: Flow, other: Period {
-    @tally(flow, other) == before.tally(flow, other)
+    @tally(flow, other)
+        == (if overwrites(period, other) { Tally {} } else { before.tally(flow, other) })
       and @has_moved_past(other) == (before.has_moved_past(other) or overwrites(period, other))
       and @accepts(flow, other)
         == (before.accepts(flow, other) and other != period and not overwrites(period, other))
