@@ -1,0 +1,46 @@
+// Meters whose clocks are far out. Period 10 runs from 600 to 660, and drains at 666.
+
+import delivered { Entry, Exit, Flow, Ledger, Outcome, Period, Total, Usage }
+import ./helpers { at, backbone, ipv4_packet, minutes, with_headroom }
+
+fn new_entry(now: Moment) -> Entry { Entry.new(1, minutes(), flow_count: 100, now: now) }
+
+fn new_exit(now: Moment) -> Exit { Exit.new(1, minutes(), flow_count: 100, now: now) }
+
+fn send(edit entry: Entry, now: Moment, flow: Flow = 7) -> List<u8> {
+  var frame = with_headroom(ipv4_packet(100))
+  _ = entry.admit(edit frame, flow, backbone(), now)
+  frame
+}
+
+type Link { entry: Entry, exit: Exit, ledger: Ledger }
+
+fn Link.new() -> Link {
+  ledger = Ledger.new(minutes(), [:entry(1), :exit(1)], 10, max_wait: 30s)
+  Link { entry: new_entry(at(590)), exit: new_exit(at(590)), ledger }
+}
+
+// The packet takes a second to cross.
+fn Link.carry(edit self, now: Moment) { _ = @exit.deliver(send(edit @entry, now), now + 1s) }
+
+fn Link.close(edit self, period: Period) -> Outcome? {
+  now = minutes().drained_at(period)
+  @ledger.submit(@entry.report(period, now))
+  @ledger.submit(@exit.report(period, now))
+  @ledger.close_next(now)?.outcome
+}
+
+fn one_packet_delivered() -> Outcome {
+  total = Total { packets: 1, bytes: 100 }
+  :settled(Map<Flow, Usage>.of_pairs([(7, Usage { entered: total, delivered: total })]))
+}
+
+test "a restart with the clock at 1970 makes its period unverified" {
+  var link = Link.new()
+  link.carry(at(610))
+  link.exit = new_exit(at(0))
+  link.carry(at(630))
+  expect link.close(10) == :unverified([:reset(:exit(1))])
+  link.carry(at(670))
+  expect link.close(11) == one_packet_delivered()
+}
