@@ -6,6 +6,10 @@ SPEC.md leaves these open. Each says what the package does until the owner decid
 - **Can a router restart with its clock further behind than `max_skew`?** It's assumed not. If one
   does, its meter can't tell what it missed, so the period can settle with a reset counter, against
   rule 4. The alternative is a boot id in each report, which the ledger would watch for changes.
+- **What if an entry's clock goes wrong within `max_skew` after a period drains?** If the entry has
+  already reported that period, an exit with a slower clock can still count a wrongly colored packet
+  in it. The packet was delivered, but it can hide a real loss, against rule 1, or void the period.
+  Nothing prevents it, unless entries are read `max_skew` later than they can be.
 - **Should a reset heal a meter whose clock leapt ahead?** It doesn't, since that would reopen
   periods. One packet with a far-off time has it refuse that color until it's replaced.
 

@@ -17,14 +17,38 @@ fn Timing.period_length(self) -> Int { @max_delay + 2 * @max_skew + 1 + @slack }
 
 fn moment(tick: Int) -> Moment { Moment.epoch() + tick * 1us }
 
-data Router { entry: Entry, exit: Exit, clock: Int = 0, next_to_read: Int = 0 }
-data Trip { arrives: Int, router: Int, frame: List<u8>, packet: List<u8>, flow: Flow, period: Int }
+// What goes wrong with the routers.
+type Fault = resets | wrong_clocks
+
+data Router {
+  entry: Entry,
+  exit: Exit,
+  clock: Int = 0,
+  // How far its meters' time is from `clock`, until the tick at which that's put right.
+  error: Int = 0,
+  corrected_at: Int = 0,
+  next_to_read: Int = 0,
+}
+
+fn Router.now(self) -> Moment { moment(@clock + @error) }
+
+data Trip {
+  arrives: Int,
+  router: Int,
+  frame: List<u8>,
+  packet: List<u8>,
+  flow: Flow,
+  period: Int,
+  // Whether a wrong clock chose its color.
+  is_stray: Bool,
+}
 
 type Network {
   timing: Timing,
   schedule: Schedule,
   // How much longer than the stated bound a packet may really take.
   excess_delay: Int,
+  fault: Fault,
   rng: random.Rng,
   routers: List<Router>,
   ledger: Ledger,
@@ -37,9 +61,12 @@ type Network {
   truth: Map<Int, Map<Flow, Usage>> = Map(),
   dropped: Map<(Int, Flow), Total> = Map(),
   spoiled: Set<Int> = Set(),
+  // Periods that a stray could still be counted in, at an exit with a slower clock, when its entry
+  // had already reported them. No meter can tell, as NOTES.md says.
+  exposed: Set<Int> = Set(),
 }
 
-fn run(timing: Timing, seed: u64, excess_delay: Int = 0) -> Network {
+fn run(timing: Timing, seed: u64, excess_delay: Int = 0, fault: Fault = :resets) -> Network {
   length = timing.period_length()
   schedule = Schedule.new(length * 1us, timing.max_delay * 1us, timing.max_skew * 1us)
   routers = List.filled_by(router_count, number => Router {
@@ -49,7 +76,16 @@ fn run(timing: Timing, seed: u64, excess_delay: Int = 0) -> Network {
 
   meters = routers.map(router => router.entry.id()) + routers.map(router => router.exit.id())
   ledger = Ledger.new(schedule, meters, 0, max_wait: 4 * length * 1us)
-  var network = Network { timing, schedule, excess_delay, rng: random.new(seed), routers, ledger }
+  var network = Network {
+    timing,
+    schedule,
+    excess_delay,
+    fault,
+    rng: random.new(seed),
+    routers,
+    ledger,
+  }
+
   for _ in 0..(period_count + 5) * length { network.step() }
   network.cycles.push(network.ledger.end_cycle())
   expect network.outcomes.size >= period_count
@@ -60,8 +96,14 @@ fn Network.step(edit self) {
   for number in 0..router_count {
     // Clocks jump about within the skew, even backward.
     @routers[number].clock = @tick + @rng.between(0, @timing.max_skew)
+    if @tick < @routers[number].corrected_at { continue }
+    @routers[number].error = 0
     @read_meters(number)
-    if @rng.below(60 * @timing.period_length()) == 0 { @reset_a_meter(number) }
+    if @rng.below(60 * @timing.period_length()) != 0 { continue }
+    match @fault {
+      :resets => @reset_a_meter(number)
+      :wrong_clocks => @upset_clock(number)
+    }
   }
 
   for _ in 0..@rng.below(3) { @send_packet() }
@@ -102,6 +144,21 @@ fn Network.reset_a_meter(edit self, number: Int) {
   for period in router.next_to_read..=last_begun { @spoiled.add(period) }
 }
 
+// The router restarts with its clock far out, and carries traffic like that for up to a period.
+fn Network.upset_clock(edit self, number: Int) {
+  length = @timing.period_length()
+  edit router = @routers[number]
+  distance = @rng.between(6 * length, if @rng.chance(0.5) { 12 * length } else { 1 << 50 })
+  router.error = if @rng.chance(0.5) { distance } else { -distance }
+  router.corrected_at = @tick + @rng.between(1, length)
+  router.entry = Entry.new(number, @schedule, flow_count, router.now())
+  router.exit = Exit.new(number, @schedule, flow_count, router.now())
+
+  // It may spoil fewer than these, depending on how soon its meters are next called.
+  corrected_in = (router.corrected_at + @timing.max_skew) / length
+  for period in router.next_to_read..=corrected_in + 2 { @spoiled.add(period) }
+}
+
 // Each packet takes a route of its own, with its own overhead.
 fn Network.send_packet(edit self) {
   flow: Flow = @rng.below(flow_count)
@@ -110,8 +167,13 @@ fn Network.send_packet(edit self) {
   var frame = with_headroom(packet) + @rng.bytes(@rng.below(4))
 
   edit router = @routers[@rng.below(router_count)]
-  frame.truncate(router.entry.admit(edit frame, flow, backbone(), moment(router.clock)))
+  frame.truncate(router.entry.admit(edit frame, flow, backbone(), router.now()))
+  is_stray = router.error != 0
   period = router.clock / @timing.period_length()
+  if is_stray and @schedule.last_drained(moment(@tick)) < router.next_to_read - 1 {
+    @exposed.add(router.next_to_read - 1)
+  }
+
   record(edit @truth.get_or_insert(period, Map()).get_or_insert(flow, Usage {}).entered, size)
 
   if @rng.chance(0.2) {
@@ -121,15 +183,24 @@ fn Network.send_packet(edit self) {
 
   arrives = @tick + @rng.between(0, @timing.max_delay + @excess_delay)
   if @rng.chance(0.5) { frame = detoured(frame, @rng.below(3)) }
-  @trips.push(Trip { arrives, router: @rng.below(router_count), frame, packet, flow, period })
+  @trips.push(Trip {
+    arrives,
+    router: @rng.below(router_count),
+    frame,
+    packet,
+    flow,
+    period,
+    is_stray,
+  })
 }
 
 fn Network.deliver_packets(edit self) {
   for trip in @trips {
     if trip.arrives != @tick { continue }
     edit router = @routers[trip.router]
-    delivery = router.exit.deliver(trip.frame, moment(router.clock)) catch :late {
-      expect @excess_delay > 0
+    delivery = router.exit.deliver(trip.frame, router.now()) catch :late {
+      expect @excess_delay > 0 or trip.is_stray or router.error != 0
+      record(edit @dropped.get_or_insert((trip.period, trip.flow), Total {}), trip.packet.size)
       continue
     }
 
@@ -175,14 +246,29 @@ fn sum_of(totals: [Total]) -> Total {
   Total { packets: totals.sum(total => total.packets), bytes: totals.sum(total => total.bytes) }
 }
 
+fn Network.expect_exact(self, period: Int, flows: Map<Flow, Usage>) {
+  expect flows == (@truth.get(period) else Map())
+  for flow, usage in flows {
+    expect usage.lost() == (@dropped.get((period, flow)) else Total {})
+  }
+}
+
 test "a period is exact, unless it lost a counter or a report" (timing: Timing, seed: u64) {
   network = run(timing, seed)
   for period, outcome in network.outcomes {
     expect (outcome is :unverified(_)) == network.spoiled.has(period)
     :settled(flows) = outcome else continue
-    expect flows == (network.truth.get(period) else Map())
-    for flow, usage in flows {
-      expect usage.lost() == (network.dropped.get((period, flow)) else Total {})
+    network.expect_exact(period, flows)
+  }
+}
+
+test "wrong clocks void only nearby periods, and the rest are exact" (timing: Timing, seed: u64) {
+  network = run(timing, seed, fault: :wrong_clocks)
+  for period, outcome in network.outcomes {
+    if network.exposed.has(period) { continue }
+    match outcome {
+      :unverified(_) => expect network.spoiled.has(period)
+      :settled(flows) => network.expect_exact(period, flows)
     }
   }
 }
