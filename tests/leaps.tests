@@ -44,3 +44,13 @@ test "a restart with the clock at 1970 makes its period unverified" {
   link.carry(at(670))
   expect link.close(11) == one_packet_delivered()
 }
+
+test "one wild time cuts nobody off" {
+  var link = Link.new()
+  for seconds in [610, 6_000_000, 612] { _ = send(edit link.entry, at(seconds)) }
+  expect link.close(10) == :unverified([:reset(:entry(1))])
+  link.carry(at(670))
+  expect link.close(11) == one_packet_delivered()
+  link.carry(at(730))
+  expect link.close(12) == one_packet_delivered()
+}
