@@ -54,3 +54,47 @@ test "one wild time cuts nobody off" {
   link.carry(at(730))
   expect link.close(12) == one_packet_delivered()
 }
+
+type Call = make | count | report | reset
+
+// Makes the call on both meters.
+fn Link.call(edit self, call: Call, now: Moment) {
+  match call {
+    :make => {
+      @entry = new_entry(now)
+      @exit = new_exit(now)
+    }
+    :count => _ = @exit.deliver(send(edit @entry, now), now)
+    :report => {
+      _ = @entry.report(minutes().last_drained(now), now)
+      _ = @exit.report(minutes().last_drained(now), now)
+    }
+    :reset => {
+      @entry.reset(now)
+      @exit.reset(now)
+    }
+  }
+}
+
+type Second = Int where 0 <= it < 120
+type NearError = Int where -400 <= it <= 400
+type WrongTime = out_by(NearError) | wild(Moment)
+
+test "one wrong time refuses timely packets for at most three periods" (
+  second: Second,
+  wrong: WrongTime,
+) {
+  var link = Link.new()
+  now = at(600 + second)
+  link.carry(now - 1s)
+  wrong_time = match wrong {
+    :out_by(seconds) => now + seconds * 1s
+    :wild(time) => time
+  }
+
+  link.call(each(Call.all), wrong_time) catch _ {}  // This call isn't timely, so it may fail.
+
+  for seconds in 0..480 {
+    link.carry(now + seconds * 1s) catch :late { expect seconds < 180 }
+  }
+}

@@ -144,15 +144,17 @@ fn Network.reset_a_meter(edit self, number: Int) {
   for period in router.next_to_read..=last_begun { @spoiled.add(period) }
 }
 
-// The router restarts with its clock far out, and carries traffic like that for up to a period.
+// The router's clock goes far out, perhaps in a restart, and stays so for up to a period.
 fn Network.upset_clock(edit self, number: Int) {
   length = @timing.period_length()
   edit router = @routers[number]
   distance = @rng.between(6 * length, if @rng.chance(0.5) { 12 * length } else { 1 << 50 })
   router.error = if @rng.chance(0.5) { distance } else { -distance }
   router.corrected_at = @tick + @rng.between(1, length)
-  router.entry = Entry.new(number, @schedule, flow_count, router.now())
-  router.exit = Exit.new(number, @schedule, flow_count, router.now())
+  if @rng.chance(0.5) {
+    router.entry = Entry.new(number, @schedule, flow_count, router.now())
+    router.exit = Exit.new(number, @schedule, flow_count, router.now())
+  }
 
   // It may spoil fewer than these, depending on how soon its meters are next called.
   corrected_in = (router.corrected_at + @timing.max_skew) / length
