@@ -3,15 +3,10 @@
 ## Open questions
 SPEC.md leaves these open. Each says what the package does until the owner decides otherwise.
 
-- **Can a router restart with its clock further behind than `max_skew`?** It's assumed not. If one
-  does, its meter can't tell what it missed, so the period can settle with a reset counter, against
-  rule 4. The alternative is a boot id in each report, which the ledger would watch for changes.
 - **What if an entry's clock goes wrong within `max_skew` after a period drains?** If the entry has
   already reported that period, an exit with a slower clock can still count a wrongly colored packet
   in it. The packet was delivered, but it can hide a real loss, against rule 1, or void the period.
   Nothing prevents it, unless entries are read `max_skew` later than they can be.
-- **Should a reset heal a meter whose clock leapt ahead?** It doesn't, since that would reopen
-  periods. One packet with a far-off time has it refuse that color until it's replaced.
 
 ## Rules that must always hold
 1. In a settled period, the bytes that entered equal those delivered plus those that the network
@@ -22,9 +17,13 @@ SPEC.md leaves these open. Each says what the package does until the owner decid
    for it.
 5. A color is read only after its stragglers have drained.
 6. Nobody pays twice, however often a report is sent.
-7. Counting a packet takes one lookup, and leaves no record of the packet.
+7. Counting a packet takes one lookup, even at a leap, and leaves no record of the packet.
 8. A period is unverified only for cause. A report that the ledger took is kept until its period
    closes, even if a cycle ends first.
+9. A meter never reports a count from before its latest leap, nor figures for a period that had
+   begun by that leap's time.
+10. One wrong time never makes a meter refuse timely packets for more than three periods.
+11. A meter with a right clock, read in time for every period, never leaps.
 
 ## Other rules
 - A billed byte is one of the customer's IP packet, including its own header but no link padding.
@@ -35,8 +34,8 @@ SPEC.md leaves these open. Each says what the package does until the owner decid
 - A new meter is treated as one that was just reset, since it may have restarted.
 - A reset spoils every period that has begun by any meter's clock, or that the meter has reached. A
   report that was made before it still stands, but reading that period again gives one that differs.
-- A meter never goes back to an earlier period of a color. If its clock leaps ahead and returns, it
-  refuses packets as late until the clock catches up, or it's replaced by a new meter.
+- Only a leap takes a meter back to an earlier period of a color. If its clock steps ahead by less
+  and returns, it may refuse packets as late until the clock catches up, even after a reset.
 - A period is also unverified if one meter's reports for it differ, or if loss can't explain some
   flow's counts. What was delivered and what was lost must each be a total of packets of 20 to
   65,527 bytes.

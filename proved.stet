@@ -9,8 +9,9 @@ import ./metering/report { Unit }
 import ./metering/schedule { Period }
 import ./metering/tunnel { Flow }
 
-// Reads every meter, and closes the oldest open period. The meters may have counted, reported and
-// been reset any number of times before, as long as this period is whole on each of them.
+// Reads every meter, and closes the oldest open period. The meters may have counted, reported,
+// leapt and been reset any number of times before, as long as this period is whole on each of them,
+// and this reading isn't itself a leap.
 pub fn bill(
   edit meters: Meters,
   edit ledger: Ledger,

@@ -31,6 +31,8 @@ internal fn Bank.new(flow_count: FlowCount) -> Bank {
   Bank { counters: List.filled(flow_count, unused) }
 }
 
+internal fn Bank.flow_count(self) -> FlowCount { @counters.size }
+
 internal fn Bank.count(edit self, flow: Flow, period: Period, size: PacketSize) fails Refusal {
   spec before = (old self).tally(flow, period)
 
@@ -87,6 +89,9 @@ internal fn Bank.read(edit self, period: Period) -> Map<Flow, Tally>? {
 }
 
 internal fn Bank.clear(edit self) { @batch += 1 }
+
+// Makes it as good as new, so that it takes any period again.
+internal fn Bank.restart(edit self) { @start(before_all_periods) }
 
 fn Bank.start(edit self, period: Period) {
   @clear()

@@ -15,8 +15,10 @@ import ./tunnel {
 // Colors and counts packets as they come into the network.
 pub type Entry { internal readonly meter: Meter }
   claim @meter.id is :entry(_)
-  claim every method { @meter.continues(old @meter) }
-  claim every method except [admit] { @meter.history == (old @meter).history }
+  claim every method { @meter.continues((old @meter).as_of(@meter.last_call)) }
+  claim every method except [admit] {
+    @meter.history == (old @meter).as_of(@meter.last_call).history
+  }
 
 pub fn Entry.new(number: Int, schedule: Schedule, flow_count: FlowCount, now: Moment) -> Entry {
   claim result.meter.id == :entry(number) and result.meter.schedule == schedule
@@ -35,6 +37,7 @@ pub fn Entry.id(self) -> MeterId {
 // Returns how many of the frame's bytes to send.
 pub fn Entry.admit(edit self, edit frame: [u8], flow: Flow, tunnel: Tunnel, now: Moment) -> Size
     fails Refusal {
+  spec before = (old @meter).as_of(now)
   spec period = (old @meter).schedule.period_at(now)
 
   // It goes to the counters once, and keeps no record.
@@ -42,10 +45,11 @@ pub fn Entry.admit(edit self, edit frame: [u8], flow: Flow, tunnel: Tunnel, now:
   claim never allocates
 
   claim if fails { identical(self, old self) and frame == old frame }
+  claim if succeeds { @meter.last_call == now }
 
   // The customer's packet is all that's counted, and it isn't changed.
   claim if succeeds {
-    @meter.tally(flow, period).bytes == (old @meter).tally(flow, period).bytes + result - headroom
+    @meter.tally(flow, period).bytes == before.tally(flow, period).bytes + result - headroom
   }
 
   claim if succeeds {
@@ -54,7 +58,7 @@ pub fn Entry.admit(edit self, edit frame: [u8], flow: Flow, tunnel: Tunnel, now:
 
   claim if succeeds { result == headroom + stated_size(frame[headroom..]) }
   claim if succeeds {
-    @meter.is_after_counting(old @meter, Packet { flow, period, size: result - headroom })
+    @meter.is_after_counting(before, Packet { flow, period, size: result - headroom })
   }
 
   claim if succeeds {
@@ -65,12 +69,12 @@ pub fn Entry.admit(edit self, edit frame: [u8], flow: Flow, tunnel: Tunnel, now:
   claim succeeds
     == (frame.size >= headroom
       and fits_in_tunnel((old frame)[headroom..])
-      and (old @meter).accepts(flow, period))
+      and before.accepts(flow, period))
 
   if frame.size < headroom { fail :malformed }
   size = ip_size(frame[headroom..])
   current = @meter.schedule.period_at(now)
-  @meter.count(flow, current, size)
+  @meter.count(flow, current, size, now)
   tunnel.wrap(edit frame, size, Mark { flow, color: color_of(current) })
   headroom + size
 }
@@ -83,12 +87,15 @@ pub fn Entry.prefetch(self, flow: Flow, now: Moment) {
 
 // Reads a period that has drained. It can be read again until its color is next used.
 pub fn Entry.report(edit self, period: Period, now: Moment) -> Report fails Unreadable {
-  claim succeeds == (old @meter).can_report(period, now)
+  spec before = (old @meter).as_of(now)
+
+  claim succeeds == before.can_report(period, now)
+  claim if succeeds { result.period == period and before.is_reported_by(result) }
+
   claim if succeeds {
-    result.period == period and (old @meter).is_reported_by(result)
+    @meter.is_after_reading(before, period) and @meter.last_call == now
   }
 
-  claim if succeeds { @meter.is_after_reading(old @meter, period) }
   claim if fails { identical(self, old self) }
 
   @meter.report(period, now)
@@ -96,7 +103,7 @@ pub fn Entry.report(edit self, period: Period, now: Moment) -> Report fails Unre
 
 // Wipes the counters. Every period that has begun will be reported as reset.
 pub fn Entry.reset(edit self, now: Moment) {
-  claim @meter.is_after_reset(old @meter, now)
+  claim @meter.is_after_reset((old @meter).as_of(now), now) and @meter.last_call == now
 
   @meter.reset(now)
 }
@@ -105,8 +112,10 @@ pub fn Entry.reset(edit self, now: Moment) {
 // needn't be told when a route changes.
 pub type Exit { internal readonly meter: Meter }
   claim @meter.id is :exit(_)
-  claim every method { @meter.continues(old @meter) }
-  claim every method except [deliver] { @meter.history == (old @meter).history }
+  claim every method { @meter.continues((old @meter).as_of(@meter.last_call)) }
+  claim every method except [deliver] {
+    @meter.history == (old @meter).as_of(@meter.last_call).history
+  }
 
 // The customer's packet, which is borrowed from the frame that it came in.
 pub data Delivery { flow: Flow, period: Period, packet: [u8] }
@@ -126,22 +135,25 @@ pub fn Exit.id(self) -> MeterId {
 
 // Takes the customer's packet out of its tunnel, and counts it.
 pub fn Exit.deliver(edit self, frame: [u8], now: Moment) -> Delivery fails Refusal {
+  spec before = (old @meter).as_of(now)
+
   // It goes to the counters once, and keeps no record.
   claim Bank.count.calls.size <= 1
   claim never allocates
 
   claim if fails { identical(self, old self) }
+  claim if succeeds { @meter.last_call == now }
 
   // The customer is counted for exactly the bytes that they're handed, which are one IP packet.
   claim if succeeds { result.packet.size == stated_size(result.packet) }
   claim if succeeds {
     @meter.tally(result.flow, result.period).bytes
-      == (old @meter).tally(result.flow, result.period).bytes + result.packet.size
+      == before.tally(result.flow, result.period).bytes + result.packet.size
   }
 
   claim if succeeds {
     spec packet = Packet { flow: result.flow, period: result.period, size: result.packet.size }
-    @meter.is_after_counting(old @meter, packet)
+    @meter.is_after_counting(before, packet)
   }
 
   // It takes only a tunnel's own mark, so a customer can't forge one and have someone else billed.
@@ -165,7 +177,7 @@ pub fn Exit.deliver(edit self, frame: [u8], now: Moment) -> Delivery fails Refus
 
   unwrapped = unwrap(frame)
   period = @meter.schedule.period_of_arrival(unwrapped.mark.color, now) else fail :late
-  @meter.count(unwrapped.mark.flow, period, unwrapped.packet.size)
+  @meter.count(unwrapped.mark.flow, period, unwrapped.packet.size, now)
   Delivery { flow: unwrapped.mark.flow, period, packet: unwrapped.packet }
 }
 
@@ -177,12 +189,15 @@ pub fn Exit.prefetch(self, frame: [u8]) {
 
 // Reads a period that has drained. It can be read again until its color is next used.
 pub fn Exit.report(edit self, period: Period, now: Moment) -> Report fails Unreadable {
-  claim succeeds == (old @meter).can_report(period, now)
+  spec before = (old @meter).as_of(now)
+
+  claim succeeds == before.can_report(period, now)
+  claim if succeeds { result.period == period and before.is_reported_by(result) }
+
   claim if succeeds {
-    result.period == period and (old @meter).is_reported_by(result)
+    @meter.is_after_reading(before, period) and @meter.last_call == now
   }
 
-  claim if succeeds { @meter.is_after_reading(old @meter, period) }
   claim if fails { identical(self, old self) }
 
   @meter.report(period, now)
@@ -190,7 +205,7 @@ pub fn Exit.report(edit self, period: Period, now: Moment) -> Report fails Unrea
 
 // Wipes the counters. Every period that has begun will be reported as reset.
 pub fn Exit.reset(edit self, now: Moment) {
-  claim @meter.is_after_reset(old @meter, now)
+  claim @meter.is_after_reset((old @meter).as_of(now), now) and @meter.last_call == now
 
   @meter.reset(now)
 }

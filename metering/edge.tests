@@ -107,9 +107,9 @@ test "a period that's read again after a reset has no figures" {
 }
 
 test "a reset that also sends the clock back is still reported" {
-  var entry = new_entry()
+  var entry = Entry.new(1, minutes(), 8, at(590))
   _ = entry.send(100, at(600))
-  entry.reset(at(0))
+  entry.reset(each(at(0), at(500)))  // Only the first is a leap.
   expect entry.report(10, at(666)).reading == :reset
 }
 
@@ -122,10 +122,10 @@ test "a prefetch takes anything, and counts nothing" (flow: Flow, noise: List<u8
   expect exit.report(0, at(66)).reading == :counted(Map())
 }
 
-// These are 40,000 lookups. Searching or sweeping the counters, for each packet or for each new
-// period, would be 500,000 times the work, so the limit has plenty of room on both sides.
+// These are 40,000 lookups. Searching or sweeping the counters, for each packet, new period or
+// leap, would be 500,000 times the work, so the limit has plenty of room on both sides.
 test "a packet's cost doesn't grow with the number of flows" {
-  gap = each(1us, 60s)
+  gap = each(1us, 60s, 181s, -181s)
   tasks.isolated(limits: tasks.Limits { cpu: :total(2s) }, () => {
     var entry = Entry.new(1, minutes(), max_flows, at(-30))
     var exit = Exit.new(1, minutes(), max_flows, at(-30))

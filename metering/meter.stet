@@ -11,10 +11,12 @@ import ./tunnel { Flow, Mark, PacketSize, Refusal }
 internal type Meter {
   pub readonly id: MeterId,
   pub readonly schedule: Schedule,
-  // The meter started or was reset too late to have all the counts of any earlier period.
+  // The meter started, leapt or was reset too late to have the right counts of any earlier period.
   pub readonly first_whole_period: Int,
+  // The time of its last successful call, which tells whether the next one is a leap.
+  pub readonly last_call: Moment,
   banks: [Bank; 2],
-  // Every packet that it has counted, even before a reset.
+  // Every packet that it has counted since its latest leap, even before a reset.
   pub readonly history: ProofOnly<List<Packet>> = proof_only([]),
 }
   // Any period that could be reported with figures has counted each of its packets once.
@@ -25,7 +27,10 @@ internal type Meter {
         and tally.bytes == traffic_in(@history, flow, period, :bytes)
     }
   }
-  claim every method { @first_whole_period >= old @first_whole_period }
+  claim @banks[0].flow_count() == @banks[1].flow_count()
+  claim every method {
+    (old self).leaps_at(@last_call) or @first_whole_period >= old @first_whole_period
+  }
 
 // Why a meter has no report for a period.
 pub type Unreadable = not_drained | overwritten
@@ -51,39 +56,57 @@ internal fn Meter.new(
     id,
     schedule,
     first_whole_period: schedule.first_whole_period(now),
+    last_call: now,
     banks: [Bank.new(flow_count), Bank.new(flow_count)],
   }
 }
 
-internal fn Meter.count(edit self, flow: Flow, period: Period, size: PacketSize) fails Refusal {
-  // An overwritten period has no counts. Otherwise no other flow's count changes, and nor does any
+internal fn Meter.count(edit self, flow: Flow, period: Period, size: PacketSize, now: Moment)
+    fails Refusal {
+  // An overwritten period has no counts. Otherwise only a leap changes another flow's count, or any
   // count of the other color.
   claim every other: Flow, other_period: Period {
     if succeeds and overwrites(period, other_period) {
       @tally(other, other_period) == Tally {}
     } else if color_of(other_period) != color_of(period) or other != flow {
-      @tally(other, other_period) == (old self).tally(other, other_period)
+      @tally(other, other_period)
+        == if succeeds and (old self).leaps_at(now) {
+          Tally {}
+        } else {
+          (old self).tally(other, other_period)
+        }
     }
   }
 
+  if @leaps_at(now) {
+    // A refusal mustn't change anything, and this is the only one that can follow a restart.
+    if flow >= @flow_count() { fail :unknown_flow }
+    @restart(now)
+  }
+
   @banks[color_of(period)].count(flow, period, size)
+  @last_call = now
   @history = proof_only(@history + [Packet { flow, period, size }])
 }
 
 internal fn Meter.prefetch(self, mark: Mark) { @banks[mark.color].prefetch(mark.flow) }
 
 internal fn Meter.report(edit self, period: Period, now: Moment) -> Report fails Unreadable {
-  claim fails == (period > @schedule.last_drained(now) or (old self).has_moved_past(period))
+  spec before = (old self).as_of(now)
+
+  claim fails == (period > @schedule.last_drained(now) or before.has_moved_past(period))
   claim if succeeds { result.meter == @id and result.period == period }
   claim if succeeds { (result.reading is :reset) == (period < @first_whole_period) }
   claim if succeeds and result.reading is :counted(tallies) {
     every flow: Flow {
-      (tallies.get(flow) else Tally {}) == (old self).tally(flow, period)
+      (tallies.get(flow) else Tally {}) == before.tally(flow, period)
     }
   }
 
   if period > @schedule.last_drained(now) { fail :not_drained }
+  if @leaps_at(now) { @restart(now) }
   tallies = @banks[color_of(period)].read(period) else fail :overwritten
+  @last_call = now
   Report {
     meter: @id,
     schedule: @schedule,
@@ -93,18 +116,47 @@ internal fn Meter.report(edit self, period: Period, now: Moment) -> Report fails
 }
 
 internal fn Meter.reset(edit self, now: Moment) {
-  claim @first_whole_period >= max(old @first_whole_period, @schedule.first_whole_period(now))
+  spec before = (old self).as_of(now)
+
+  claim @first_whole_period >= max(before.first_whole_period, @schedule.first_whole_period(now))
 
   // No period that loses a count can pass for whole, even if the reset sent the clock back.
   claim every flow: Flow, period: Period {
-    period < @first_whole_period or @tally(flow, period) == (old self).tally(flow, period)
+    period < @first_whole_period or @tally(flow, period) == before.tally(flow, period)
   }
 
+  if @leaps_at(now) { @restart(now) }
   newest_used = max(@banks[0].period, @banks[1].period)
   first_untouched = max(newest_used + 1, @schedule.first_whole_period(now))
   @first_whole_period = max(@first_whole_period, first_untouched)
   @banks[0].clear()
   @banks[1].clear()
+  @last_call = now
+}
+
+internal fn Meter.leaps_at(self, now: Moment) -> Bool { @schedule.is_leap(@last_call, now) }
+
+// Starts again at a leap. A packet may be waiting, so this doesn't visit the counters.
+fn Meter.restart(edit self, now: Moment) {
+  proved require @leaps_at(now)
+
+  @first_whole_period = @schedule.first_period_after_leap(now)
+  @last_call = now
+  @banks[0].restart()
+  @banks[1].restart()
+  @history = proof_only([])
+}
+
+fn Meter.flow_count(self) -> FlowCount { @banks[0].flow_count() }
+
+// The meter that answers a call at this time. At a leap it's a new one, but for waiting longer for
+// its first whole period.
+internal spec fn Meter.as_of(self, now: Moment) -> Meter {
+  if not @leaps_at(now) { return self }
+  Meter {
+    ..Meter.new(@id, @schedule, @flow_count(), now),
+    first_whole_period: @schedule.first_period_after_leap(now),
+  }
 }
 
 internal spec fn Meter.tally(self, flow: Flow, period: Period) -> Tally {
@@ -123,7 +175,7 @@ internal spec fn Meter.has_moved_past(self, period: Period) -> Bool {
 // Entries and exits both claim these of the methods that their callers use.
 
 internal spec fn Meter.is_new(self, flow_count: FlowCount, now: Moment) -> Bool {
-  @history.is_empty() and every flow: Flow, period: Period {
+  @last_call == now and @history.is_empty() and every flow: Flow, period: Period {
     @tally(flow, period) == Tally {}
       and @accepts(flow, period) == (flow < flow_count)
       and not @has_moved_past(period)

@@ -44,20 +44,25 @@ pub fn carry(
 ) {
   spec sent = (old frame).slice(48, (old frame).size) else []
   spec period = (old entry).meter.schedule.period_at(entered)
-  spec is_admitted = fits_in_tunnel(sent) and (old entry).meter.accepts(flow, period)
+  spec entry_before = (old entry).meter.as_of(entered)
+  spec exit_before = (old exit).meter.as_of(arrived)
+  spec is_admitted = fits_in_tunnel(sent) and entry_before.accepts(flow, period)
   spec packet = Packet { flow, period, size: stated_size(sent) }
 
   proved require entry.meter.schedule == exit.meter.schedule
   proved require entry.meter.schedule.is_timely(entered, arrived)
-  proved require exit.meter.accepts(flow, period)
+  proved require exit_before.accepts(flow, period)
   proved require route.has_room_for(sent)
 
   claim succeeds
-  claim entry.meter.tally(flow, period).bytes - (old entry).meter.tally(flow, period).bytes
-    == exit.meter.tally(flow, period).bytes - (old exit).meter.tally(flow, period).bytes
   claim if is_admitted {
-    entry.meter.history == (old entry).meter.history + [packet]
-      and exit.meter.history == (old exit).meter.history + [packet]
+    entry.meter.tally(flow, period).bytes - entry_before.tally(flow, period).bytes
+      == exit.meter.tally(flow, period).bytes - exit_before.tally(flow, period).bytes
+  }
+
+  claim if is_admitted {
+    entry.meter.history == entry_before.history + [packet]
+      and exit.meter.history == exit_before.history + [packet]
   } else {
     identical(entry, old entry) and identical(exit, old exit)
   }
@@ -178,6 +183,7 @@ pub spec fn Meters.are_ready(self, schedule: Schedule, period: Period, now: Mome
 
 spec fn is_ready(meter: Meter, schedule: Schedule, period: Period, now: Moment) -> Bool {
   meter.schedule == schedule
+    and not meter.leaps_at(now)
     and meter.can_report(period, now)
     and period >= meter.first_whole_period
 }

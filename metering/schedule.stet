@@ -100,6 +100,25 @@ pub fn Schedule.first_whole_period(self, now: Moment) -> Period {
   (now.micros() + @max_skew.micros()).floor_div(@period_length.micros()) + 1
 }
 
+// Whether a clock has moved too far between two calls for a meter to trust both times.
+internal fn Schedule.is_leap(self, last_call: Moment, now: Moment) -> Bool {
+  claim result == (now - last_call > @period_length * 3 or last_call - now > @period_length * 3)
+
+  (now.micros() - last_call.micros()).abs() > 3 * @period_length.micros()
+}
+
+// The first period that no clock begins until the packets from before a leap have arrived. Those
+// may have the wrong color.
+internal fn Schedule.first_period_after_leap(self, now: Moment) -> Period {
+  claim every period: Period {
+    (period < result)
+      == (@start_micros(period) <= now.micros() + @max_delay.micros() + 2 * @max_skew.micros())
+  }
+
+  last_arrival = now.micros() + @max_delay.micros() + @max_skew.micros()
+  (last_arrival + @max_skew.micros()).floor_div(@period_length.micros()) + 1
+}
+
 pub fn Schedule.start_of(self, period: Period) -> Moment {
   claim if @is_in_range(period) { result.micros() == @start_micros(period) }
 

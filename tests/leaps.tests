@@ -1,7 +1,7 @@
 // Meters whose clocks are far out. Period 10 runs from 600 to 660, and drains at 666.
 
-import delivered { Entry, Exit, Flow, Ledger, Outcome, Period, Total, Usage }
-import ./helpers { at, backbone, ipv4_packet, minutes, with_headroom }
+import delivered { Entry, Exit, Flow, Ledger, Outcome, Period, Reading, Total, Usage }
+import ./helpers { at, backbone, counted, ipv4_packet, minutes, with_headroom }
 
 fn new_entry(now: Moment) -> Entry { Entry.new(1, minutes(), flow_count: 100, now: now) }
 
@@ -53,6 +53,80 @@ test "one wild time cuts nobody off" {
   expect link.close(11) == one_packet_delivered()
   link.carry(at(730))
   expect link.close(12) == one_packet_delivered()
+}
+
+fn read_drained(edit entry: Entry, period: Period) -> Reading {
+  entry.report(period, minutes().drained_at(period)).reading
+}
+
+fn idle() -> Reading { :counted(Map()) }
+
+test "a step forward is a leap only if it's more than three periods" {
+  (made, reading) = each((at(430), counted(1, 100)), (at(430) - 1us, Reading.reset))
+  var entry = new_entry(made)
+  _ = send(edit entry, at(610))
+  expect read_drained(edit entry, 10) == reading
+}
+
+test "a step back is a leap only if it's more than three periods" {
+  var entry = new_entry(at(720))
+  _ = send(edit entry, at(790))
+  _ = send(edit entry, at(779))
+  expect send(edit entry, at(599)) fails :late
+  expect send(edit entry, at(599) - 1us) succeeds
+}
+
+test "a leap spoils the next period if a wrongly colored packet could still reach it" {
+  (now, reading) = each((at(653), Reading.reset), (at(653) - 1us, idle()))
+  var entry = new_entry(at(0))
+  _ = send(edit entry, now)
+  expect read_drained(edit entry, 10) == :reset
+  expect read_drained(edit entry, 11) == reading
+  expect read_drained(edit entry, 12) == idle()
+}
+
+test "neither a call that fails nor a prefetch is a leap" {
+  var link = Link.new()
+  wild = at(6_000_000)
+  link.carry(at(610))
+  expect send(edit link.entry, wild, flow: 100) fails :unknown_flow
+  expect link.entry.report(100_000, wild) fails :not_drained
+  link.entry.prefetch(7, wild)
+
+  frame = send(edit link.entry, at(612))
+  expect link.exit.deliver(frame, wild + 90s) fails :late
+  _ = link.exit.deliver(frame, at(613))
+  expect read_drained(edit link.entry, 10) == counted(2, 200)
+  expect link.exit.report(10, at(666)).reading == counted(2, 200)
+}
+
+test "an idle meter that's read every period never leaps" {
+  var exit = new_exit(at(590))
+  for period in 10..=20 {
+    expect exit.report(period, minutes().drained_at(period)).reading == idle()
+  }
+}
+
+test "a meter that's neither used nor read for over three periods leaps" {
+  var exit = new_exit(at(590))
+  expect exit.report(12, at(786)).reading == :reset
+  expect exit.report(13, at(846)).reading == :reset
+  expect exit.report(14, at(906)).reading == idle()
+}
+
+test "a count from a wrong time is gone when that period really comes" {
+  var entry = new_entry(at(590))
+  for seconds in [610, 850, 612] { _ = send(edit entry, at(seconds)) }
+  expect read_drained(edit entry, 10) == :reset
+  for period in 11..=13 { expect read_drained(edit entry, period) == idle() }
+  _ = send(edit entry, at(850))
+  expect read_drained(edit entry, 14) == counted(1, 100)
+}
+
+test "a smaller step back doesn't reopen a period" {
+  var entry = new_entry(at(590))
+  for seconds in [610, 730] { _ = send(edit entry, at(seconds)) }
+  expect send(edit entry, at(612)) fails :late
 }
 
 type Call = make | count | report | reset
