@@ -169,6 +169,15 @@ pub fn Exit.deliver(edit self, frame: [u8], now: Moment) -> Delivery fails Refus
     }
   }
 
+  // A tunnel's packet whose color hasn't drained is refused only if the meter can't count it.
+  claim every added: Size, flow: Flow, period: Period {
+    if is_routed(frame, added)
+        and carries(frame[added..], Mark { flow, color: color_of(period) })
+        and before.schedule.period_of_arrival(color_of(period), now) == period {
+      succeeds == before.accepts(flow, period)
+    }
+  }
+
   // Even a late packet isn't put in a period that has drained, or that no clock has reached.
   claim if succeeds {
     @meter.schedule.may_have_begun(result.period, now)
