@@ -63,6 +63,13 @@ internal fn Meter.new(
 
 internal fn Meter.count(edit self, flow: Flow, period: Period, size: PacketSize, now: Moment)
     fails Refusal {
+  spec before = (old self).as_of(now)
+
+  claim succeeds == before.accepts(flow, period)
+  claim if succeeds {
+    @tally(flow, period).bytes == before.tally(flow, period).bytes + size
+  }
+
   // An overwritten period has no counts. Otherwise only a leap changes another flow's count, or any
   // count of the other color.
   claim every other: Flow, other_period: Period {
@@ -147,7 +154,7 @@ fn Meter.restart(edit self, now: Moment) {
   @history = proof_only([])
 }
 
-fn Meter.flow_count(self) -> FlowCount { @banks[0].flow_count() }
+internal fn Meter.flow_count(self) -> FlowCount { @banks[0].flow_count() }
 
 // The meter that answers a call at this time. At a leap it's a new one, but for waiting longer for
 // its first whole period.
@@ -175,12 +182,15 @@ internal spec fn Meter.has_moved_past(self, period: Period) -> Bool {
 // Entries and exits both claim these of the methods that their callers use.
 
 internal spec fn Meter.is_new(self, flow_count: FlowCount, now: Moment) -> Bool {
-  @last_call == now and @history.is_empty() and every flow: Flow, period: Period {
-    @tally(flow, period) == Tally {}
-      and @accepts(flow, period) == (flow < flow_count)
-      and not @has_moved_past(period)
-      and (period < @first_whole_period) == @schedule.may_have_begun(period, now)
-  }
+  @flow_count() == flow_count
+    and @last_call == now
+    and @history.is_empty()
+    and every flow: Flow, period: Period {
+      @tally(flow, period) == Tally {}
+        and @accepts(flow, period) == (flow < flow_count)
+        and not @has_moved_past(period)
+        and (period < @first_whole_period) == @schedule.may_have_begun(period, now)
+    }
 }
 
 // Counting adds one packet. It spoils no period, and only displaces earlier ones of its color.
@@ -235,13 +245,19 @@ internal spec fn Meter.is_after_reset(self, before: Meter, now: Moment) -> Bool 
   }
 }
 
-// It's the same meter as before, and has neither forgotten a reset nor reopened a period.
+// It's the same meter as before, and has neither forgotten a reset nor reopened a period. It has
+// only shut out periods that had drained by the time of its last call.
 internal spec fn Meter.continues(self, before: Meter) -> Bool {
   @id == before.id
     and @schedule == before.schedule
+    and @flow_count() == before.flow_count()
     and @first_whole_period >= before.first_whole_period
     and every flow: Flow, period: Period {
-      before.accepts(flow, period) or not @accepts(flow, period)
+      if before.accepts(flow, period) {
+        @accepts(flow, period) or @schedule.has_drained(period, @last_call)
+      } else {
+        not @accepts(flow, period)
+      }
     }
 }
 

@@ -3,8 +3,8 @@
 import ./edge { Entry, Exit }
 import ./history { Packet, traffic_in }
 import ./meter { Meter }
-import ./report { MeterId, Report, Unit, delivered_in, entered_in }
-import ./schedule { Period, Schedule, both_ends_agree }
+import ./report { MeterId, Report, Tally, Unit, delivered_in, entered_in }
+import ./schedule { Color, Period, Schedule, both_ends_agree }
 import ./tunnel {
   Flow, Mark, Tunnel, are_route_headers, carries, fits_in_tunnel, inner_packet, is_as_admitted,
   is_routed, stated_size,
@@ -72,6 +72,67 @@ pub fn carry(
   proof both_ends_agree(entry.meter.schedule, entered, arrived)
   delivery = exit.deliver(routed, arrived)
   prove delivery.flow == flow and delivery.period == period
+}
+
+// A leap leaves no count, reading or reset behind. It spoils every period that has begun.
+pub proof fn a_leap_starts_again(meter: Meter, now: Moment, flow: Flow, period: Period) {
+  require meter.leaps_at(now)
+
+  spec after = meter.as_of(now)
+  spec schedule = meter.schedule
+  claim after.id == meter.id and after.schedule == schedule and after.history.is_empty()
+  claim after.tally(flow, period) == Tally {} and not after.has_moved_past(period)
+  claim after.accepts(flow, period) == (flow < meter.flow_count())
+  claim if schedule.may_have_begun(period, now) { period < after.first_whole_period }
+}
+
+// Whatever color a timely packet got before its entry's leap, it's counted in a spoiled period.
+// `entered` is the time that the entry should have read.
+pub proof fn a_leap_outlasts_wrong_colors(
+  schedule: Schedule,
+  color: Color,
+  entered: Moment,
+  leapt: Moment,
+  arrived: Moment,
+) {
+  require entered <= leapt and schedule.is_timely(entered, arrived)
+
+  claim if schedule.period_of_arrival(color, arrived) is some(period) {
+    period < schedule.first_period_after_leap(leapt)
+  }
+}
+
+// It will count any timely packet from this time on.
+spec fn is_open_from(meter: Meter, time: Moment) -> Bool {
+  every flow: Flow, period: Period {
+    if flow < meter.flow_count() and not meter.schedule.has_drained(period, time) {
+      meter.accepts(flow, period)
+    }
+  }
+}
+
+// `after` is what any call, at any time, makes of `before`. If the clock is right again at `now`,
+// timely packets are counted from three periods later at most.
+pub proof fn a_wrong_time_wears_off(before: Meter, after: Meter, now: Moment) {
+  require is_open_from(before, now) and after.continues(before.as_of(after.last_call))
+
+  claim is_open_from(after.as_of(now), now + after.schedule.period_length * 3)
+
+  // The calls that lead up to such a time never put it off.
+  claim if after.last_call <= now { is_open_from(after, now) }
+}
+
+// If the previous period had begun when a meter was made or last read, no call with a right clock
+// is a leap until the time to read this period is over.
+pub proof fn reading_in_time_never_leaps(meter: Meter, period: Period, now: Moment) {
+  spec schedule = meter.schedule
+
+  require period <= schedule.first_whole_period(meter.last_call)
+  require meter.last_call.micros() - schedule.max_skew.micros()
+    <= now.micros()
+    <= schedule.start_micros(period + 2) - schedule.max_skew.micros()
+
+  claim not meter.leaps_at(now)
 }
 
 // All of a network's meters.
