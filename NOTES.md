@@ -7,6 +7,10 @@ SPEC.md leaves these open. Each says what the package does until the owner decid
   already reported that period, an exit with a slower clock can still count a wrongly colored packet
   in it. The packet was delivered, but it can hide a real loss, against rule 1, or void the period.
   Nothing prevents it, unless entries are read `max_skew` later than they can be.
+- **Can a clock that's far behind be put right in steps of up to three periods?** It's assumed not.
+  With 60 s periods, an entry that admits packets at 610, 400, 500 and 612 leaps only at 400, and
+  reports period 10 without its first packet, against rule 4. To the meter, that looks the same as
+  one wrong time of 610, after which period 10 has to be counted.
 
 ## Rules that must always hold
 1. In a settled period, the bytes that entered equal those delivered plus those that the network

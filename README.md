@@ -76,7 +76,7 @@ implementation. Its flow id has 20 bits, so a network has at most 1,048,576 flow
 
 Your side of the bargain:
 - Read each meter once a period has drained, and before its color is used again. Above, that's from
-  6 to 59 seconds after the period ends.
+  6 to 59 seconds after the period ends. Read even an idle meter every period, or it will leap.
 - If a report may not have arrived, resend the one that you have, and don't read the meter again.
   After a reset the second report would differ, which makes an open period unverified.
 - Enroll a meter for every period in which it carries any traffic, even the ones in which it starts
@@ -84,23 +84,41 @@ Your side of the bargain:
   lost.
 - Give each entry, and each exit, a number of its own, even if they share a router. The ledger takes
   two with one number for one meter, and can settle with only one's counts.
-- Keep the clocks within `max_skew`, and set a router's before you make its meter. A new meter knows
-  which periods it missed only by the time that it's given.
+- Keep the clocks within `max_skew`, and set a router's before you make its meter if you can. A
+  meter notices a wrong clock only when it leaps.
 - Let only your own tunnels' frames reach an exit, and don't duplicate them. With no per-packet
   records, a duplicate can hide a loss. One forged frame can make a period unverified for everyone.
 - Carry frames and reports over links that detect damage. Neither a mark nor a report has a
   checksum, so a flipped bit can change a figure, or move a packet to another flow's bill.
 
+## When a clock leaps
+
+A meter can't know which of two times is right, so entries and exits follow one rule. A call is a
+*leap* if its time is more than three period lengths before or after that of the meter's last
+successful call. The calls that count are its making, `admit`, `deliver`, `report` and `reset`. A
+call that fails changes nothing, and nor does `prefetch`.
+
+At a leap, the meter starts again. It answers that call and later ones as a new meter made at that
+time would, with the same id and flows, and its earlier counts, readings and resets no longer
+matter. Packets with a wrong color may still be on their way, so it reports as reset every period
+that starts no later than `max_delay` plus twice `max_skew` after the leap's time. A meter that's
+neither used nor read for more than three periods leaps too.
+
+Smaller steps of the clock are taken on trust. So **a restart with the clock up to three periods
+behind can still go unnoticed,** and its period can settle without the counts that were wiped. The
+same goes for a clock that's further behind, if the meter sees it put right in such steps.
+
 ## Speed
 
-A packet costs one array lookup, and a meter takes 48 bytes for each flow. bench/main.stet sends 25
-million packets to random flows. On one core of a shared x86-64 machine, it gave roughly:
+A packet costs one array lookup, even at a leap, and a meter takes 48 bytes for each flow.
+bench/main.stet sends 25 million packets to random flows. On one core of a shared x86-64 machine, it
+gave roughly:
 
 | Flows | `admit` | `deliver` | The two with `prefetch` | Reporting and settling a period |
 |-|-|-|-|-|
-| 1,024 | 7 ns | 10 ns | no gain | 0.2 ms |
-| 65,536 | 10 ns | 14 ns | 7 and 13 ns | 20 ms |
-| 1,048,576 | 95 ns | 120 ns | 25 and 35 ns | 0.5 s |
+| 1,024 | 9 ns | 12 ns | no gain | 0.2 ms |
+| 65,536 | 20 ns | 25 ns | 12 and 21 ns | 13 ms |
+| 1,048,576 | 55 ns | 75 ns | 23 and 29 ns | 0.3 s |
 
 ## What's proved
 
@@ -110,11 +128,22 @@ packets. `stet prove --list-claims` prints the claims.
 **The main rule,** in proved.stet, is for any number of entries and exits, each with its own id and
 all enrolled. Suppose that no meter missed part of a period, that each packet which an exit counted
 in it is one that an entry counted in it, and that none was duplicated. Read every meter in time,
-and submit the reports. The period then settles, each flow is billed for just what the exits
-delivered, and what entered is that plus what the network dropped.
+with no leap that spoils the period, and submit the reports. The period then settles, each flow is
+billed for just what the exits delivered, and what entered is that plus what the network dropped.
 
 **Schedules** are accepted just when neither bound is negative, and the period is longer than the
 delay plus twice the skew.
+
+**Leaps**
+- At a leap, the rules below for packets and reports hold as they would of a new meter. So it never
+  reports a count from before its latest leap, nor figures for a period that had begun by then. The
+  leap spoils just the periods given above, and a call that fails changes nothing.
+- A timely packet that an entry colored before its clock leapt back to the right time is never
+  counted in a period later than those.
+- A call only shuts out periods that have drained by its own time. After one with a wrong time, a
+  meter whose clock is right again is open to timely packets from three periods later at most.
+- With a right clock, no call is a leap between a meter's making, or its reading of one period, and
+  the end of the time to read its next whole one.
 
 **Packets**
 - An entry admits every well-formed packet that fits, if it has a counter for the flow and hasn't
@@ -132,7 +161,8 @@ delay plus twice the skew.
 - A meter reports a period just when it has drained and its color hasn't been used again, so never
   while a timely packet could still arrive. After that, it counts nothing more in that period.
 - A report adds up every packet that its meter counted in the period, whatever calls came before.
-  But if the meter started or was reset once the period may have begun, it has no figures.
+  But if the meter started or was reset once the period may have begun, or a leap spoiled the
+  period, it has no figures.
 
 **The ledger**
 - It takes a report just when it's on the ledger's schedule, for an open period and from an enrolled
@@ -150,14 +180,16 @@ delay plus twice the skew.
 - They take the times that you pass, and your side of the bargain, on trust.
 - The main rule's proof is about the oldest open period. It reads the meters at one moment, and
   submits each report once. Any other order of calls is covered one call at a time, by the rules for
-  reports and the ledger.
+  leaps, reports and the ledger.
 - When a period starts and can close is only proved within 18,000 years of 1970.
 
 ## What's only tested
 
 - Whole runs of many periods and cycles, with every kind of call mixed. tests/network.tests compares
   their statements with a record of every packet, under reordering, route changes, skewed clocks,
-  resets, restarts, and lost or repeated reports.
+  resets, restarts, and lost or repeated reports. It also checks each period's figures under clocks
+  that go far out, but for the one gap after a period drains that NOTES.md describes.
+- That one wrong time refuses timely packets for at most three periods, over a whole run of calls.
 - That updating a counter is one lookup. A test counts packets for the most flows that a meter can
   have, under a limit on CPU time that a scan of all the counters can't meet. It would miss a short
   scan, such as one of 64. The times under Speed are measured by hand.
