@@ -66,22 +66,20 @@ internal fn Meter.count(edit self, flow: Flow, period: Period, size: PacketSize,
   spec before = (old self).as_of(now)
 
   claim succeeds == before.accepts(flow, period)
+  claim if succeeds { @is_after_counting(before, Packet { flow, period, size }) }
   claim if succeeds {
     @tally(flow, period).bytes == before.tally(flow, period).bytes + size
   }
 
-  // An overwritten period has no counts. Otherwise only a leap changes another flow's count, or any
+  // An overwritten period has no counts. Otherwise no other flow's count changes, and nor does any
   // count of the other color.
   claim every other: Flow, other_period: Period {
-    if succeeds and overwrites(period, other_period) {
+    if fails {
+      @tally(other, other_period) == (old self).tally(other, other_period)
+    } else if overwrites(period, other_period) {
       @tally(other, other_period) == Tally {}
     } else if color_of(other_period) != color_of(period) or other != flow {
-      @tally(other, other_period)
-        == if succeeds and (old self).leaps_at(now) {
-          Tally {}
-        } else {
-          (old self).tally(other, other_period)
-        }
+      @tally(other, other_period) == before.tally(other, other_period)
     }
   }
 
