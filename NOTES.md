@@ -13,21 +13,27 @@ SPEC.md leaves these open. Each says what the package does until the owner decid
   one wrong time of 610, after which period 10 has to be counted.
 
 ## Rules that must always hold
-1. In a settled period, the bytes that entered equal those delivered plus those that the network
-   really lost, whichever routes they took, provided delays stay within the stated bound.
+1. In a period in which a flow settles, its bytes that entered equal those delivered plus those that
+   the network really lost, within the bounds and limits that README.md states.
 2. Nobody pays for a byte that wasn't delivered.
 3. Nobody pays for tunnel overhead.
-4. A period with a missing or reset counter is marked unverified, and nothing is estimated or billed
-   for it.
+4. A flow is unverified in a period in which it may use a bad meter, and nothing is estimated or
+   billed for it. A meter is bad if its report is missing, says reset, or differs from another.
 5. A color is read only after its stragglers have drained.
 6. Nobody pays twice, however often a report is sent.
 7. Counting a packet takes one lookup, even at a leap, and leaves no record of the packet.
-8. A period is unverified only for cause. A report that the ledger took is kept until its period
-   closes, even if a cycle ends first.
+8. A flow's period is unverified only for cause. A report that the ledger took is kept until its
+   period closes, even if a cycle ends first.
 9. A meter never reports a count from before its latest leap, nor figures for a period that had
    begun by that leap's time.
 10. One wrong time never makes a meter refuse timely packets for more than three periods.
 11. A meter with a right clock, read in time for every period, never leaps.
+12. Within the stated bounds, a flow that keeps to its route, with no bad meter on it, settles with
+    just what was delivered and lost, whichever other meters are missing or reset.
+13. Routes never change the figures of a flow that would settle without them, or leave it
+    unverified.
+14. A closed period never changes, even if a route is given for it or its missing report turns up.
+15. A meter that stays silent doesn't cost memory for each flow in each period.
 
 ## Other rules
 - A billed byte is one of the customer's IP packet, including its own header but no link padding.
@@ -40,11 +46,19 @@ SPEC.md leaves these open. Each says what the package does until the owner decid
   report that was made before it still stands, but reading that period again gives one that differs.
 - Only a leap takes a meter back to an earlier period of a color. If its clock steps ahead by less
   and returns, it may refuse packets as late until the clock catches up, even after a reset.
-- A period is also unverified if one meter's reports for it differ, or if loss can't explain some
-  flow's counts. What was delivered and what was lost must each be a total of packets of 20 to
-  65,527 bytes.
-- One bad counter, or one flow that loss can't explain, makes the period unverified for everyone.
+- A flow that may use no bad meter is still unverified if loss can't explain its counts, and no other
+  flow is. What was delivered and what was lost must each be a total of packets of 20 to 65,527
+  bytes.
+- A flow with no route may use every meter. A route needs an entry and an exit, and enrolls neither.
+- In the period that a route is given from, the flow may also use all that it could before the call.
+  In later periods, the call overrides earlier ones.
+- A flow strays if any report that the ledger took shows its traffic off its route, and then has no
+  route for that period. A tally of no packets and no bytes isn't traffic.
+- Straying is judged by the routes as they are when the period closes.
+- Reasons are in order of entries, exits and then flows, each by number. A meter's "was reset"
+  precedes its "sent reports that differ", and is only given if its first report said so.
+- A statement lists its own flow's unverified periods, as runs that have the same reasons. A run
+  that crosses the end of a cycle is split there.
 - A report from a meter that isn't enrolled is rejected, and voids nothing.
 - A period with no meters enrolled and no reports is settled as idle, once `max_wait` is over.
-- A closed period is never reopened, even if its missing report turns up.
 - A statement counts a packet in the period that it entered in.
