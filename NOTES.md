@@ -1,16 +1,7 @@
 # Notes
 
 ## Open questions
-SPEC.md leaves these open. Each says what the package does until the owner decides otherwise.
-
-- **What if an entry's clock goes wrong within `max_skew` after a period drains?** If the entry has
-  already reported that period, an exit with a slower clock can still count a wrongly colored packet
-  in it. The packet was delivered, but it can hide a real loss, against rule 1, or void the period.
-  Nothing prevents it, unless entries are read `max_skew` later than they can be.
-- **Can a clock that's far behind be put right in steps of up to three periods?** It's assumed not.
-  With 60 s periods, an entry that admits packets at 610, 400, 500 and 612 leaps only at 400, and
-  reports period 10 without its first packet, against rule 4. To the meter, that looks the same as
-  one wrong time of 610, after which period 10 has to be counted.
+None.
 
 ## Rules that must always hold
 1. In a period in which a flow settles, its bytes that entered equal those delivered plus those that

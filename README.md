@@ -41,10 +41,10 @@ fn main() {
     if not is_dropped { _ = exit.deliver(frame[..size], now + 2s) }
   }
 
-  drained = schedule.drained_at(period)
-  ledger.submit(entry.report(period, drained))
-  ledger.submit(exit.report(period, drained))
-  while ledger.close_next(drained) is not none {}
+  later = schedule.drained_at(period) + schedule.max_skew
+  ledger.submit(entry.report(period, later))
+  ledger.submit(exit.report(period, later))
+  while ledger.close_next(later) is not none {}
   Console.print("{ledger.end_cycle().statement(7)}")
 }
 ```
@@ -77,6 +77,8 @@ implementation. Its flow id has 20 bits, so a network has at most 1,048,576 flow
 Your side of the bargain:
 - Read each meter once a period has drained, and before its color is used again. Above, that's from
   6 to 59 seconds after the period ends. Read even an idle meter every period, or it will leap.
+- Read entries `max_skew` after a period drains, for the reason under "When a clock leaps". There's
+  only time for that if the period is longer than the delay plus three times the skew.
 - If a report may not have arrived, resend the one that you have, and don't read the meter again.
   After a reset the second report would differ, which makes an open period unverified.
 - Enroll a meter for every period in which it carries any traffic, even the ones in which it starts
@@ -104,9 +106,16 @@ matter. Packets with a wrong color may still be on their way, so it reports as r
 that starts no later than `max_delay` plus twice `max_skew` after the leap's time. A meter that's
 neither used nor read for more than three periods leaps too.
 
-Smaller steps of the clock are taken on trust. So **a restart with the clock up to three periods
-behind can still go unnoticed,** and its period can settle without the counts that were wiped. The
-same goes for a clock that's further behind, if the meter sees it put right in such steps.
+The rule has three limits:
+- Smaller steps of the clock are taken on trust. So **a restart with the clock up to three periods
+  behind can still go unnoticed,** and its period can settle without the counts that were wiped.
+- So can **a clock that's far behind, and is put right in steps of up to three periods.** With 60 s
+  periods, an entry that admits packets at 610, 400, 500 and 612 seconds leaps only at 400, and
+  reports period 10 without its first packet.
+- **An entry's clock may go wrong within `max_skew` after a period drains.** If the entry has already
+  reported that period, an exit with a slower clock can still count a wrongly colored packet in it.
+  The packet was delivered, but it can hide a real loss, or leave its flow unverified. To avoid
+  that, read entries `max_skew` after the period drains.
 
 ## Speed
 
@@ -188,7 +197,7 @@ delay plus twice the skew.
 - Whole runs of many periods and cycles, with every kind of call mixed. tests/network.tests compares
   their statements with a record of every packet, under reordering, route changes, skewed clocks,
   resets, restarts, and lost or repeated reports. It also checks each period's figures under clocks
-  that go far out, but for the one gap after a period drains that NOTES.md describes.
+  that go far out, but for the limit after a period drains that's given above.
 - That one wrong time refuses timely packets for at most three periods, over a whole run of calls.
 - That updating a counter is one lookup. A test counts packets for the most flows that a meter can
   have, under a limit on CPU time that a scan of all the counters can't meet. It would miss a short

@@ -62,7 +62,7 @@ type Network {
   dropped: Map<(Int, Flow), Total> = Map(),
   spoiled: Set<Int> = Set(),
   // Periods that a stray could still be counted in, at an exit with a slower clock, when its entry
-  // had already reported them. No meter can tell, as NOTES.md says.
+  // had already reported them. No meter can tell, as README.md says.
   exposed: Set<Int> = Set(),
 }
 
