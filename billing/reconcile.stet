@@ -22,6 +22,17 @@ Doubt is Shown {
   }
 }
 
+// Entries come first, then exits and then flows, each by number.
+fn Doubt.rank(self) -> (Int, Int, Bool) {
+  match self {
+    :missing(meter) | :reset(meter) | :conflicting(meter) => match meter {
+      :entry(number) => (0, number, self is :conflicting(_))
+      :exit(number) => (1, number, self is :conflicting(_))
+    }
+    :inconsistent(flow) => (2, flow, false)
+  }
+}
+
 // The readings that have come in for one period.
 internal type Inbox {
   pub readonly readings: Map<MeterId, Reading> = Map(),
@@ -103,15 +114,16 @@ internal fn Inbox.reconcile(self, expected: [MeterId]) -> Outcome {
   flows = @totals()
   inconsistent = flows.filter((_, usage) => not usage.is_consistent())
   if inconsistent.is_empty() { return :settled(flows) }
-  :unverified(inconsistent.map((flow, _) => Doubt.inconsistent(flow)))
+  :unverified(inconsistent.keys().sorted().map(flow => Doubt.inconsistent(flow)))
 }
 
 fn Inbox.doubts_about_meters(self, expected: [MeterId]) -> List<Doubt> {
   missing = expected.filter(meter => not @readings.has(meter))
   reset = @readings.filter((_, reading) => reading is :reset)
-  missing.map(meter => Doubt.missing(meter))
+  doubts = missing.map(meter => Doubt.missing(meter))
     + reset.map((meter, _) => Doubt.reset(meter))
     + @conflicting.map(meter => Doubt.conflicting(meter))
+  doubts.sorted_by(doubt => doubt.rank())
 }
 
 fn Inbox.totals(self) -> Map<Flow, Usage> {

@@ -24,7 +24,25 @@ test "a flow that used several entries and exits is added up over them" {
 
 test "each missing or reset counter is named" {
   inbox = inbox_of([counted(5, 500), :reset, counted(5, 500)])
-  expect inbox.reconcile(meters) == :unverified([:missing(:exit(2)), :reset(:entry(2))])
+  expect inbox.reconcile(meters) == :unverified([:reset(:entry(2)), :missing(:exit(2))])
+}
+
+test "reasons are in order of entries and then exits, and a reset precedes a conflict" {
+  var inbox = Inbox.new()
+  for meter in [MeterId.exit(-1), :entry(10)] {
+    inbox.add(meter, :reset)
+    inbox.add(meter, counted(1, 20))
+  }
+
+  expect inbox.reconcile([:exit(3), :entry(11), :entry(9)]) == :unverified([
+    :missing(:entry(9)),
+    :reset(:entry(10)),
+    :conflicting(:entry(10)),
+    :missing(:entry(11)),
+    :reset(:exit(-1)),
+    :conflicting(:exit(-1)),
+    :missing(:exit(3)),
+  ])
 }
 
 test "a repeated report changes nothing, and one that differs is believed neither way" {
@@ -76,9 +94,9 @@ test "a flow that was delivered but never entered is unverified" {
   expect inbox.reconcile(meters) == :unverified([:inconsistent(7)])
 }
 
-test "each flow that loss can't explain is named, and no other" {
+test "each flow that loss can't explain is named in order, and no other" {
   one = Tally { packets: 1, bytes: 20 }
-  delivered = Reading.counted(Map<Flow, Tally>.of_pairs([(3, one), (7, one), (9, one)]))
+  delivered = Reading.counted(Map<Flow, Tally>.of_pairs([(9, one), (7, one), (3, one)]))
   inbox = inbox_of([counted(1, 20), :counted(Map()), delivered, :counted(Map())])
   expect inbox.reconcile(meters) == :unverified([:inconsistent(3), :inconsistent(9)])
 }
