@@ -43,5 +43,6 @@ pub type Outcome = reconcile.Outcome
 pub type Doubt = reconcile.Doubt
 pub type Cycle = cycle.Cycle
 pub type Statement = cycle.Statement
+pub type UnverifiedRun = cycle.UnverifiedRun
 pub type Usage = usage.Usage
 pub type Total = usage.Total

@@ -31,7 +31,7 @@ pub fn bill(
   proved require is_permutation(in_period(admitted, period), in_period(delivered, period) + dropped)
 
   claim succeeds
-  claim ledger.cycle.end_period == period + 1 and ledger.cycle.unverified == before.unverified
+  claim ledger.cycle.end_period == period + 1 and ledger.cycle.doubts == before.doubts
   claim every flow: Flow, unit: Unit {
     spec entered = total_entered(ledger.cycle, flow, unit) - total_entered(before, flow, unit)
     spec billed = total_delivered(ledger.cycle, flow, unit) - total_delivered(before, flow, unit)

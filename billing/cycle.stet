@@ -2,7 +2,8 @@
 
 import ../metering/schedule { Period, Schedule }
 import ../metering/tunnel { Flow }
-import ./reconcile { Outcome, usage_of }
+import ./reconcile { Doubt, Outcome, usage_of }
+import ./timeline { Timeline }
 import ./usage { Total, Usage }
 
 // A run of consecutive periods, such as a month's. It keeps one total for each flow.
@@ -12,7 +13,7 @@ pub type Cycle {
   // The first period that it doesn't cover.
   pub readonly end_period: Period,
   pub readonly flows: Map<Flow, Usage> = Map(),
-  pub readonly unverified: List<Period> = [],
+  pub readonly doubts: Timeline<List<Doubt>> = Timeline.new(),
 }
 
 internal fn Cycle.new(schedule: Schedule, first_period: Period) -> Cycle {
@@ -24,7 +25,7 @@ internal spec fn Cycle.is_empty_at(self, schedule: Schedule, period: Period) -> 
     and @first_period == period
     and @end_period == period
     and @flows.is_empty()
-    and @unverified.is_empty()
+    and @doubts.runs.is_empty()
 }
 
 internal fn Cycle.add_period(edit self, outcome: Outcome) {
@@ -41,7 +42,7 @@ internal fn Cycle.add_period(edit self, outcome: Outcome) {
       total.entered.add(usage.entered)
       total.delivered.add(usage.delivered)
     }
-    :unverified(_) => @unverified.push(@end_period)
+    :unverified(doubts) => @doubts.add(@end_period, @end_period + 1, doubts)
   }
 
   @end_period += 1
@@ -53,11 +54,16 @@ internal spec fn Cycle.is_after_adding(self, before: Cycle, outcome: Outcome) ->
     and @first_period == before.first_period
     and @end_period == before.end_period + 1
     and match outcome {
-      :settled(flows) => @unverified == before.unverified and every flow: Flow {
+      :settled(flows) => @doubts == before.doubts and every flow: Flow {
         is_sum(usage_of(@flows, flow), usage_of(before.flows, flow), usage_of(flows, flow))
       }
-      :unverified(_) =>
-        @unverified == before.unverified + [before.end_period] and identical(@flows, before.flows)
+      :unverified(doubts) => identical(@flows, before.flows) and every period: Period {
+        if period == before.end_period {
+          @doubts.at(period) == doubts
+        } else {
+          @doubts.at(period) == before.doubts.at(period)
+        }
+      }
     }
 }
 
@@ -68,39 +74,66 @@ spec fn is_sum(sum: Usage, a: Usage, b: Usage) -> Bool {
     and sum.delivered.bytes == a.delivered.bytes + b.delivered.bytes
 }
 
-// `usage` covers only the settled periods from `start` up to `end`. `unverified` lists the others.
+// Consecutive periods that are unverified for the same reasons. `end_period` is the first one after
+// them.
+pub data UnverifiedRun { first_period: Period, end_period: Period, doubts: List<Doubt> }
+
+// `usage` covers only the settled periods from `start` up to `end`. `unverified` lists the others,
+// in order.
 pub data Statement {
   flow: Flow,
+  schedule: Schedule,
   start: Moment,
   end: Moment,
   usage: Usage,
-  unverified: List<Period>,
+  unverified: List<UnverifiedRun>,
 }
 
 pub fn Cycle.statement(self, flow: Flow) -> Statement {
-  claim result.usage == usage_of(@flows, flow) and result.unverified == @unverified
-  claim result.flow == flow
+  claim result.usage == usage_of(@flows, flow)
+  claim every period: Period { result.doubts_in(period) == (@doubts.at(period) else []) }
+  claim result.flow == flow and result.schedule == @schedule
   claim result.start == @schedule.start_of(@first_period)
   claim result.end == @schedule.start_of(@end_period)
 
   Statement {
     flow,
+    schedule: @schedule,
     start: @schedule.start_of(@first_period),
     end: @schedule.start_of(@end_period),
     usage: @flows.get(flow) else Usage {},
-    unverified: @unverified,
+    unverified: @doubts.runs.map(run => {
+      UnverifiedRun { first_period: run.first, end_period: run.end, doubts: run.value }
+    }),
   }
+}
+
+spec fn Statement.doubts_in(self, period: Period) -> [Doubt] {
+  @unverified.first_where(run => run.first_period <= period < run.end_period)?.doubts else []
+}
+
+// How many periods its runs cover.
+pub fn Statement.unverified_count(self) -> Int {
+  @unverified.sum(run => run.end_period - run.first_period)
 }
 
 Statement is Shown {
   fn text(self) -> Text {
-    """
+    var text = """
       Flow {@flow}, {@start} to {@end}
         entered    {amount(@usage.entered)}
         lost       {amount(@usage.lost())}
         delivered  {amount(@usage.delivered)}
-        unverified {@unverified.size.with_noun("period", "periods")}, not included
+        unverified {@unverified_count().with_noun("period", "periods")}, not included
       """
+
+    for run in @unverified {
+      times = "{@schedule.start_of(run.first_period)} to {@schedule.start_of(run.end_period)}"
+      reasons = run.doubts.map(doubt => "{doubt}").join("; ")
+      text.add("\n    {times}: {reasons}")
+    }
+
+    text
   }
 }
 

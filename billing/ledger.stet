@@ -136,7 +136,7 @@ pub fn Ledger.close_next(edit self, now: Moment) -> ClosedPeriod? {
   // Unless every enrolled meter counted the whole period, it's unverified and no bill changes.
   claim if result is some(closed) and not (old self).has_whole_counts(oldest) {
     closed.outcome is :unverified(_)
-      and @cycle.unverified.has(oldest)
+      and @cycle.doubts.at(oldest) is not none
       and identical(@cycle.flows, (old @cycle).flows)
   }
 

@@ -1,5 +1,5 @@
 import ../metering/report { Reading }
-import ../tests/helpers { at, counted, minutes }
+import ../tests/helpers { at, counted, minutes, unverified_periods }
 
 fn new_ledger() -> Ledger {
   Ledger.new(minutes(), [:entry(1), :exit(1)], 0, max_wait: 100s)
@@ -33,7 +33,7 @@ test "a missing report holds up later periods only until the wait is over" {
   expect ledger.close_next(at(166))
     == ClosedPeriod { period: 0, outcome: :unverified([:missing(:exit(1))]) }
   expect ledger.close_next(at(166))?.period == 1
-  expect billed(ledger.cycle) == 100 and ledger.cycle.unverified == [0]
+  expect billed(ledger.cycle) == 100 and unverified_periods(ledger.cycle.statement(7)) == [0]
 }
 
 test "a period that nobody reported is unverified, and not taken for an idle one" {
@@ -69,7 +69,7 @@ test "reports and conflicts that are waiting when a cycle ends are kept for the 
 
   expect ledger.close_next(at(186))?.outcome is some(:settled(_))
   expect ledger.close_next(at(186))?.outcome == :unverified([:conflicting(:exit(1))])
-  expect billed(ledger.cycle) == 100 and ledger.cycle.unverified == [2]
+  expect billed(ledger.cycle) == 100 and unverified_periods(ledger.cycle.statement(7)) == [2]
 }
 
 test "one exit can take over from another" {

@@ -31,7 +31,7 @@ pub fn settle(edit ledger: Ledger, reports: [Report], now: Moment) {
   }
 
   claim succeeds
-  claim ledger.cycle.end_period == period + 1 and ledger.cycle.unverified == before.unverified
+  claim ledger.cycle.end_period == period + 1 and ledger.cycle.doubts == before.doubts
   claim every flow: Flow, unit: Unit {
     total_entered(ledger.cycle, flow, unit)
         == total_entered(before, flow, unit) + entered_in(reports, flow, unit)

@@ -17,5 +17,7 @@ test "the demo bills the settled minutes, less the five seconds that the link wa
       lost       50000 bytes, 50 packets
       delivered  2350000 bytes, 2350 packets
       unverified 2 periods, not included
+        2027-01-01T00:03:00.000Z to 2027-01-01T00:04:00.000Z: exit 1 was reset
+        2027-01-01T00:04:00.000Z to 2027-01-01T00:05:00.000Z: entry 0 didn't report
     """
 }

@@ -1,6 +1,7 @@
 // Packets, clocks and routers for the other tests.
 
 import addr
+import ../billing/cycle { Statement }
 import ../metering/report { Reading, Tally }
 import ../metering/schedule { Schedule }
 import ../metering/tunnel { Flow, Tunnel }
@@ -47,4 +48,10 @@ pub fn detoured(frame: [u8], hops: Size) -> List<u8> {
 // A reading in which only flow 7 has traffic.
 pub fn counted(packets: u64, bytes: u64) -> Reading {
   :counted(Map<Flow, Tally>.of_pairs([(7, Tally { packets, bytes })]))
+}
+
+pub fn unverified_periods(statement: Statement) -> List<Int> {
+  statement.unverified.flat_map(run => {
+    List.filled_by(run.end_period - run.first_period, i => run.first_period + i)
+  })
 }

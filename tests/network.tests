@@ -3,7 +3,7 @@
 
 import delivered { Cycle, Entry, Exit, Flow, Ledger, Outcome, Report, Schedule, Total, Usage }
 import random
-import ./helpers { backbone, detoured, ipv4_packet, ipv6_packet, with_headroom }
+import ./helpers { backbone, detoured, ipv4_packet, ipv6_packet, unverified_periods, with_headroom }
 
 const router_count = 3
 const flow_count = 4
@@ -289,7 +289,7 @@ test "a statement bills just what was delivered in unspoiled periods" (timing: T
     for flow in 0..flow_count {
       statement = cycle.statement(flow)
       expect statement.usage == network.true_usage(flow, whole)
-      expect statement.unverified.map(period => Int(period)) == spoiled
+      expect unverified_periods(statement) == spoiled
     }
   }
 
