@@ -38,8 +38,7 @@ pub type Tally = report.Tally
 
 pub type Ledger = ledger.Ledger
 pub type Rejection = ledger.Rejection
-pub type ClosedPeriod = ledger.ClosedPeriod
-pub type Outcome = reconcile.Outcome
+pub type ClosedPeriod = reconcile.ClosedPeriod
 pub type Doubt = reconcile.Doubt
 pub type Cycle = cycle.Cycle
 pub type Statement = cycle.Statement

@@ -2,7 +2,9 @@
 // what entered is what was delivered plus what the network dropped.
 
 import ./billing/ledger { Ledger }
-import ./billing/proved as billing { awaits, settle, total_delivered, total_entered }
+import ./billing/proved as billing {
+  awaits, has_no_new_doubts, settle, total_delivered, total_entered,
+}
 import ./metering/history { Packet, are_whole_packets, traffic_in }
 import ./metering/proved as metering { Meters }
 import ./metering/report { Unit }
@@ -31,7 +33,7 @@ pub fn bill(
   proved require is_permutation(in_period(admitted, period), in_period(delivered, period) + dropped)
 
   claim succeeds
-  claim ledger.cycle.end_period == period + 1 and ledger.cycle.doubts == before.doubts
+  claim ledger.cycle.end_period == period + 1 and has_no_new_doubts(ledger.cycle, before)
   claim every flow: Flow, unit: Unit {
     spec entered = total_entered(ledger.cycle, flow, unit) - total_entered(before, flow, unit)
     spec billed = total_delivered(ledger.cycle, flow, unit) - total_delivered(before, flow, unit)

@@ -2,8 +2,8 @@
 
 import ../metering/schedule { Period, Schedule }
 import ../metering/tunnel { Flow }
-import ./reconcile { Doubt, Outcome, usage_of }
-import ./timeline { Timeline }
+import ./reconcile { ClosedPeriod, Doubt, usage_of }
+import ./timeline { FlowTimelines, Timeline }
 import ./usage { Total, Usage }
 
 // A run of consecutive periods, such as a month's. It keeps one total for each flow.
@@ -13,7 +13,9 @@ pub type Cycle {
   // The first period that it doesn't cover.
   pub readonly end_period: Period,
   pub readonly flows: Map<Flow, Usage> = Map(),
-  pub readonly doubts: Timeline<List<Doubt>> = Timeline.new(),
+  // A bad meter is recorded once for all flows, and a statement works out what it meant for one.
+  meter_doubts: Timeline<List<Doubt>> = Timeline.new(),
+  flow_doubts: FlowTimelines<Doubt> = FlowTimelines.new(),
 }
 
 internal fn Cycle.new(schedule: Schedule, first_period: Period) -> Cycle {
@@ -25,46 +27,57 @@ internal spec fn Cycle.is_empty_at(self, schedule: Schedule, period: Period) -> 
     and @first_period == period
     and @end_period == period
     and @flows.is_empty()
-    and @doubts.runs.is_empty()
+    and @meter_doubts.runs.is_empty()
+    and @flow_doubts.flows.is_empty()
 }
 
-internal fn Cycle.add_period(edit self, outcome: Outcome) {
-  claim @is_after_adding(old self, outcome)
+internal fn Cycle.add_period(edit self, closed: ClosedPeriod) {
+  claim @is_after_adding(old self, closed)
 
-  match outcome {
-    :settled(flows) => for flow, usage in flows {
-      invariant every other: Flow {
-        spec added = if _rest.has(other) { Usage {} } else { usage_of(flows, other) }
-        is_sum(usage_of(@flows, other), usage_of(old @flows, other), added)
-      }
-
-      edit total = @flows.get_or_insert(flow, Usage {})
-      total.entered.add(usage.entered)
-      total.delivered.add(usage.delivered)
+  for flow, usage in closed.flows {
+    invariant every other: Flow {
+      spec added = if _rest.has(other) { Usage {} } else { usage_of(closed.flows, other) }
+      is_sum(usage_of(@flows, other), usage_of(old @flows, other), added)
     }
-    :unverified(doubts) => @doubts.add(@end_period, @end_period + 1, doubts)
+
+    edit total = @flows.get_or_insert(flow, Usage {})
+    total.entered.add(usage.entered)
+    total.delivered.add(usage.delivered)
+  }
+
+  period = @end_period
+  if not closed.meter_doubts.is_empty() {
+    @meter_doubts.add(period, period + 1, closed.meter_doubts)
+  }
+
+  for flow in closed.inconsistent {
+    @flow_doubts.add(flow, period, period + 1, :inconsistent(flow))
   }
 
   @end_period += 1
 }
 
-// One more period is covered. A settled one adds just its usage, and an unverified one is listed.
-internal spec fn Cycle.is_after_adding(self, before: Cycle, outcome: Outcome) -> Bool {
+// One more period is covered. Each flow gains just its usage and its reasons in that period.
+internal spec fn Cycle.is_after_adding(self, before: Cycle, closed: ClosedPeriod) -> Bool {
   @schedule == before.schedule
     and @first_period == before.first_period
     and @end_period == before.end_period + 1
-    and match outcome {
-      :settled(flows) => @doubts == before.doubts and every flow: Flow {
-        is_sum(usage_of(@flows, flow), usage_of(before.flows, flow), usage_of(flows, flow))
-      }
-      :unverified(doubts) => identical(@flows, before.flows) and every period: Period {
-        if period == before.end_period {
-          @doubts.at(period) == doubts
-        } else {
-          @doubts.at(period) == before.doubts.at(period)
-        }
+    and (every flow: Flow {
+      is_sum(usage_of(@flows, flow), usage_of(before.flows, flow), usage_of(closed.flows, flow))
+    })
+    and every flow: Flow, period: Period {
+      if period == before.end_period {
+        @doubts_about(flow, period) == closed.doubts_about(flow)
+      } else {
+        @doubts_about(flow, period) == before.doubts_about(flow, period)
       }
     }
+}
+
+// Why a flow is unverified in a period. It's empty if the flow settled.
+internal spec fn Cycle.doubts_about(self, flow: Flow, period: Int) -> [Doubt] {
+  if @flow_doubts.at(flow, period) is some(doubt) { return [doubt] }
+  @meter_doubts.at(period) else []
 }
 
 spec fn is_sum(sum: Usage, a: Usage, b: Usage) -> Bool {
@@ -91,7 +104,7 @@ pub data Statement {
 
 pub fn Cycle.statement(self, flow: Flow) -> Statement {
   claim result.usage == usage_of(@flows, flow)
-  claim every period: Period { result.doubts_in(period) == (@doubts.at(period) else []) }
+  claim every period: Period { result.doubts_in(period) == @doubts_about(flow, period) }
   claim result.flow == flow and result.schedule == @schedule
   claim result.start == @schedule.start_of(@first_period)
   claim result.end == @schedule.start_of(@end_period)
@@ -102,10 +115,29 @@ pub fn Cycle.statement(self, flow: Flow) -> Statement {
     start: @schedule.start_of(@first_period),
     end: @schedule.start_of(@end_period),
     usage: @flows.get(flow) else Usage {},
-    unverified: @doubts.runs.map(run => {
+    unverified: @unverified(flow).runs.map(run => {
       UnverifiedRun { first_period: run.first, end_period: run.end, doubts: run.value }
     }),
   }
+}
+
+fn Cycle.unverified(self, flow: Flow) -> Timeline<List<Doubt>> {
+  var unverified = Timeline<List<Doubt>>.new(), first: Int = @first_period
+  while first < @end_period {
+    // Only the meters' doubts change from `first` up to `end`.
+    end = @flow_doubts.next_change(flow, first, limit: @end_period)
+    if @flow_doubts.at(flow, first) is some(doubt) {
+      unverified.add(first, end, [doubt])
+    } else {
+      for run in @meter_doubts.overlapping(first, end) {
+        unverified.add(max(run.first, first), min(run.end, end), run.value)
+      }
+    }
+
+    first = end
+  }
+
+  unverified
 }
 
 spec fn Statement.doubts_in(self, period: Period) -> [Doubt] {

@@ -1,18 +1,20 @@
-import ../tests/helpers { minutes, unverified_periods }
-import ./usage { Total }
+import ../metering/report { Reading }
+import ../tests/helpers { counted, minutes, unverified_periods }
+import ./reconcile { Inbox }
+
+// Adds a period in which entry 1 and exit 1 gave these readings.
+fn Cycle.add_readings(edit self, entry: Reading, exit: Reading?) {
+  var inbox = Inbox.new()
+  inbox.add(:entry(1), entry)
+  if exit is some(reading) { inbox.add(:exit(1), reading) }
+  @add_period(inbox.reconcile(@end_period, [:entry(1), :exit(1)]))
+}
 
 fn three_periods() -> Cycle {
-  usage = Usage {
-    entered: Total { packets: 3, bytes: 900 },
-    delivered: Total { packets: 2, bytes: 700 },
-  }
-
-  settled = Outcome.settled(Map<Flow, Usage>.of_pairs([(7, usage)]))
-
   var cycle = Cycle.new(minutes(), 10)
-  cycle.add_period(settled)
-  cycle.add_period(:unverified([:missing(:exit(1))]))
-  cycle.add_period(settled)
+  cycle.add_readings(counted(3, 900), counted(2, 700))
+  cycle.add_readings(counted(3, 900), none)
+  cycle.add_readings(counted(3, 900), counted(2, 700))
   cycle
 }
 
@@ -36,12 +38,25 @@ test "an idle flow owes nothing, and is still told of unverified periods" {
 
 test "a statement has a line for each run of periods with the same reasons" {
   var cycle = Cycle.new(minutes(), 10)
-  for _ in 0..2 { cycle.add_period(:unverified([:missing(:exit(1))])) }
-  cycle.add_period(:unverified([:reset(:entry(1)), :missing(:exit(1))]))
+  for _ in 0..2 { cycle.add_readings(counted(1, 20), none) }
+  cycle.add_readings(:reset, none)
   expect "{cycle.statement(7)}".lines()[4..] == [
     "  unverified 3 periods, not included",
     "    1970-01-01T00:10:00.000Z to 1970-01-01T00:12:00.000Z: exit 1 didn't report",
     "    1970-01-01T00:12:00.000Z to 1970-01-01T00:13:00.000Z: entry 1 was reset; exit 1 didn't report",
+  ]
+}
+
+test "counts that loss can't explain are only on their own flow's statement" {
+  var cycle = three_periods()
+  for _ in 0..2 { cycle.add_readings(counted(1, 20), counted(2, 40)) }
+  cycle.add_readings(:reset, counted(2, 40))
+  expect unverified_periods(cycle.statement(8)) == [11, 15]
+  expect cycle.statement(7).usage == three_periods().statement(7).usage
+  expect cycle.statement(7).unverified == [
+    UnverifiedRun { first_period: 11, end_period: 12, doubts: [:missing(:exit(1))] },
+    UnverifiedRun { first_period: 13, end_period: 15, doubts: [:inconsistent(7)] },
+    UnverifiedRun { first_period: 15, end_period: 16, doubts: [:reset(:entry(1))] },
   ]
 }
 

@@ -2,8 +2,9 @@
 
 import ../metering/report { MeterId, Report }
 import ../metering/schedule { Period, Schedule }
+import ../metering/tunnel { Flow }
 import ./cycle { Cycle }
-import ./reconcile { Doubt, Inbox, Outcome }
+import ./reconcile { ClosedPeriod, Doubt, Inbox, usage_of }
 import ./roster { Roster }
 
 pub type Ledger {
@@ -26,8 +27,6 @@ pub type Ledger {
       period < @cycle.end_period or identical(@open.get(period), (old @open).get(period))
     }
   }
-
-pub data ClosedPeriod { period: Period, outcome: Outcome }
 
 // Why a ledger didn't take a report.
 pub type Rejection = wrong_schedule | period_closed | not_enrolled
@@ -118,26 +117,24 @@ pub fn Ledger.close_next(edit self, now: Moment) -> ClosedPeriod? {
 
   // What it returns is just what it adds to the bill.
   claim if result is some(closed) {
-    closed.period == oldest and @cycle.is_after_adding(old @cycle, closed.outcome)
+    closed.period == oldest and @cycle.is_after_adding(old @cycle, closed)
   } else {
     identical(self, old self)
   }
 
-  // It settles with the sums of the period's reports, unless there's cause for doubt.
+  // Each flow settles with the sums of the period's reports, unless there's cause for doubt.
   claim if result is some(closed) {
-    match closed.outcome {
-      :settled(flows) => (old self).inbox(oldest).adds_up_to(flows)
-        and every doubt: Doubt { not (old self).has_cause(oldest, doubt) }
-      :unverified(doubts) => not doubts.is_empty()
-        and every doubt in doubts { (old self).has_cause(oldest, doubt) }
+    (old self).inbox(oldest).is_billed_by(closed) and every flow: Flow, doubt: Doubt {
+      closed.doubts_about(flow).has(doubt) == (old self).has_cause(oldest, flow, doubt)
     }
   }
 
-  // Unless every enrolled meter counted the whole period, it's unverified and no bill changes.
-  claim if result is some(closed) and not (old self).has_whole_counts(oldest) {
-    closed.outcome is :unverified(_)
-      and @cycle.doubts.at(oldest) is not none
-      and identical(@cycle.flows, (old @cycle).flows)
+  // Unless every enrolled meter counted the whole period, a flow is unverified and isn't billed.
+  claim if result is not none and not (old self).has_whole_counts(oldest) {
+    every flow: Flow {
+      not @cycle.doubts_about(flow, oldest).is_empty()
+        and usage_of(@cycle.flows, flow) == usage_of((old @cycle).flows, flow)
+    }
   }
 
   period = @cycle.end_period
@@ -148,9 +145,9 @@ pub fn Ledger.close_next(edit self, now: Moment) -> ClosedPeriod? {
   if now < drained or (now < drained + @max_wait and not is_complete) { return none }
 
   inbox = @open.swap_remove(period) else Inbox.new()
-  outcome = inbox.reconcile(expected)
-  @cycle.add_period(outcome)
-  ClosedPeriod { period, outcome }
+  closed = inbox.reconcile(period, expected)
+  @cycle.add_period(closed)
+  closed
 }
 
 // Hands over the cycle for billing, and starts the next one at the oldest open period.
@@ -185,12 +182,19 @@ spec fn Ledger.is_due(self, period: Period, now: Moment) -> Bool {
   now >= drained and (has_all_reports or now >= drained + @max_wait)
 }
 
-internal spec fn Ledger.has_cause(self, period: Period, doubt: Doubt) -> Bool {
+internal spec fn Ledger.has_cause(self, period: Period, flow: Flow, doubt: Doubt) -> Bool {
+  if doubt is not :inconsistent(other) { return @is_meter_doubt(period, doubt) }
+  other == flow
+    and not @inbox(period).is_explained_by_loss(flow)
+    and every each: Doubt { not @is_meter_doubt(period, each) }
+}
+
+spec fn Ledger.is_meter_doubt(self, period: Period, doubt: Doubt) -> Bool {
   inbox = @inbox(period)
   match doubt {
     :missing(meter) => @expects(meter, period) and not inbox.readings.has(meter)
     :reset(meter) => inbox.readings.get(meter) is some(:reset)
     :conflicting(meter) => inbox.conflicting.has(meter)
-    :inconsistent(flow) => not inbox.is_explained_by_loss(flow)
+    :inconsistent(_) => false
   }
 }

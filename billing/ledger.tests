@@ -1,5 +1,5 @@
 import ../metering/report { Reading }
-import ../tests/helpers { at, counted, minutes, unverified_periods }
+import ../tests/helpers { at, counted, is_void, minutes, unverified_periods }
 
 fn new_ledger() -> Ledger {
   Ledger.new(minutes(), [:entry(1), :exit(1)], 0, max_wait: 100s)
@@ -20,7 +20,7 @@ test "a period closes as soon as it has drained and all its reports are in" {
   var ledger = new_ledger()
   ledger.submit_both(0)
   expect ledger.close_next(at(66) - 1us) is none
-  expect ledger.close_next(at(66))?.outcome is some(:settled(_))
+  expect ledger.close_next(at(66))?.is_settled() == true
   expect ledger.close_next(at(66)) is none
   expect billed(ledger.cycle) == 100 and ledger.open.is_empty()
 }
@@ -30,22 +30,23 @@ test "a missing report holds up later periods only until the wait is over" {
   ledger.submit_both(1)
   ledger.submit(report(:entry(1), 0))
   expect ledger.close_next(at(166) - 1us) is none
-  expect ledger.close_next(at(166))
-    == ClosedPeriod { period: 0, outcome: :unverified([:missing(:exit(1))]) }
+  closed = ledger.close_next(at(166))
+  expect closed?.period == 0 and is_void(closed, [:missing(:exit(1))])
   expect ledger.close_next(at(166))?.period == 1
   expect billed(ledger.cycle) == 100 and unverified_periods(ledger.cycle.statement(7)) == [0]
 }
 
 test "a period that nobody reported is unverified, and not taken for an idle one" {
   var ledger = new_ledger()
-  expect ledger.close_next(at(166))?.outcome
-    == :unverified([:missing(:entry(1)), :missing(:exit(1))])
+  expect is_void(ledger.close_next(at(166)), [:missing(:entry(1)), :missing(:exit(1))])
 }
 
 test "a period with no meters enrolled is settled as idle, once the wait is over" {
   var ledger = Ledger.new(minutes(), [], 0, max_wait: 100s)
   expect ledger.close_next(at(166) - 1us) is none
-  expect ledger.close_next(at(166))?.outcome == :settled(Map())
+  expect ledger.close_next(at(166)) is some(closed)
+    and closed.is_settled()
+    and closed.flows.is_empty()
 }
 
 test "reports that are sent again aren't billed again, in this cycle or the next" {
@@ -67,8 +68,8 @@ test "reports and conflicts that are waiting when a cycle ends are kept for the 
   _ = ledger.close_next(at(186))
   expect billed(ledger.end_cycle()) == 100
 
-  expect ledger.close_next(at(186))?.outcome is some(:settled(_))
-  expect ledger.close_next(at(186))?.outcome == :unverified([:conflicting(:exit(1))])
+  expect ledger.close_next(at(186))?.is_settled() == true
+  expect is_void(ledger.close_next(at(186)), [:conflicting(:exit(1))])
   expect billed(ledger.cycle) == 100 and unverified_periods(ledger.cycle.statement(7)) == [2]
 }
 

@@ -2,6 +2,7 @@
 
 import ../metering/history { are_whole_packets }
 import ../metering/report { MeterId, Report, Unit, delivered_in, entered_in }
+import ../metering/schedule { Period }
 import ../metering/tunnel { Flow }
 import ./cycle { Cycle }
 import ./ledger { Ledger }
@@ -31,7 +32,7 @@ pub fn settle(edit ledger: Ledger, reports: [Report], now: Moment) {
   }
 
   claim succeeds
-  claim ledger.cycle.end_period == period + 1 and ledger.cycle.doubts == before.doubts
+  claim ledger.cycle.end_period == period + 1 and has_no_new_doubts(ledger.cycle, before)
   claim every flow: Flow, unit: Unit {
     total_entered(ledger.cycle, flow, unit)
         == total_entered(before, flow, unit) + entered_in(reports, flow, unit)
@@ -65,11 +66,9 @@ pub fn settle(edit ledger: Ledger, reports: [Report], now: Moment) {
   }
 
   prove every flow: Flow { ledger.inbox(period).is_explained_by_loss(flow) }
-  prove every doubt: Doubt { not ledger.has_cause(period, doubt) }
+  prove every flow: Flow, doubt: Doubt { not ledger.has_cause(period, flow, doubt) }
   _closed = ledger.close_next(now)
   prove _closed is not none
-  prove if _closed?.outcome is some(:unverified(doubts)) { doubts.has(doubts[0]) }
-  prove _closed?.outcome is some(:settled(_))
 }
 
 // These are the meters that are enrolled for the oldest open period, and none has reported yet.
@@ -83,6 +82,12 @@ pub spec fn awaits(ledger: Ledger, meters: [MeterId]) -> Bool {
     and every j in 0..meters.size {
       every i in 0..j { meters[i] != meters[j] }
     }
+}
+
+pub spec fn has_no_new_doubts(cycle: Cycle, before: Cycle) -> Bool {
+  every flow: Flow, period: Period {
+    cycle.doubts_about(flow, period) == before.doubts_about(flow, period)
+  }
 }
 
 pub spec fn total_entered(cycle: Cycle, flow: Flow, unit: Unit) -> Int {

@@ -1,14 +1,37 @@
-// Decides, from one period's readings, whether it's settled and what each flow used.
+// Decides, from one period's readings, which flows are settled and what each one used.
 
 import ../metering/history { are_whole_packets }
 import ../metering/report { MeterId, Reading, Tally, Unit, amount_of, delivered_at, entered_at }
+import ../metering/schedule { Period }
 import ../metering/tunnel { Flow }
 import ./usage { Total, Usage }
 
-// A settled period leaves out the flows that were idle. An unverified one has no figures at all.
-pub type Outcome = settled(Map<Flow, Usage>) | unverified(List<Doubt>)
+// What became of each flow in one period.
+pub type ClosedPeriod {
+  pub readonly period: Period,
+  // The usage of each flow that settled, unless it was idle. An unverified one has no figures.
+  pub readonly flows: Map<Flow, Usage>,
+  internal readonly meter_doubts: List<Doubt>,
+  // The flows that may use no bad meter, but whose counts loss can't explain.
+  internal readonly inconsistent: Set<Flow>,
+}
 
-// A reason why a period is unverified.
+// Whether every flow settled, and no meter was bad.
+pub fn ClosedPeriod.is_settled(self) -> Bool {
+  @meter_doubts.is_empty() and @inconsistent.is_empty()
+}
+
+// All of its reasons: those of entries, of exits and then of flows, each by number.
+pub fn ClosedPeriod.doubts(self) -> List<Doubt> {
+  @meter_doubts + @inconsistent.keys().sorted().map(flow => Doubt.inconsistent(flow))
+}
+
+// Why a flow is unverified, in the same order. It's empty if the flow settled.
+pub fn ClosedPeriod.doubts_about(self, flow: Flow) -> List<Doubt> {
+  if @inconsistent.has(flow) { [:inconsistent(flow)] } else { @meter_doubts }
+}
+
+// A reason why a flow is unverified in a period.
 pub type Doubt = missing(MeterId) | reset(MeterId) | conflicting(MeterId) | inconsistent(Flow)
 
 Doubt is Shown {
@@ -77,44 +100,52 @@ internal spec fn Inbox.is_after_adding(
   }
 }
 
-// Only the sums over all entries and all exits are compared, so routes don't matter.
-internal fn Inbox.reconcile(self, expected: [MeterId]) -> Outcome {
-  claim if result is :settled(_) {
-    @conflicting.is_empty()
-      and every meter in expected { @readings.get(meter) is some(:counted(_)) }
-  }
-
-  claim if result is :settled(flows) {
-    @adds_up_to(flows) and every flow: Flow { @is_explained_by_loss(flow) }
+// A flow's sums are over all entries and all exits, so it may move between them at any time.
+internal fn Inbox.reconcile(self, period: Period, expected: [MeterId]) -> ClosedPeriod {
+  claim result.period == period and @is_billed_by(result)
+  claim every flow: Flow, doubt: Doubt {
+    result.doubts_about(flow).has(doubt) == @has_cause(expected, flow, doubt)
   }
 
   // Whatever the meters say, nobody is billed for more than they sent.
-  claim if result is :settled(flows) {
-    every _, usage in flows {
-      usage.delivered.bytes <= usage.entered.bytes
-        and usage.delivered.packets <= usage.entered.packets
-    }
+  claim every _, usage in result.flows {
+    usage.delivered.bytes <= usage.entered.bytes
+      and usage.delivered.packets <= usage.entered.packets
   }
 
-  // A period is never unverified without cause.
-  claim if result is :unverified(reasons) {
-    not reasons.is_empty() and every reason in reasons {
-      match reason {
-        :missing(meter) => expected.has(meter) and not @readings.has(meter)
-        :reset(meter) => @readings.get(meter) is some(:reset)
-        :conflicting(meter) => @conflicting.has(meter)
-        :inconsistent(flow) => not @is_explained_by_loss(flow)
-      }
+  meter_doubts = @doubts_about_meters(expected)
+  var flows = if meter_doubts.is_empty() { @totals() } else { Map() }
+  inconsistent = Set.of(flows.filter((_, usage) => not usage.is_consistent()).keys())
+  flows.retain((_, usage) => usage.is_consistent() and usage != Usage {})
+  ClosedPeriod { period, flows, meter_doubts, inconsistent }
+}
+
+spec fn Inbox.has_cause(self, expected: [MeterId], flow: Flow, doubt: Doubt) -> Bool {
+  if doubt is not :inconsistent(other) { return @is_meter_doubt(expected, doubt) }
+  other == flow
+    and not @is_explained_by_loss(flow)
+    and every each: Doubt { not @is_meter_doubt(expected, each) }
+}
+
+spec fn Inbox.is_meter_doubt(self, expected: [MeterId], doubt: Doubt) -> Bool {
+  match doubt {
+    :missing(meter) => expected.has(meter) and not @readings.has(meter)
+    :reset(meter) => @readings.get(meter) is some(:reset)
+    :conflicting(meter) => @conflicting.has(meter)
+    :inconsistent(_) => false
+  }
+}
+
+// A flow that settled has the sums of the readings, and one that didn't has no figures.
+internal spec fn Inbox.is_billed_by(self, closed: ClosedPeriod) -> Bool {
+  every flow: Flow, unit: Unit {
+    if closed.doubts_about(flow).is_empty() {
+      usage_of(closed.flows, flow).entered.amount(unit) == @entered(flow, unit)
+        and usage_of(closed.flows, flow).delivered.amount(unit) == @delivered(flow, unit)
+    } else {
+      not closed.flows.has(flow)
     }
   }
-
-  doubts = @doubts_about_meters(expected)
-  if not doubts.is_empty() { return :unverified(doubts) }
-
-  flows = @totals()
-  inconsistent = flows.filter((_, usage) => not usage.is_consistent())
-  if inconsistent.is_empty() { return :settled(flows) }
-  :unverified(inconsistent.keys().sorted().map(flow => Doubt.inconsistent(flow)))
 }
 
 fn Inbox.doubts_about_meters(self, expected: [MeterId]) -> List<Doubt> {
@@ -192,7 +223,7 @@ internal spec fn Inbox.delivered(self, flow: Flow, unit: Unit) -> Int {
   @readings.entry_list().sum(each => delivered_at(each.key, each.value, flow, unit))
 }
 
-internal spec fn Inbox.adds_up_to(self, flows: Map<Flow, Usage>) -> Bool {
+spec fn Inbox.adds_up_to(self, flows: Map<Flow, Usage>) -> Bool {
   every flow: Flow, unit: Unit {
     usage_of(flows, flow).entered.amount(unit) == @entered(flow, unit)
       and usage_of(flows, flow).delivered.amount(unit) == @delivered(flow, unit)

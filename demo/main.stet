@@ -63,13 +63,13 @@ fn main() {
 }
 
 fn summary(closed: ClosedPeriod) -> Text {
-  match closed.outcome {
-    :settled(flows) => {
-      usage = flows.get(customer) else return "idle"
-      "{usage.entered.bytes} entered = {usage.delivered.bytes} delivered + {usage.lost().bytes} lost"
-    }
-    :unverified(doubts) => "unverified: " + doubts.map(doubt => "{doubt}").join(", ")
+  doubts = closed.doubts_about(customer)
+  if not doubts.is_empty() {
+    return "unverified: " + doubts.map(doubt => "{doubt}").join(", ")
   }
+
+  usage = closed.flows.get(customer) else return "idle"
+  "{usage.entered.bytes} entered = {usage.delivered.bytes} delivered + {usage.lost().bytes} lost"
 }
 
 fn tunnel_to(exit: Str) -> Tunnel {

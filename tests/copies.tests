@@ -2,7 +2,7 @@
 // nobody may be billed for it.
 
 import delivered { Entry, Exit, Ledger }
-import ./helpers { at, backbone, ipv4_packet, minutes, with_headroom }
+import ./helpers { at, backbone, ipv4_packet, is_void, minutes, with_headroom }
 
 test "a copied packet isn't billed as a loss that's smaller than any packet" {
   var entry = Entry.new(1, minutes(), 8, at(-30)), exit = Exit.new(1, minutes(), 8, at(-30))
@@ -17,6 +17,6 @@ test "a copied packet isn't billed as a loss that's smaller than any packet" {
   var ledger = Ledger.new(minutes(), [entry.id(), exit.id()], 0, max_wait: 30s)
   ledger.submit(entry.report(0, at(66)))
   ledger.submit(exit.report(0, at(66)))
-  expect ledger.close_next(at(66))?.outcome == :unverified([:inconsistent(7)])
+  expect is_void(ledger.close_next(at(66)), [:inconsistent(7)])
   expect ledger.cycle.statement(7).usage.delivered.bytes == 0
 }

@@ -2,6 +2,7 @@
 
 import addr
 import ../billing/cycle { Statement }
+import ../billing/reconcile { ClosedPeriod, Doubt }
 import ../metering/report { Reading, Tally }
 import ../metering/schedule { Schedule }
 import ../metering/tunnel { Flow, Tunnel }
@@ -54,4 +55,12 @@ pub fn unverified_periods(statement: Statement) -> List<Int> {
   statement.unverified.flat_map(run => {
     List.filled_by(run.end_period - run.first_period, i => run.first_period + i)
   })
+}
+
+// Whether it closed with just these reasons, and billed nobody.
+pub fn is_void(closed: ClosedPeriod?, doubts: [Doubt]) -> Bool {
+  closed is some(period)
+    and not period.is_settled()
+    and period.doubts() == doubts
+    and period.flows.is_empty()
 }

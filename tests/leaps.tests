@@ -1,7 +1,7 @@
 // Meters whose clocks are far out. Period 10 runs from 600 to 660, and drains at 666.
 
-import delivered { Entry, Exit, Flow, Ledger, Outcome, Period, Reading, Total, Usage }
-import ./helpers { at, backbone, counted, ipv4_packet, minutes, with_headroom }
+import delivered { ClosedPeriod, Entry, Exit, Flow, Ledger, Period, Reading, Total, Usage }
+import ./helpers { at, backbone, counted, ipv4_packet, is_void, minutes, with_headroom }
 
 fn new_entry(now: Moment) -> Entry { Entry.new(1, minutes(), flow_count: 100, now: now) }
 
@@ -23,16 +23,17 @@ fn Link.new() -> Link {
 // The packet takes a second to cross.
 fn Link.carry(edit self, now: Moment) { _ = @exit.deliver(send(edit @entry, now), now + 1s) }
 
-fn Link.close(edit self, period: Period) -> Outcome? {
+fn Link.close(edit self, period: Period) -> ClosedPeriod? {
   now = minutes().drained_at(period)
   @ledger.submit(@entry.report(period, now))
   @ledger.submit(@exit.report(period, now))
-  @ledger.close_next(now)?.outcome
+  @ledger.close_next(now)
 }
 
-fn one_packet_delivered() -> Outcome {
+fn settles_one_packet(closed: ClosedPeriod?) -> Bool {
   total = Total { packets: 1, bytes: 100 }
-  :settled(Map<Flow, Usage>.of_pairs([(7, Usage { entered: total, delivered: total })]))
+  flows = Map<Flow, Usage>.of_pairs([(7, Usage { entered: total, delivered: total })])
+  closed is some(period) and period.is_settled() and period.flows == flows
 }
 
 test "a restart with the clock at 1970 makes its period unverified" {
@@ -40,19 +41,19 @@ test "a restart with the clock at 1970 makes its period unverified" {
   link.carry(at(610))
   link.exit = new_exit(at(0))
   link.carry(at(630))
-  expect link.close(10) == :unverified([:reset(:exit(1))])
+  expect is_void(link.close(10), [:reset(:exit(1))])
   link.carry(at(670))
-  expect link.close(11) == one_packet_delivered()
+  expect settles_one_packet(link.close(11))
 }
 
 test "one wild time cuts nobody off" {
   var link = Link.new()
   for seconds in [610, 6_000_000, 612] { _ = send(edit link.entry, at(seconds)) }
-  expect link.close(10) == :unverified([:reset(:entry(1))])
+  expect is_void(link.close(10), [:reset(:entry(1))])
   link.carry(at(670))
-  expect link.close(11) == one_packet_delivered()
+  expect settles_one_packet(link.close(11))
   link.carry(at(730))
-  expect link.close(12) == one_packet_delivered()
+  expect settles_one_packet(link.close(12))
 }
 
 fn read_drained(edit entry: Entry, period: Period) -> Reading {

@@ -1,7 +1,7 @@
 // Runs the package in a simulated network that knows the fate of every packet, and compares the
 // ledger with that. Periods are only microseconds long, so that packets often land on their edges.
 
-import delivered { Cycle, Entry, Exit, Flow, Ledger, Outcome, Report, Schedule, Total, Usage }
+import delivered { ClosedPeriod, Cycle, Entry, Exit, Flow, Ledger, Report, Schedule, Total, Usage }
 import random
 import ./helpers { backbone, detoured, ipv4_packet, ipv6_packet, unverified_periods, with_headroom }
 
@@ -55,7 +55,7 @@ type Network {
   tick: Int = 0,
   trips: List<Trip> = [],
   mail: List<(Int, Report)> = [],
-  outcomes: List<Outcome> = [],
+  outcomes: List<ClosedPeriod> = [],
   cycles: List<Cycle> = [],
   // What really happened in each period, and the periods that lost a counter or a report.
   truth: Map<Int, Map<Flow, Usage>> = Map(),
@@ -232,7 +232,7 @@ fn Network.update_ledger(edit self) {
   if @rng.below(8 * @timing.period_length()) == 0 { @cycles.push(@ledger.end_cycle()) }
   while @ledger.close_next(moment(tick)) is some(closed) {
     expect closed.period == @outcomes.size
-    @outcomes.push(closed.outcome)
+    @outcomes.push(closed)
   }
 }
 
@@ -248,19 +248,20 @@ fn sum_of(totals: [Total]) -> Total {
   Total { packets: totals.sum(total => total.packets), bytes: totals.sum(total => total.bytes) }
 }
 
-fn Network.expect_exact(self, period: Int, flows: Map<Flow, Usage>) {
-  expect flows == (@truth.get(period) else Map())
-  for flow, usage in flows {
-    expect usage.lost() == (@dropped.get((period, flow)) else Total {})
+// The flows that settled have their true figures, and the others have none.
+fn Network.expect_exact(self, closed: ClosedPeriod) {
+  truth = @truth.get(closed.period) else Map()
+  expect closed.flows == truth.filter((flow, _) => closed.doubts_about(flow).is_empty())
+  for flow, usage in closed.flows {
+    expect usage.lost() == (@dropped.get((closed.period, flow)) else Total {})
   }
 }
 
 test "a period is exact, unless it lost a counter or a report" (timing: Timing, seed: u64) {
   network = run(timing, seed)
   for period, outcome in network.outcomes {
-    expect (outcome is :unverified(_)) == network.spoiled.has(period)
-    :settled(flows) = outcome else continue
-    network.expect_exact(period, flows)
+    expect outcome.is_settled() == not network.spoiled.has(period)
+    network.expect_exact(outcome)
   }
 }
 
@@ -268,10 +269,8 @@ test "wrong clocks void only nearby periods, and the rest are exact" (timing: Ti
   network = run(timing, seed, fault: :wrong_clocks)
   for period, outcome in network.outcomes {
     if network.exposed.has(period) { continue }
-    match outcome {
-      :unverified(_) => expect network.spoiled.has(period)
-      :settled(flows) => network.expect_exact(period, flows)
-    }
+    expect outcome.is_settled() or network.spoiled.has(period)
+    network.expect_exact(outcome)
   }
 }
 
@@ -310,7 +309,7 @@ test "delays past the bound never bill more than was delivered" (
 
 test "the simulated network has losses, several cycles, and both kinds of period" {
   network = run(Timing { max_delay: 5, max_skew: 2, slack: 0 }, 1)
-  expect network.outcomes.count(outcome => outcome is :settled(_)) >= 15
+  expect network.outcomes.count(outcome => outcome.is_settled()) >= 15
   expect not network.spoiled.is_empty() and not network.dropped.is_empty()
   expect network.cycles.size > 1
 }
