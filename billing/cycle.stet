@@ -28,7 +28,7 @@ internal spec fn Cycle.is_empty_at(self, schedule: Schedule, period: Period) -> 
     and @end_period == period
     and @flows.is_empty()
     and @meter_doubts.runs.is_empty()
-    and @flow_doubts.flows.is_empty()
+    and every flow: Flow { @flow_doubts.get(flow) is none }
 }
 
 internal fn Cycle.add_period(edit self, closed: ClosedPeriod) {

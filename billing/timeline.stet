@@ -19,6 +19,14 @@ internal fn Timeline.add<T: Owned + Equal>(edit self, first: Int, end: Int, take
   }
 }
 
+// Takes away the values from this period on.
+fn Timeline.truncate(edit self, end: Int) {
+  @runs.truncate(@count_begun(end))
+  if edit @runs.last() is some(last) { last.end = min(last.end, end) }
+}
+
+fn Timeline.forget_before(edit self, period: Int) { @runs.remove_range(0, @count_ended(period)) }
+
 internal fn Timeline.at(self, period: Int) -> read T? {
   run = try @runs.get(@count_ended(period))
   if run.first <= period { run.value } else { none }
@@ -26,7 +34,7 @@ internal fn Timeline.at(self, period: Int) -> read T? {
 
 // The runs that have a period from `first` up to `end`. They may reach beyond those.
 internal fn Timeline.overlapping(self, first: Int, end: Int) -> [Run<T>] {
-  @runs[@count_ended(first)..@runs.partition_point(run => run.first < end)]
+  @runs[@count_ended(first)..@count_begun(end)]
 }
 
 // The next period whose value differs from this one's, or `limit` if that comes first.
@@ -40,25 +48,51 @@ fn Timeline.count_ended(self, period: Int) -> Size {
   @runs.partition_point(run => run.end <= period)
 }
 
-// A timeline for each flow that needs one.
-internal type FlowTimelines<T: Owned> { pub readonly flows: Map<Flow, Timeline<T>> = Map() }
+// How many runs begin before this period.
+fn Timeline.count_begun(self, period: Int) -> Size {
+  @runs.partition_point(run => run.first < period)
+}
+
+// A timeline for each flow that needs one. Copies share their pages until one changes, so each
+// closed period can keep the routes without taking memory for each flow.
+internal type FlowTimelines<T: Owned> { pages: Map<Int, Frozen<Map<Flow, Timeline<T>>>> = Map() }
+
+const flows_per_page = 1024
 
 internal fn FlowTimelines.new() -> FlowTimelines<T> { FlowTimelines {} }
 
-internal fn FlowTimelines.add<T: Owned + Equal>(
+internal fn FlowTimelines.add<T: Owned + Copy + Equal>(
   edit self,
   flow: Flow,
   first: Int,
   end: Int,
-  take value: T,
+  value: T,
 ) {
-  @flows.get_or_insert(flow, Timeline.new()).add(first, end, value)
+  edit page = @pages.get_or_insert_by(flow / flows_per_page, () => Frozen.of(Map()))
+  page.edit_value(flows => flows.get_or_insert(flow, Timeline.new()).add(first, end, value))
+}
+
+internal fn FlowTimelines.truncate<T: Owned + Copy>(edit self, flow: Flow, end: Int) {
+  edit page = @pages.get(flow / flows_per_page) else return
+  page.edit_value(flows => if edit flows.get(flow) is some(timeline) { timeline.truncate(end) })
+}
+
+internal fn FlowTimelines.forget_before<T: Owned + Copy>(edit self, period: Int) {
+  for _, edit page in @pages {
+    page.edit_value(flows => {
+      for _, edit timeline in flows { timeline.forget_before(period) }
+    })
+  }
+}
+
+internal fn FlowTimelines.get(self, flow: Flow) -> read Timeline<T>? {
+  (try @pages.get(flow / flows_per_page)).value.get(flow)
 }
 
 internal fn FlowTimelines.at(self, flow: Flow, period: Int) -> read T? {
-  (try @flows.get(flow)).at(period)
+  (try @get(flow)).at(period)
 }
 
 internal fn FlowTimelines.next_change(self, flow: Flow, period: Int, limit: Int) -> Int {
-  (@flows.get(flow) else return limit).next_change(period, limit)
+  (@get(flow) else return limit).next_change(period, limit)
 }
