@@ -38,6 +38,7 @@ pub type Tally = report.Tally
 
 pub type Ledger = ledger.Ledger
 pub type Rejection = ledger.Rejection
+pub type InvalidRoute = ledger.InvalidRoute
 pub type ClosedPeriod = reconcile.ClosedPeriod
 pub type Doubt = reconcile.Doubt
 pub type Cycle = cycle.Cycle

@@ -2,7 +2,8 @@
 
 import ../metering/schedule { Period, Schedule }
 import ../metering/tunnel { Flow }
-import ./reconcile { ClosedPeriod, Doubt, usage_of }
+import ./reconcile { ClosedPeriod, Doubt, doubts_on, usage_of }
+import ./routes { Route, Routes }
 import ./timeline { FlowTimelines, Timeline }
 import ./usage { Total, Usage }
 
@@ -16,10 +17,28 @@ pub type Cycle {
   // A bad meter is recorded once for all flows, and a statement works out what it meant for one.
   meter_doubts: Timeline<List<Doubt>> = Timeline.new(),
   flow_doubts: FlowTimelines<Doubt> = FlowTimelines.new(),
+  strays: FlowTimelines<Bool> = FlowTimelines.new(),
+  // These go on past `end_period`, and the next cycle inherits them.
+  internal readonly routes: Routes = Routes.new(),
 }
 
 internal fn Cycle.new(schedule: Schedule, first_period: Period) -> Cycle {
   Cycle { schedule, first_period, end_period: first_period }
+}
+
+// The empty cycle that follows this one.
+internal fn Cycle.next(self) -> Cycle {
+  var next = Cycle { ..Cycle.new(@schedule, @end_period), routes: @routes }
+  next.routes.forget_before(@end_period)
+  next
+}
+
+internal fn Cycle.set_route(edit self, flow: Flow, take route: Route, from: Period) {
+  @routes.set(flow, route, from, first_open: @end_period)
+}
+
+internal fn Cycle.remove_route(edit self, flow: Flow, from: Period) {
+  @routes.remove(flow, from, first_open: @end_period)
 }
 
 internal spec fn Cycle.is_empty_at(self, schedule: Schedule, period: Period) -> Bool {
@@ -54,6 +73,15 @@ internal fn Cycle.add_period(edit self, closed: ClosedPeriod) {
     @flow_doubts.add(flow, period, period + 1, :inconsistent(flow))
   }
 
+  for flow in closed.strays {
+    // A stray that changes no reasons is left out, unless it takes no room since it extends a run.
+    route = @routes.of(flow, period)
+    if @strays.at(flow, period - 1) is not none
+        or closed.meter_doubts.any(doubt => not doubt.is_on(route)) {
+      @strays.add(flow, period, period + 1, true)
+    }
+  }
+
   @end_period += 1
 }
 
@@ -77,7 +105,11 @@ internal spec fn Cycle.is_after_adding(self, before: Cycle, closed: ClosedPeriod
 // Why a flow is unverified in a period. It's empty if the flow settled.
 internal spec fn Cycle.doubts_about(self, flow: Flow, period: Int) -> [Doubt] {
   if @flow_doubts.at(flow, period) is some(doubt) { return [doubt] }
-  @meter_doubts.at(period) else []
+  doubts_on(@route_in_force(flow, period), @meter_doubts.at(period) else [])
+}
+
+fn Cycle.route_in_force(self, flow: Flow, period: Int) -> read Route? {
+  if @strays.at(flow, period) is none { @routes.of(flow, period) } else { none }
 }
 
 spec fn is_sum(sum: Usage, a: Usage, b: Usage) -> Bool {
@@ -125,12 +157,16 @@ fn Cycle.unverified(self, flow: Flow) -> Timeline<List<Doubt>> {
   var unverified = Timeline<List<Doubt>>.new(), first: Int = @first_period
   while first < @end_period {
     // Only the meters' doubts change from `first` up to `end`.
-    end = @flow_doubts.next_change(flow, first, limit: @end_period)
+    end = @next_change(flow, first)
     if @flow_doubts.at(flow, first) is some(doubt) {
       unverified.add(first, end, [doubt])
     } else {
+      route = @route_in_force(flow, first)
       for run in @meter_doubts.overlapping(first, end) {
-        unverified.add(max(run.first, first), min(run.end, end), run.value)
+        doubts = doubts_on(route, run.value)
+        if not doubts.is_empty() {
+          unverified.add(max(run.first, first), min(run.end, end), doubts)
+        }
       }
     }
 
@@ -138,6 +174,13 @@ fn Cycle.unverified(self, flow: Flow) -> Timeline<List<Doubt>> {
   }
 
   unverified
+}
+
+// The next period in which a flow's route, its straying or its own doubt may differ.
+fn Cycle.next_change(self, flow: Flow, period: Int) -> Int {
+  route_ends = @routes.next_change(flow, period, limit: @end_period)
+  straying_ends = @strays.next_change(flow, period, limit: route_ends)
+  @flow_doubts.next_change(flow, period, limit: straying_ends)
 }
 
 spec fn Statement.doubts_in(self, period: Period) -> [Doubt] {

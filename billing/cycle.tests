@@ -7,7 +7,7 @@ fn Cycle.add_readings(edit self, entry: Reading, exit: Reading?) {
   var inbox = Inbox.new()
   inbox.add(:entry(1), entry)
   if exit is some(reading) { inbox.add(:exit(1), reading) }
-  @add_period(inbox.reconcile(@end_period, [:entry(1), :exit(1)]))
+  @add_period(inbox.reconcile(@end_period, [:entry(1), :exit(1)], @routes))
 }
 
 fn three_periods() -> Cycle {

@@ -6,6 +6,7 @@ import ../metering/tunnel { Flow }
 import ./cycle { Cycle }
 import ./reconcile { ClosedPeriod, Doubt, Inbox, usage_of }
 import ./roster { Roster }
+import ./routes { allows }
 
 pub type Ledger {
   // The periods that have closed since the last `end_cycle`.
@@ -19,7 +20,9 @@ pub type Ledger {
     @cycle.schedule == (old @cycle).schedule and @max_wait == old @max_wait
   }
   claim every method except [enroll, retire] { identical(@roster, old @roster) }
-  claim every method except [close_next, end_cycle] { identical(@cycle, old @cycle) }
+  claim every method except [set_route, remove_route, close_next, end_cycle] {
+    identical(@cycle, old @cycle)
+  }
   // A report is kept until its period closes, and no longer.
   claim every period, _ in @open { period >= @cycle.end_period }
   claim every method except [submit] {
@@ -37,6 +40,17 @@ Rejection is Shown {
       :wrong_schedule => "the meter's schedule isn't the ledger's"
       :period_closed => "the period is already closed"
       :not_enrolled => "the meter isn't enrolled for that period"
+    }
+  }
+}
+
+pub type InvalidRoute = no_entry | no_exit
+
+InvalidRoute is Shown {
+  fn text(self) -> Text {
+    match self {
+      :no_entry => "a route needs at least one entry"
+      :no_exit => "a route needs at least one exit"
     }
   }
 }
@@ -81,6 +95,18 @@ pub fn Ledger.retire(edit self, meter: MeterId, from: Period) {
 
   @roster.set(meter, from, is_enrolled: false)
 }
+
+// Gives the entries and exits that a flow may use from this period on, without enrolling them. In
+// `from` itself, it may also use all that it could before. Periods that have closed stay as they
+// are.
+pub fn Ledger.set_route(edit self, flow: Flow, meters: [MeterId], from: Period) fails InvalidRoute {
+  if not meters.any(meter => meter is :entry(_)) { fail :no_entry }
+  if not meters.any(meter => meter is :exit(_)) { fail :no_exit }
+  @cycle.set_route(flow, Set.of(meters), from)
+}
+
+// Lets a flow use every meter from this period on. Periods that have closed stay as they are.
+pub fn Ledger.remove_route(edit self, flow: Flow, from: Period) { @cycle.remove_route(flow, from) }
 
 // Takes a report. They may come in any order, and more than once.
 pub fn Ledger.submit(edit self, take report: Report) fails Rejection {
@@ -129,11 +155,13 @@ pub fn Ledger.close_next(edit self, now: Moment) -> ClosedPeriod? {
     }
   }
 
-  // Unless every enrolled meter counted the whole period, a flow is unverified and isn't billed.
-  claim if result is not none and not (old self).has_whole_counts(oldest) {
+  // A flow is only billed if each enrolled meter that it may use counted the whole period.
+  claim if result is not none {
     every flow: Flow {
-      not @cycle.doubts_about(flow, oldest).is_empty()
-        and usage_of(@cycle.flows, flow) == usage_of((old @cycle).flows, flow)
+      if not (old self).has_whole_counts(oldest, flow) {
+        not @cycle.doubts_about(flow, oldest).is_empty()
+          and usage_of(@cycle.flows, flow) == usage_of((old @cycle).flows, flow)
+      }
     }
   }
 
@@ -145,7 +173,7 @@ pub fn Ledger.close_next(edit self, now: Moment) -> ClosedPeriod? {
   if now < drained or (now < drained + @max_wait and not is_complete) { return none }
 
   inbox = @open.swap_remove(period) else Inbox.new()
-  closed = inbox.reconcile(period, expected)
+  closed = inbox.reconcile(period, expected, @cycle.routes)
   @cycle.add_period(closed)
   closed
 }
@@ -155,7 +183,7 @@ pub fn Ledger.end_cycle(edit self) -> Cycle {
   claim identical(result, old @cycle)
   claim @cycle.is_empty_at(result.schedule, result.end_period)
 
-  next = Cycle.new(@cycle.schedule, @cycle.end_period)
+  next = @cycle.next()
   replace(edit @cycle, next)
 }
 
@@ -165,10 +193,12 @@ internal spec fn Ledger.expects(self, meter: MeterId, period: Period) -> Bool {
 
 internal spec fn Ledger.inbox(self, period: Period) -> Inbox { @open.get(period) else Inbox.new() }
 
-spec fn Ledger.has_whole_counts(self, period: Period) -> Bool {
+spec fn Ledger.has_whole_counts(self, period: Period, flow: Flow) -> Bool {
   every meter: MeterId {
-    if @roster.has(meter, period) {
-      @open.get(period) is some(inbox) and inbox.readings.get(meter) is some(:counted(_))
+    if @roster.has(meter, period) and @may_use(flow, meter, period) {
+      @open.get(period) is some(inbox)
+        and inbox.readings.get(meter) is some(:counted(_))
+        and not inbox.conflicting.has(meter)
     }
   }
 }
@@ -182,19 +212,34 @@ spec fn Ledger.is_due(self, period: Period, now: Moment) -> Bool {
   now >= drained and (has_all_reports or now >= drained + @max_wait)
 }
 
-internal spec fn Ledger.has_cause(self, period: Period, flow: Flow, doubt: Doubt) -> Bool {
-  if doubt is not :inconsistent(other) { return @is_meter_doubt(period, doubt) }
-  other == flow
-    and not @inbox(period).is_explained_by_loss(flow)
-    and every each: Doubt { not @is_meter_doubt(period, each) }
+internal spec fn Ledger.is_on_route(self, flow: Flow, meter: MeterId, period: Period) -> Bool {
+  allows(@cycle.routes.of(flow, period), meter)
 }
 
-spec fn Ledger.is_meter_doubt(self, period: Period, doubt: Doubt) -> Bool {
+internal spec fn Ledger.strays(self, flow: Flow, period: Period) -> Bool {
+  any meter: MeterId {
+    @inbox(period).shows(meter, flow) and not @is_on_route(flow, meter, period)
+  }
+}
+
+spec fn Ledger.may_use(self, flow: Flow, meter: MeterId, period: Period) -> Bool {
+  @is_on_route(flow, meter, period) or @strays(flow, period)
+}
+
+internal spec fn Ledger.has_cause(self, period: Period, flow: Flow, doubt: Doubt) -> Bool {
+  if doubt is not :inconsistent(other) { return @has_bad_meter(period, flow, doubt) }
+  other == flow
+    and not @inbox(period).is_explained_by_loss(flow)
+    and every each: Doubt { not @has_bad_meter(period, flow, each) }
+}
+
+spec fn Ledger.has_bad_meter(self, period: Period, flow: Flow, doubt: Doubt) -> Bool {
   inbox = @inbox(period)
   match doubt {
-    :missing(meter) => @expects(meter, period) and not inbox.readings.has(meter)
-    :reset(meter) => inbox.readings.get(meter) is some(:reset)
-    :conflicting(meter) => inbox.conflicting.has(meter)
+    :missing(meter) =>
+      @may_use(flow, meter, period) and @expects(meter, period) and not inbox.readings.has(meter)
+    :reset(meter) => @may_use(flow, meter, period) and inbox.readings.get(meter) is some(:reset)
+    :conflicting(meter) => @may_use(flow, meter, period) and inbox.conflicting.has(meter)
     :inconsistent(_) => false
   }
 }

@@ -4,6 +4,7 @@ import ../metering/history { are_whole_packets }
 import ../metering/report { MeterId, Reading, Tally, Unit, amount_of, delivered_at, entered_at }
 import ../metering/schedule { Period }
 import ../metering/tunnel { Flow }
+import ./routes { Route, Routes, allows }
 import ./usage { Total, Usage }
 
 // What became of each flow in one period.
@@ -12,6 +13,8 @@ pub type ClosedPeriod {
   // The usage of each flow that settled, unless it was idle. An unverified one has no figures.
   pub readonly flows: Map<Flow, Usage>,
   internal readonly meter_doubts: List<Doubt>,
+  internal readonly routes: Routes,
+  internal readonly strays: Set<Flow>,
   // The flows that may use no bad meter, but whose counts loss can't explain.
   internal readonly inconsistent: Set<Flow>,
 }
@@ -28,7 +31,17 @@ pub fn ClosedPeriod.doubts(self) -> List<Doubt> {
 
 // Why a flow is unverified, in the same order. It's empty if the flow settled.
 pub fn ClosedPeriod.doubts_about(self, flow: Flow) -> List<Doubt> {
-  if @inconsistent.has(flow) { [:inconsistent(flow)] } else { @meter_doubts }
+  if @inconsistent.has(flow) { return [:inconsistent(flow)] }
+  if @strays.has(flow) { return @meter_doubts }
+  doubts_on(@routes.of(flow, @period), @meter_doubts)
+}
+
+// The flows that some report shows at a meter off their route, in rising order.
+pub fn ClosedPeriod.strayed(self) -> List<Flow> { @strays.keys().sorted() }
+
+// The doubts about the meters that a flow with this route may use.
+internal fn doubts_on(route: read Route?, doubts: [Doubt]) -> List<Doubt> {
+  doubts.filter(doubt => doubt.is_on(route))
 }
 
 // A reason why a flow is unverified in a period.
@@ -45,6 +58,17 @@ Doubt is Shown {
   }
 }
 
+fn Doubt.meter(self) -> MeterId? {
+  match self {
+    :missing(meter) | :reset(meter) | :conflicting(meter) => meter
+    :inconsistent(_) => none
+  }
+}
+
+internal fn Doubt.is_on(self, route: read Route?) -> Bool {
+  @meter() is some(meter) and allows(route, meter)
+}
+
 // Entries come first, then exits and then flows, each by number.
 fn Doubt.rank(self) -> (Int, Int, Bool) {
   match self {
@@ -59,7 +83,8 @@ fn Doubt.rank(self) -> (Int, Int, Bool) {
 // The readings that have come in for one period.
 internal type Inbox {
   pub readonly readings: Map<MeterId, Reading> = Map(),
-  pub readonly conflicting: Set<MeterId> = Set(),
+  // The meters whose later readings differed, and the flows that those readings showed.
+  pub readonly conflicting: Map<MeterId, Set<Flow>> = Map(),
 }
 
 internal fn Inbox.new() -> Inbox {
@@ -70,13 +95,37 @@ internal fn Inbox.new() -> Inbox {
 
 internal fn Inbox.add(edit self, meter: MeterId, take reading: Reading) {
   claim @is_after_adding(old self, meter, old reading)
+  claim every other: MeterId, flow: Flow {
+    @shows(other, flow)
+      == ((old self).shows(other, flow) or (other == meter and has_traffic(old reading, flow)))
+  }
+
   claim if (old @readings).get(meter) == old reading { identical(self, old self) }
 
   if @readings.get(meter) is some(earlier) {
-    if earlier != reading { @conflicting.add(meter) }
+    if earlier != reading {
+      @conflicting.get_or_insert(meter, Set()).extend(flows_in(reading))
+    }
   } else {
     @readings[meter] = reading
   }
+}
+
+fn flows_in(reading: Reading) -> List<Flow> {
+  claim every flow: Flow { result.has(flow) == has_traffic(reading, flow) }
+
+  :counted(tallies) = reading else return []
+  tallies.filter_map((flow, tally) => if tally == Tally {} { none } else { flow })
+}
+
+internal spec fn has_traffic(reading: Reading, flow: Flow) -> Bool {
+  reading is :counted(tallies) and tallies.get(flow) is some(tally) and tally != Tally {}
+}
+
+// Whether any reading from this meter had some of the flow's traffic.
+internal spec fn Inbox.shows(self, meter: MeterId, flow: Flow) -> Bool {
+  (@readings.get(meter) is some(reading) and has_traffic(reading, flow))
+    or (@conflicting.get(meter) is some(flows) and flows.has(flow))
 }
 
 // A meter's first reading is kept, and a later one that differs from it is noted as a conflict.
@@ -101,10 +150,20 @@ internal spec fn Inbox.is_after_adding(
 }
 
 // A flow's sums are over all entries and all exits, so it may move between them at any time.
-internal fn Inbox.reconcile(self, period: Period, expected: [MeterId]) -> ClosedPeriod {
+internal fn Inbox.reconcile(
+  self,
+  period: Period,
+  expected: [MeterId],
+  routes: Routes,
+) -> ClosedPeriod {
   claim result.period == period and @is_billed_by(result)
+  claim every flow: Flow {
+    result.strays.has(flow) == @is_stray(flow, routes.of(flow, period))
+  }
+
   claim every flow: Flow, doubt: Doubt {
-    result.doubts_about(flow).has(doubt) == @has_cause(expected, flow, doubt)
+    result.doubts_about(flow).has(doubt)
+      == @has_cause(expected, flow, routes.of(flow, period), doubt)
   }
 
   // Whatever the meters say, nobody is billed for more than they sent.
@@ -114,17 +173,56 @@ internal fn Inbox.reconcile(self, period: Period, expected: [MeterId]) -> Closed
   }
 
   meter_doubts = @doubts_about_meters(expected)
-  var flows = if meter_doubts.is_empty() { @totals() } else { Map() }
+  bad_meters = Set.of(meter_doubts.filter_map(doubt => doubt.meter()))
+  strays = @strays(routes, period)
+  var flows = @totals()
+  if not bad_meters.is_empty() {
+    flows.retain((flow, _) => {
+      not strays.has(flow)
+        and routes.of(flow, period) is some(route)
+        and not route.has_any(bad_meters)
+    })
+  }
+
   inconsistent = Set.of(flows.filter((_, usage) => not usage.is_consistent()).keys())
   flows.retain((_, usage) => usage.is_consistent() and usage != Usage {})
-  ClosedPeriod { period, flows, meter_doubts, inconsistent }
+  ClosedPeriod { period, flows, meter_doubts, routes, strays, inconsistent }
 }
 
-spec fn Inbox.has_cause(self, expected: [MeterId], flow: Flow, doubt: Doubt) -> Bool {
-  if doubt is not :inconsistent(other) { return @is_meter_doubt(expected, doubt) }
-  other == flow
-    and not @is_explained_by_loss(flow)
-    and every each: Doubt { not @is_meter_doubt(expected, each) }
+fn Inbox.strays(self, routes: Routes, period: Period) -> Set<Flow> {
+  claim every flow: Flow { result.has(flow) == @is_stray(flow, routes.of(flow, period)) }
+
+  var strays = Set<Flow>()
+  for meter, reading in @readings {
+    strays.extend(flows_in(reading).filter(flow => not allows(routes.of(flow, period), meter)))
+  }
+
+  for meter, flows in @conflicting {
+    strays.add_all(flows.filter(flow => not allows(routes.of(flow, period), meter)))
+  }
+
+  strays
+}
+
+internal spec fn Inbox.is_stray(self, flow: Flow, route: read Route?) -> Bool {
+  any meter: MeterId { @shows(meter, flow) and not allows(route, meter) }
+}
+
+spec fn Inbox.has_cause(
+  self,
+  expected: [MeterId],
+  flow: Flow,
+  route: read Route?,
+  doubt: Doubt,
+) -> Bool {
+  is_stray = @is_stray(flow, route)
+  if doubt is not :inconsistent(other) {
+    return @is_meter_doubt(expected, doubt) and (is_stray or doubt.is_on(route))
+  }
+
+  other == flow and not @is_explained_by_loss(flow) and every each: Doubt {
+    not (@is_meter_doubt(expected, each) and (is_stray or each.is_on(route)))
+  }
 }
 
 spec fn Inbox.is_meter_doubt(self, expected: [MeterId], doubt: Doubt) -> Bool {
@@ -153,7 +251,7 @@ fn Inbox.doubts_about_meters(self, expected: [MeterId]) -> List<Doubt> {
   reset = @readings.filter((_, reading) => reading is :reset)
   doubts = missing.map(meter => Doubt.missing(meter))
     + reset.map((meter, _) => Doubt.reset(meter))
-    + @conflicting.map(meter => Doubt.conflicting(meter))
+    + @conflicting.map((meter, _) => Doubt.conflicting(meter))
   doubts.sorted_by(doubt => doubt.rank())
 }
 
