@@ -1,7 +1,9 @@
 // Runs the package in a simulated network that knows the fate of every packet, and compares the
 // ledger with that. Periods are only microseconds long, so that packets often land on their edges.
 
-import delivered { ClosedPeriod, Cycle, Entry, Exit, Flow, Ledger, Report, Schedule, Total, Usage }
+import delivered {
+  ClosedPeriod, Cycle, Entry, Exit, Flow, Ledger, MeterId, Report, Schedule, Total, Usage,
+}
 import random
 import ./helpers { backbone, detoured, ipv4_packet, ipv6_packet, unverified_periods, with_headroom }
 
@@ -43,6 +45,9 @@ data Trip {
   is_stray: Bool,
 }
 
+// A flow keeps to one entry and one exit, from some time in this period until its next route.
+data Route { from: Int, entry: Int, exit: Int }
+
 type Network {
   timing: Timing,
   schedule: Schedule,
@@ -52,21 +57,29 @@ type Network {
   rng: random.Rng,
   routers: List<Router>,
   ledger: Ledger,
+  // Each flow's routes so far. A flow that has none sends each packet its own way.
+  routes: Map<Flow, List<Route>> = Map(),
   tick: Int = 0,
   trips: List<Trip> = [],
   mail: List<(Int, Report)> = [],
   outcomes: List<ClosedPeriod> = [],
   cycles: List<Cycle> = [],
-  // What really happened in each period, and the periods that lost a counter or a report.
+  // What really happened in each period, and the meters that lost its counters or its report.
   truth: Map<Int, Map<Flow, Usage>> = Map(),
   dropped: Map<(Int, Flow), Total> = Map(),
-  spoiled: Set<Int> = Set(),
+  spoiled: Map<Int, List<MeterId>> = Map(),
   // Periods that a stray could still be counted in, at an exit with a slower clock, when its entry
   // had already reported them. No meter can tell, as README.md says.
   exposed: Set<Int> = Set(),
 }
 
-fn run(timing: Timing, seed: u64, excess_delay: Int = 0, fault: Fault = :resets) -> Network {
+fn run(
+  timing: Timing,
+  seed: u64,
+  excess_delay: Int = 0,
+  fault: Fault = :resets,
+  routed_flows: Int = 0,
+) -> Network {
   length = timing.period_length()
   schedule = Schedule.new(length * 1us, timing.max_delay * 1us, timing.max_skew * 1us)
   routers = List.filled_by(router_count, number => Router {
@@ -86,6 +99,7 @@ fn run(timing: Timing, seed: u64, excess_delay: Int = 0, fault: Fault = :resets)
     ledger,
   }
 
+  for flow in 0..routed_flows { network.reroute(flow, -1) }
   for _ in 0..(period_count + 5) * length { network.step() }
   network.cycles.push(network.ledger.end_cycle())
   expect network.outcomes.size >= period_count
@@ -106,10 +120,41 @@ fn Network.step(edit self) {
     }
   }
 
+  // Routes change at any time at which all the clocks agree on the period.
+  period = @tick / @timing.period_length()
+  if period == (@tick + @timing.max_skew) / @timing.period_length() {
+    for flow in @routes.keys() {
+      if @rng.below(4 * @timing.period_length()) == 0 { @reroute(flow, period) }
+    }
+  }
+
   for _ in 0..@rng.below(3) { @send_packet() }
   @deliver_packets()
   @update_ledger()
   @tick += 1
+}
+
+fn Network.reroute(edit self, flow: Flow, from: Int) {
+  route = Route { from, entry: @rng.below(router_count), exit: @rng.below(router_count) }
+  @ledger.set_route(flow, [:entry(route.entry), :exit(route.exit)], from)
+  @routes.get_or_insert(flow, []).push(route)
+}
+
+fn Network.spoil(edit self, period: Int, meters: [MeterId]) {
+  @spoiled.get_or_insert(period, []).extend(meters)
+}
+
+// Whether a meter that lost its counters or its report was on the flow's route at any time in the
+// period.
+fn Network.is_spoiled_for(self, flow: Flow, period: Int) -> Bool {
+  bad = @spoiled.get(period) else return false
+  routes = @routes.get(flow) else return true
+  for i, route in routes {
+    is_in_use = route.from <= period <= (routes.get(i + 1)?.from else period)
+    if is_in_use and (bad.has(:entry(route.entry)) or bad.has(:exit(route.exit))) { return true }
+  }
+
+  false
 }
 
 fn Network.read_meters(edit self, number: Int) {
@@ -124,7 +169,7 @@ fn Network.read_meters(edit self, number: Int) {
 // Reports are lost, repeated and reordered.
 fn Network.post(edit self, report: Report) {
   copies = if @rng.chance(0.01) { 0 } else { @rng.between(1, 2) }
-  if copies == 0 { @spoiled.add(report.period) }
+  if copies == 0 { @spoil(report.period, [report.meter]) }
   for _ in 0..copies {
     @mail.push((@tick + @rng.below(3 * @timing.period_length()), report))
   }
@@ -133,7 +178,8 @@ fn Network.post(edit self, report: Report) {
 fn Network.reset_a_meter(edit self, number: Int) {
   edit router = @routers[number]
   now = moment(router.clock)
-  match @rng.below(4) {
+  how = @rng.below(4)
+  match how {
     0 => router.entry.reset(now)
     1 => router.exit.reset(now)
     2 => router.entry = Entry.new(number, @schedule, flow_count, now)
@@ -141,7 +187,8 @@ fn Network.reset_a_meter(edit self, number: Int) {
   }
 
   last_begun = (router.clock + @timing.max_skew) / @timing.period_length()
-  for period in router.next_to_read..=last_begun { @spoiled.add(period) }
+  meter: MeterId = if how % 2 == 0 { :entry(number) } else { :exit(number) }
+  for period in router.next_to_read..=last_begun { @spoil(period, [meter]) }
 }
 
 // The router's clock goes far out, perhaps in a restart, and stays so for up to a period.
@@ -158,17 +205,20 @@ fn Network.upset_clock(edit self, number: Int) {
 
   // It may spoil fewer than these, depending on how soon its meters are next called.
   corrected_in = (router.corrected_at + @timing.max_skew) / length
-  for period in router.next_to_read..=corrected_in + 2 { @spoiled.add(period) }
+  for period in router.next_to_read..=corrected_in + 2 {
+    @spoil(period, [:entry(number), :exit(number)])
+  }
 }
 
-// Each packet takes a route of its own, with its own overhead.
+// Each packet has its own overhead.
 fn Network.send_packet(edit self) {
   flow: Flow = @rng.below(flow_count)
   size = @rng.between(41, 90)
   packet = if @rng.chance(0.5) { ipv4_packet(size) } else { ipv6_packet(size) }
   var frame = with_headroom(packet) + @rng.bytes(@rng.below(4))
 
-  edit router = @routers[@rng.below(router_count)]
+  route: Route? = @routes.get(flow)?.last()
+  edit router = @routers[route?.entry else @rng.below(router_count)]
   frame.truncate(router.entry.admit(edit frame, flow, backbone(), router.now()))
   is_stray = router.error != 0
   period = router.clock / @timing.period_length()
@@ -187,7 +237,7 @@ fn Network.send_packet(edit self) {
   if @rng.chance(0.5) { frame = detoured(frame, @rng.below(3)) }
   @trips.push(Trip {
     arrives,
-    router: @rng.below(router_count),
+    router: route?.exit else @rng.below(router_count),
     frame,
     packet,
     flow,
@@ -265,8 +315,23 @@ test "a period is exact, unless it lost a counter or a report" (timing: Timing, 
   }
 }
 
+test "a flow that keeps to its route is exact, unless a meter on it is bad" (
+  timing: Timing,
+  seed: u64,
+) {
+  network = run(timing, seed, routed_flows: flow_count - 1)
+  for period, outcome in network.outcomes {
+    expect outcome.strayed().is_empty()
+    for flow in 0..flow_count {
+      expect outcome.doubts_about(flow).is_empty() == not network.is_spoiled_for(flow, period)
+    }
+
+    network.expect_exact(outcome)
+  }
+}
+
 test "wrong clocks void only nearby periods, and the rest are exact" (timing: Timing, seed: u64) {
-  network = run(timing, seed, fault: :wrong_clocks)
+  network = run(timing, seed, fault: :wrong_clocks, routed_flows: each(0, flow_count - 1))
   for period, outcome in network.outcomes {
     if network.exposed.has(period) { continue }
     expect outcome.is_settled() or network.spoiled.has(period)
@@ -275,7 +340,7 @@ test "wrong clocks void only nearby periods, and the rest are exact" (timing: Ti
 }
 
 test "a statement bills just what was delivered in unspoiled periods" (timing: Timing, seed: u64) {
-  network = run(timing, seed)
+  network = run(timing, seed, routed_flows: each(0, flow_count - 1))
   periods = List.filled_by(network.outcomes.size, period => Int(period))
   var next_period = 0
   for cycle in network.cycles {
@@ -283,9 +348,9 @@ test "a statement bills just what was delivered in unspoiled periods" (timing: T
     next_period = cycle.end_period
 
     covered = periods[cycle.first_period..cycle.end_period]
-    whole = covered.filter(period => not network.spoiled.has(period))
-    spoiled = covered.filter(period => network.spoiled.has(period))
     for flow in 0..flow_count {
+      whole = covered.filter(period => not network.is_spoiled_for(flow, period))
+      spoiled = covered.filter(period => network.is_spoiled_for(flow, period))
       statement = cycle.statement(flow)
       expect statement.usage == network.true_usage(flow, whole)
       expect unverified_periods(statement) == spoiled
@@ -300,7 +365,8 @@ test "delays past the bound never bill more than was delivered" (
   seed: u64,
   excess: u8,
 ) {
-  network = run(timing, seed, excess_delay: 1 + Int(excess) % (3 * timing.period_length()))
+  excess_delay = 1 + Int(excess) % (3 * timing.period_length())
+  network = run(timing, seed, excess_delay, routed_flows: each(0, flow_count - 1))
   for flow in 0..flow_count {
     expect network.cycles.sum(cycle => cycle.statement(flow).usage.delivered.bytes)
       <= network.true_usage(flow, network.truth.keys()).delivered.bytes
@@ -312,4 +378,10 @@ test "the simulated network has losses, several cycles, and both kinds of period
   expect network.outcomes.count(outcome => outcome.is_settled()) >= 15
   expect not network.spoiled.is_empty() and not network.dropped.is_empty()
   expect network.cycles.size > 1
+}
+
+test "with routes, the simulated network bills flows in periods that have a bad meter" {
+  network = run(Timing { max_delay: 5, max_skew: 2, slack: 0 }, 1, routed_flows: flow_count - 1)
+  expect network.outcomes.any(outcome => not outcome.is_settled() and not outcome.flows.is_empty())
+  expect network.routes.all((_, routes) => routes.size > 2)
 }
