@@ -47,7 +47,7 @@ internal spec fn Cycle.is_empty_at(self, schedule: Schedule, period: Period) -> 
     and @end_period == period
     and @flows.is_empty()
     and @meter_doubts.runs.is_empty()
-    and every flow: Flow { @flow_doubts.get(flow) is none }
+    and @flow_doubts.is_empty()
 }
 
 internal fn Cycle.add_period(edit self, closed: ClosedPeriod) {

@@ -177,7 +177,7 @@ internal fn Inbox.reconcile(
   strays = @strays(routes, period)
   var flows = @totals()
   if not bad_meters.is_empty() {
-    flows.retain((flow, _) => {
+    flows = flows.filter((flow, _) => {
       not strays.has(flow)
         and routes.of(flow, period) is some(route)
         and not route.has_any(bad_meters)
@@ -193,6 +193,7 @@ fn Inbox.strays(self, routes: Routes, period: Period) -> Set<Flow> {
   claim every flow: Flow { result.has(flow) == @is_stray(flow, routes.of(flow, period)) }
 
   var strays = Set<Flow>()
+  if routes.is_empty() { return strays }
   for meter, reading in @readings {
     strays.extend(flows_in(reading).filter(flow => not allows(routes.of(flow, period), meter)))
   }

@@ -17,6 +17,9 @@ internal type Routes { timelines: FlowTimelines<Route> = FlowTimelines.new() }
 
 internal fn Routes.new() -> Routes { Routes {} }
 
+// Whether no flow was ever given a route.
+internal fn Routes.is_empty(self) -> Bool { @timelines.is_empty() }
+
 internal fn Routes.of(self, flow: Flow, period: Int) -> read Route? { @timelines.at(flow, period) }
 
 // The next period in which the flow's route differs, or `limit` if that comes first.

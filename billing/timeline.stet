@@ -85,6 +85,8 @@ internal fn FlowTimelines.forget_before<T: Owned + Copy>(edit self, period: Int)
   }
 }
 
+internal fn FlowTimelines.is_empty(self) -> Bool { @pages.is_empty() }
+
 internal fn FlowTimelines.get(self, flow: Flow) -> read Timeline<T>? {
   (try @pages.get(flow / flows_per_page)).value.get(flow)
 }
