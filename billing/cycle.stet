@@ -21,6 +21,13 @@ pub type Cycle {
   // These go on past `end_period`, and the next cycle inherits them.
   internal readonly routes: Routes = Routes.new(),
 }
+  claim @first_period <= @end_period
+  claim every flow: Flow, period: Int {
+    @first_period <= period < @end_period
+      or (@meter_doubts.at(period) is none
+        and @flow_doubts.at(flow, period) is none
+        and @strays.at(flow, period) is none)
+  }
 
 internal fn Cycle.new(schedule: Schedule, first_period: Period) -> Cycle {
   Cycle { schedule, first_period, end_period: first_period }
@@ -28,17 +35,37 @@ internal fn Cycle.new(schedule: Schedule, first_period: Period) -> Cycle {
 
 // The empty cycle that follows this one.
 internal fn Cycle.next(self) -> Cycle {
+  claim result.is_empty_at(@schedule, @end_period)
+  claim every flow: Flow, period: Period {
+    period < @end_period or identical(result.routes.of(flow, period), @routes.of(flow, period))
+  }
+
   var next = Cycle { ..Cycle.new(@schedule, @end_period), routes: @routes }
   next.routes.forget_before(@end_period)
   next
 }
 
 internal fn Cycle.set_route(edit self, flow: Flow, take route: Route, from: Period) {
+  claim @has_same_past(old self)
+
   @routes.set(flow, route, from, first_open: @end_period)
 }
 
 internal fn Cycle.remove_route(edit self, flow: Flow, from: Period) {
+  claim @has_same_past(old self)
+
   @routes.remove(flow, from, first_open: @end_period)
+}
+
+// It covers the same periods, and every flow has the same totals and reasons.
+internal spec fn Cycle.has_same_past(self, before: Cycle) -> Bool {
+  @schedule == before.schedule
+    and @first_period == before.first_period
+    and @end_period == before.end_period
+    and identical(@flows, before.flows)
+    and every flow: Flow, period: Period {
+      @doubts_about(flow, period) == before.doubts_about(flow, period)
+    }
 }
 
 internal spec fn Cycle.is_empty_at(self, schedule: Schedule, period: Period) -> Bool {
@@ -46,43 +73,93 @@ internal spec fn Cycle.is_empty_at(self, schedule: Schedule, period: Period) -> 
     and @first_period == period
     and @end_period == period
     and @flows.is_empty()
-    and @meter_doubts.runs.is_empty()
-    and @flow_doubts.is_empty()
+    and every flow: Flow, other: Period { @doubts_about(flow, other).is_empty() }
 }
 
 internal fn Cycle.add_period(edit self, closed: ClosedPeriod) {
+  proved require closed.period == @end_period and identical(closed.routes, @routes)
+
   claim @is_after_adding(old self, closed)
 
-  for flow, usage in closed.flows {
+  add_usage(edit @flows, closed.flows)
+  if not closed.meter_doubts.is_empty() {
+    @meter_doubts.add(closed.period, closed.period + 1, closed.meter_doubts)
+  }
+
+  add_flow_doubts(edit @flow_doubts, closed)
+  add_strays(edit @strays, closed)
+  @end_period += 1
+}
+
+fn add_usage(edit totals: Map<Flow, Usage>, flows: Map<Flow, Usage>) {
+  claim every flow: Flow {
+    is_sum(usage_of(totals, flow), usage_of(old totals, flow), usage_of(flows, flow))
+  }
+
+  for flow, usage in flows {
     invariant every other: Flow {
-      spec added = if _rest.has(other) { Usage {} } else { usage_of(closed.flows, other) }
-      is_sum(usage_of(@flows, other), usage_of(old @flows, other), added)
+      spec added = if _rest.has(other) { Usage {} } else { usage_of(flows, other) }
+      is_sum(usage_of(totals, other), usage_of(old totals, other), added)
     }
 
-    edit total = @flows.get_or_insert(flow, Usage {})
+    edit total = totals.get_or_insert(flow, Usage {})
     total.entered.add(usage.entered)
     total.delivered.add(usage.delivered)
   }
+}
 
-  period = @end_period
-  if not closed.meter_doubts.is_empty() {
-    @meter_doubts.add(period, period + 1, closed.meter_doubts)
+fn add_flow_doubts(edit doubts: FlowTimelines<Doubt>, closed: ClosedPeriod) {
+  proved require doubts.is_over_by(closed.period)
+
+  claim every flow: Flow, period: Int {
+    spec is_added = period == closed.period and closed.inconsistent.has(flow)
+    doubts.at(flow, period)
+      == if is_added { Doubt.inconsistent(flow) } else { (old doubts).at(flow, period) }
   }
 
   for flow in closed.inconsistent {
-    @flow_doubts.add(flow, period, period + 1, :inconsistent(flow))
-  }
+    invariant every other: Flow, period: Int {
+      spec is_added =
+        period == closed.period and closed.inconsistent.has(other) and not _rest.has(other)
+      doubts.at(other, period)
+        == if is_added { Doubt.inconsistent(other) } else { (old doubts).at(other, period) }
+    }
 
-  for flow in closed.strays {
-    // A stray that changes no reasons is left out, unless it takes no room since it extends a run.
-    route = @routes.of(flow, period)
-    if @strays.at(flow, period - 1) is not none
-        or closed.meter_doubts.any(doubt => not doubt.is_on(route)) {
-      @strays.add(flow, period, period + 1, true)
+    doubts.add(flow, closed.period, closed.period + 1, :inconsistent(flow))
+  }
+}
+
+// Straying that gives a flow no more reasons is left out, unless it just extends a run. So a flow
+// that strays around a dead meter takes no room, however often it does.
+fn add_strays(edit strays: FlowTimelines<Bool>, closed: ClosedPeriod) {
+  proved require strays.is_over_by(closed.period)
+
+  claim every flow: Flow, period: Int {
+    if period != closed.period or not closed.strays.has(flow) {
+      strays.at(flow, period) == (old strays).at(flow, period)
+    } else {
+      strays.at(flow, period) is not none or not has_doubt_off_route(closed, flow)
     }
   }
 
-  @end_period += 1
+  for flow in closed.strays {
+    invariant every other: Flow, period: Int {
+      if period != closed.period or not closed.strays.has(other) or _rest.has(other) {
+        strays.at(other, period) == (old strays).at(other, period)
+      } else {
+        strays.at(other, period) is not none or not has_doubt_off_route(closed, other)
+      }
+    }
+
+    if strays.at(flow, closed.period - 1) is not none or has_doubt_off_route(closed, flow) {
+      strays.add(flow, closed.period, closed.period + 1, true)
+    }
+  }
+}
+
+fn has_doubt_off_route(closed: ClosedPeriod, flow: Flow) -> Bool {
+  route = closed.routes.of(flow, closed.period)
+  closed.meter_doubts.any(doubt => not doubt.is_on(route))
 }
 
 // One more period is covered. Each flow gains just its usage and its reasons in that period.
@@ -90,6 +167,7 @@ internal spec fn Cycle.is_after_adding(self, before: Cycle, closed: ClosedPeriod
   @schedule == before.schedule
     and @first_period == before.first_period
     and @end_period == before.end_period + 1
+    and identical(@routes, before.routes)
     and (every flow: Flow {
       is_sum(usage_of(@flows, flow), usage_of(before.flows, flow), usage_of(closed.flows, flow))
     })
@@ -154,20 +232,21 @@ pub fn Cycle.statement(self, flow: Flow) -> Statement {
 }
 
 fn Cycle.unverified(self, flow: Flow) -> Timeline<List<Doubt>> {
+  claim every period: Int { (result.at(period) else []) == @doubts_about(flow, period) }
+
   var unverified = Timeline<List<Doubt>>.new(), first: Int = @first_period
   while first < @end_period {
+    invariant first <= @end_period and unverified.is_over_by(first)
+    invariant every period: Int {
+      period >= first or (unverified.at(period) else []) == @doubts_about(flow, period)
+    }
+
     // Only the meters' doubts change from `first` up to `end`.
     end = @next_change(flow, first)
     if @flow_doubts.at(flow, first) is some(doubt) {
       unverified.add(first, end, [doubt])
     } else {
-      route = @route_in_force(flow, first)
-      for run in @meter_doubts.overlapping(first, end) {
-        doubts = doubts_on(route, run.value)
-        if not doubts.is_empty() {
-          unverified.add(max(run.first, first), min(run.end, end), doubts)
-        }
-      }
+      add_doubts_on(edit unverified, @route_in_force(flow, first), @meter_doubts, first, end)
     }
 
     first = end
@@ -176,8 +255,52 @@ fn Cycle.unverified(self, flow: Flow) -> Timeline<List<Doubt>> {
   unverified
 }
 
+// Adds the doubts about the meters on a route, for the periods from `first` up to `end`.
+fn add_doubts_on(
+  edit unverified: Timeline<List<Doubt>>,
+  route: read Route?,
+  meter_doubts: Timeline<List<Doubt>>,
+  first: Int,
+  end: Int,
+) {
+  proved require first < end and unverified.is_over_by(first)
+
+  claim unverified.is_over_by(end)
+  claim every period: Int {
+    period >= first or identical(unverified.at(period), (old unverified).at(period))
+  }
+
+  claim every period in first..end {
+    (unverified.at(period) else []) == doubts_on(route, meter_doubts.at(period) else [])
+  }
+
+  runs = meter_doubts.overlapping(first, end)
+  for done, run in runs {
+    invariant every period: Int {
+      if period < first {
+        identical(unverified.at(period), (old unverified).at(period))
+      } else if done > 0 and period < min(runs[done - 1].end, end) {
+        (unverified.at(period) else []) == doubts_on(route, meter_doubts.at(period) else [])
+      } else {
+        unverified.at(period) is none
+      }
+    }
+
+    doubts = doubts_on(route, run.value)
+    if not doubts.is_empty() {
+      unverified.add(max(run.first, first), min(run.end, end), doubts)
+    }
+  }
+}
+
 // The next period in which a flow's route, its straying or its own doubt may differ.
 fn Cycle.next_change(self, flow: Flow, period: Int) -> Int {
+  claim result <= @end_period and (result > period or @end_period <= period)
+  claim every later in period..result {
+    identical(@route_in_force(flow, later), @route_in_force(flow, period))
+      and identical(@flow_doubts.at(flow, later), @flow_doubts.at(flow, period))
+  }
+
   route_ends = @routes.next_change(flow, period, limit: @end_period)
   straying_ends = @strays.next_change(flow, period, limit: route_ends)
   @flow_doubts.next_change(flow, period, limit: straying_ends)

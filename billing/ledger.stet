@@ -71,6 +71,8 @@ pub fn Ledger.new(
     result.expects(meter, period) == (meters.has(meter) and period >= first_period)
   }
 
+  claim every flow: Flow, meter: MeterId, period: Period { result.is_on_route(flow, meter, period) }
+
   var ledger = Ledger { cycle: Cycle.new(schedule, first_period), max_wait, roster: Roster.new() }
   for meter in meters { ledger.enroll(meter, first_period) }
   ledger
@@ -100,13 +102,39 @@ pub fn Ledger.retire(edit self, meter: MeterId, from: Period) {
 // `from` itself, it may also use all that it could before. Periods that have closed stay as they
 // are.
 pub fn Ledger.set_route(edit self, flow: Flow, meters: [MeterId], from: Period) fails InvalidRoute {
+  claim succeeds
+    == ((any meter in meters { meter is :entry(_) })
+      and (any meter in meters { meter is :exit(_) }))
+  claim if fails { identical(self, old self) }
+  claim @cycle.has_same_past(old @cycle)
+  claim if succeeds {
+    every other: Flow, meter: MeterId, period: Period {
+      spec was_on_route = (old self).is_on_route(other, meter, period)
+      @is_on_route(other, meter, period)
+        == if other != flow or period < max(from, @cycle.end_period) {
+          was_on_route
+        } else {
+          meters.has(meter) or (period == from and was_on_route)
+        }
+    }
+  }
+
   if not meters.any(meter => meter is :entry(_)) { fail :no_entry }
   if not meters.any(meter => meter is :exit(_)) { fail :no_exit }
   @cycle.set_route(flow, Set.of(meters), from)
 }
 
 // Lets a flow use every meter from this period on. Periods that have closed stay as they are.
-pub fn Ledger.remove_route(edit self, flow: Flow, from: Period) { @cycle.remove_route(flow, from) }
+pub fn Ledger.remove_route(edit self, flow: Flow, from: Period) {
+  claim @cycle.has_same_past(old @cycle)
+  claim every other: Flow, meter: MeterId, period: Period {
+    @is_on_route(other, meter, period)
+      == ((old self).is_on_route(other, meter, period)
+        or (other == flow and period >= max(from, @cycle.end_period)))
+  }
+
+  @cycle.remove_route(flow, from)
+}
 
 // Takes a report. They may come in any order, and more than once.
 pub fn Ledger.submit(edit self, take report: Report) fails Rejection {
@@ -155,6 +183,22 @@ pub fn Ledger.close_next(edit self, now: Moment) -> ClosedPeriod? {
     }
   }
 
+  claim if result is some(closed) {
+    every flow: Flow {
+      closed.strayed().has(flow) == (old self).strays(flow, oldest)
+    }
+  }
+
+  // The period lists every bad meter, and each flow that only its own counts left unverified.
+  claim if result is some(closed) {
+    every doubt: Doubt {
+      closed.doubts().has(doubt) == match doubt {
+        :inconsistent(flow) => (old self).has_cause(oldest, flow, doubt)
+        else => (old self).has_bad_meter(oldest, doubt)
+      }
+    }
+  }
+
   // A flow is only billed if each enrolled meter that it may use counted the whole period.
   claim if result is not none {
     every flow: Flow {
@@ -174,6 +218,15 @@ pub fn Ledger.close_next(edit self, now: Moment) -> ClosedPeriod? {
 
   inbox = @open.swap_remove(period) else Inbox.new()
   closed = inbox.reconcile(period, expected, @cycle.routes)
+  prove every flow: Flow, meter: MeterId {
+    if (old self).expects(meter, period) and (old self).may_use(flow, meter, period) {
+      closed.doubts_about(flow).has(:missing(meter)) == not inbox.readings.has(meter)
+        and closed.doubts_about(flow).has(:reset(meter))
+          == (inbox.readings.get(meter) is some(:reset))
+        and closed.doubts_about(flow).has(:conflicting(meter)) == inbox.conflicting.has(meter)
+    }
+  }
+
   @cycle.add_period(closed)
   closed
 }
@@ -182,6 +235,10 @@ pub fn Ledger.close_next(edit self, now: Moment) -> ClosedPeriod? {
 pub fn Ledger.end_cycle(edit self) -> Cycle {
   claim identical(result, old @cycle)
   claim @cycle.is_empty_at(result.schedule, result.end_period)
+  claim every flow: Flow, meter: MeterId, period: Period {
+    period < result.end_period
+      or @is_on_route(flow, meter, period) == (old self).is_on_route(flow, meter, period)
+  }
 
   next = @cycle.next()
   replace(edit @cycle, next)
@@ -227,19 +284,26 @@ spec fn Ledger.may_use(self, flow: Flow, meter: MeterId, period: Period) -> Bool
 }
 
 internal spec fn Ledger.has_cause(self, period: Period, flow: Flow, doubt: Doubt) -> Bool {
-  if doubt is not :inconsistent(other) { return @has_bad_meter(period, flow, doubt) }
+  if doubt is not :inconsistent(other) { return @may_use_bad_meter(period, flow, doubt) }
   other == flow
     and not @inbox(period).is_explained_by_loss(flow)
-    and every each: Doubt { not @has_bad_meter(period, flow, each) }
+    and every each: Doubt { not @may_use_bad_meter(period, flow, each) }
 }
 
-spec fn Ledger.has_bad_meter(self, period: Period, flow: Flow, doubt: Doubt) -> Bool {
+spec fn Ledger.may_use_bad_meter(self, period: Period, flow: Flow, doubt: Doubt) -> Bool {
+  match doubt {
+    :missing(meter) | :reset(meter) | :conflicting(meter) =>
+      @has_bad_meter(period, doubt) and @may_use(flow, meter, period)
+    :inconsistent(_) => false
+  }
+}
+
+internal spec fn Ledger.has_bad_meter(self, period: Period, doubt: Doubt) -> Bool {
   inbox = @inbox(period)
   match doubt {
-    :missing(meter) =>
-      @may_use(flow, meter, period) and @expects(meter, period) and not inbox.readings.has(meter)
-    :reset(meter) => @may_use(flow, meter, period) and inbox.readings.get(meter) is some(:reset)
-    :conflicting(meter) => @may_use(flow, meter, period) and inbox.conflicting.has(meter)
+    :missing(meter) => @expects(meter, period) and not inbox.readings.has(meter)
+    :reset(meter) => inbox.readings.get(meter) is some(:reset)
+    :conflicting(meter) => inbox.conflicting.has(meter)
     :inconsistent(_) => false
   }
 }

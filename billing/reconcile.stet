@@ -18,19 +18,45 @@ pub type ClosedPeriod {
   // The flows that may use no bad meter, but whose counts loss can't explain.
   internal readonly inconsistent: Set<Flow>,
 }
+  claim every doubt in @meter_doubts { doubt is not :inconsistent(_) }
 
 // Whether every flow settled, and no meter was bad.
 pub fn ClosedPeriod.is_settled(self) -> Bool {
+  claim result == @doubts().is_empty()
+
   @meter_doubts.is_empty() and @inconsistent.is_empty()
 }
 
 // All of its reasons: those of entries, of exits and then of flows, each by number.
 pub fn ClosedPeriod.doubts(self) -> List<Doubt> {
+  claim every doubt: Doubt {
+    result.has(doubt)
+      == if doubt is :inconsistent(flow) {
+        @doubts_about(flow).has(doubt)
+      } else {
+        @meter_doubts.has(doubt)
+      }
+  }
+
   @meter_doubts + @inconsistent.keys().sorted().map(flow => Doubt.inconsistent(flow))
 }
 
 // Why a flow is unverified, in the same order. It's empty if the flow settled.
 pub fn ClosedPeriod.doubts_about(self, flow: Flow) -> List<Doubt> {
+  spec route = @routes.of(flow, @period)
+
+  claim result.is_empty()
+    == not (@inconsistent.has(flow)
+      or any doubt in @meter_doubts { @strays.has(flow) or doubt.is_on(route) })
+  claim every doubt: Doubt {
+    result.has(doubt)
+      == if @inconsistent.has(flow) {
+        doubt == :inconsistent(flow)
+      } else {
+        @meter_doubts.has(doubt) and (@strays.has(flow) or doubt.is_on(route))
+      }
+  }
+
   if @inconsistent.has(flow) { return [:inconsistent(flow)] }
   if @strays.has(flow) { return @meter_doubts }
   doubts_on(@routes.of(flow, @period), @meter_doubts)
@@ -41,6 +67,12 @@ pub fn ClosedPeriod.strayed(self) -> List<Flow> { @strays.keys().sorted() }
 
 // The doubts about the meters that a flow with this route may use.
 internal fn doubts_on(route: read Route?, doubts: [Doubt]) -> List<Doubt> {
+  claim every doubt: Doubt {
+    result.has(doubt) == (doubts.has(doubt) and doubt.is_on(route))
+  }
+
+  claim if every doubt in doubts { doubt.is_on(route) } { result == doubts }
+
   doubts.filter(doubt => doubt.is_on(route))
 }
 
@@ -95,11 +127,6 @@ internal fn Inbox.new() -> Inbox {
 
 internal fn Inbox.add(edit self, meter: MeterId, take reading: Reading) {
   claim @is_after_adding(old self, meter, old reading)
-  claim every other: MeterId, flow: Flow {
-    @shows(other, flow)
-      == ((old self).shows(other, flow) or (other == meter and has_traffic(old reading, flow)))
-  }
-
   claim if (old @readings).get(meter) == old reading { identical(self, old self) }
 
   if @readings.get(meter) is some(earlier) {
@@ -129,24 +156,29 @@ internal spec fn Inbox.shows(self, meter: MeterId, flow: Flow) -> Bool {
 }
 
 // A meter's first reading is kept, and a later one that differs from it is noted as a conflict.
+// Either way, the flows that it shows are remembered.
 internal spec fn Inbox.is_after_adding(
   self,
   before: Inbox,
   meter: MeterId,
   reading: Reading,
 ) -> Bool {
-  if before.readings.get(meter) is some(earlier) {
-    identical(@readings, before.readings) and every other: MeterId {
-      @conflicting.has(other)
-        == (before.conflicting.has(other) or (other == meter and reading != earlier))
+  (every other: MeterId, flow: Flow {
+    @shows(other, flow)
+      == (before.shows(other, flow) or (other == meter and has_traffic(reading, flow)))
+  })
+    and if before.readings.get(meter) is some(earlier) {
+      identical(@readings, before.readings) and every other: MeterId {
+        @conflicting.has(other)
+          == (before.conflicting.has(other) or (other == meter and reading != earlier))
+      }
+    } else {
+      identical(@conflicting, before.conflicting)
+        and identical(
+          @readings.entry_list(),
+          before.readings.entry_list() + [MapEntry { key: meter, value: reading }],
+        )
     }
-  } else {
-    identical(@conflicting, before.conflicting)
-      and identical(
-        @readings.entry_list(),
-        before.readings.entry_list() + [MapEntry { key: meter, value: reading }],
-      )
-  }
 }
 
 // A flow's sums are over all entries and all exits, so it may move between them at any time.
@@ -156,7 +188,8 @@ internal fn Inbox.reconcile(
   expected: [MeterId],
   routes: Routes,
 ) -> ClosedPeriod {
-  claim result.period == period and @is_billed_by(result)
+  claim result.period == period and identical(result.routes, routes)
+  claim @is_billed_by(result)
   claim every flow: Flow {
     result.strays.has(flow) == @is_stray(flow, routes.of(flow, period))
   }
@@ -166,6 +199,10 @@ internal fn Inbox.reconcile(
       == @has_cause(expected, flow, routes.of(flow, period), doubt)
   }
 
+  claim every doubt: Doubt {
+    result.meter_doubts.has(doubt) == @is_meter_doubt(expected, doubt)
+  }
+
   // Whatever the meters say, nobody is billed for more than they sent.
   claim every _, usage in result.flows {
     usage.delivered.bytes <= usage.entered.bytes
@@ -173,20 +210,58 @@ internal fn Inbox.reconcile(
   }
 
   meter_doubts = @doubts_about_meters(expected)
-  bad_meters = Set.of(meter_doubts.filter_map(doubt => doubt.meter()))
   strays = @strays(routes, period)
-  var flows = @totals()
-  if not bad_meters.is_empty() {
-    flows = flows.filter((flow, _) => {
-      not strays.has(flow)
-        and routes.of(flow, period) is some(route)
-        and not route.has_any(bad_meters)
-    })
-  }
-
+  var flows = without_doubted(@totals(), meter_doubts, strays, routes, period)
   inconsistent = Set.of(flows.filter((_, usage) => not usage.is_consistent()).keys())
   flows.retain((_, usage) => usage.is_consistent() and usage != Usage {})
+  prove every flow: Flow {
+    spec is_doubted = any doubt in meter_doubts {
+      strays.has(flow) or doubt.is_on(routes.of(flow, period))
+    }
+
+    inconsistent.has(flow) == (not is_doubted and not @is_explained_by_loss(flow))
+  }
+
   ClosedPeriod { period, flows, meter_doubts, routes, strays, inconsistent }
+}
+
+// Leaves out the flows that may use a bad meter.
+fn without_doubted(
+  take flows: Map<Flow, Usage>,
+  meter_doubts: [Doubt],
+  strays: Set<Flow>,
+  routes: Routes,
+  period: Period,
+) -> Map<Flow, Usage> {
+  proved require every doubt in meter_doubts { doubt is not :inconsistent(_) }
+
+  claim every flow: Flow {
+    if any doubt in meter_doubts { strays.has(flow) or doubt.is_on(routes.of(flow, period)) } {
+      not result.has(flow)
+    } else {
+      result.get(flow) == (old flows).get(flow)
+    }
+  }
+
+  if meter_doubts.is_empty() { return flows }
+  bad_meters = Set.of(meter_doubts.filter_map(doubt => doubt.meter()))
+  prove every meter in bad_meters {
+    any doubt in meter_doubts { doubt.meter() == meter }
+  }
+
+  prove every flow: Flow {
+    if routes.of(flow, period) is some(route) {
+      route.has_any(bad_meters)
+        == any doubt in meter_doubts { doubt.is_on(routes.of(flow, period)) }
+    }
+  }
+
+  prove meter_doubts[0].is_on(none)
+  flows.filter((flow, _) => {
+    not strays.has(flow)
+      and routes.of(flow, period) is some(route)
+      and not route.has_any(bad_meters)
+  })
 }
 
 fn Inbox.strays(self, routes: Routes, period: Period) -> Set<Flow> {
@@ -195,10 +270,27 @@ fn Inbox.strays(self, routes: Routes, period: Period) -> Set<Flow> {
   var strays = Set<Flow>()
   if routes.is_empty() { return strays }
   for meter, reading in @readings {
+    invariant every flow: Flow {
+      strays.has(flow) == any other: MeterId {
+        not _rest.has(other)
+          and @readings.get(other) is some(first)
+          and has_traffic(first, flow)
+          and not allows(routes.of(flow, period), other)
+      }
+    }
+
     strays.extend(flows_in(reading).filter(flow => not allows(routes.of(flow, period), meter)))
   }
 
   for meter, flows in @conflicting {
+    invariant every flow: Flow {
+      strays.has(flow) == any other: MeterId {
+        ((@readings.get(other) is some(first) and has_traffic(first, flow))
+            or (not _rest.has(other) and @shows(other, flow)))
+          and not allows(routes.of(flow, period), other)
+      }
+    }
+
     strays.add_all(flows.filter(flow => not allows(routes.of(flow, period), meter)))
   }
 
@@ -248,11 +340,14 @@ internal spec fn Inbox.is_billed_by(self, closed: ClosedPeriod) -> Bool {
 }
 
 fn Inbox.doubts_about_meters(self, expected: [MeterId]) -> List<Doubt> {
+  claim every doubt: Doubt { result.has(doubt) == @is_meter_doubt(expected, doubt) }
+
   missing = expected.filter(meter => not @readings.has(meter))
   reset = @readings.filter((_, reading) => reading is :reset)
   doubts = missing.map(meter => Doubt.missing(meter))
     + reset.map((meter, _) => Doubt.reset(meter))
     + @conflicting.map((meter, _) => Doubt.conflicting(meter))
+  prove every doubt in doubts { @is_meter_doubt(expected, doubt) }
   doubts.sorted_by(doubt => doubt.rank())
 }
 

@@ -30,6 +30,16 @@ internal fn Routes.next_change(self, flow: Flow, period: Int, limit: Int) -> Int
 // The route changes at some time during `from`, so in that period the flow may use both. Periods
 // before `first_open` stay as they are.
 internal fn Routes.set(edit self, flow: Flow, take route: Route, from: Period, first_open: Period) {
+  claim every other: Flow, meter: MeterId, period: Period {
+    spec was_allowed = allows((old self).of(other, period), meter)
+    if other != flow or period < max(from, first_open) {
+      identical(@of(other, period), (old self).of(other, period))
+    } else {
+      allows(@of(other, period), meter)
+        == ((old route).has(meter) or (period == from and was_allowed))
+    }
+  }
+
   if from >= first_open and @of(flow, from) is some(earlier) {
     both = earlier.union(route)
     @timelines.truncate(flow, from)
@@ -42,6 +52,14 @@ internal fn Routes.set(edit self, flow: Flow, take route: Route, from: Period, f
 }
 
 internal fn Routes.remove(edit self, flow: Flow, from: Period, first_open: Period) {
+  claim every other: Flow, period: Period {
+    if other != flow or period < max(from, first_open) {
+      identical(@of(other, period), (old self).of(other, period))
+    } else {
+      @of(other, period) is none
+    }
+  }
+
   @timelines.truncate(flow, max(from, first_open))
 }
 
