@@ -260,6 +260,16 @@ spec fn Ledger.has_whole_counts(self, period: Period, flow: Flow) -> Bool {
   }
 }
 
+// It expects the same meters, and waits as long for them.
+internal spec fn Ledger.has_same_terms(self, other: Ledger) -> Bool {
+  identical(@roster, other.roster) and @max_wait == other.max_wait
+}
+
+internal spec fn Ledger.has_waited_out(self, period: Period, now: Moment) -> Bool {
+  drained = @cycle.schedule.drained_at(period)
+  now >= drained and now >= drained + @max_wait
+}
+
 spec fn Ledger.is_due(self, period: Period, now: Moment) -> Bool {
   drained = @cycle.schedule.drained_at(period)
   has_all_reports = @open.has(period) and every meter: MeterId {

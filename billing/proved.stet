@@ -1,4 +1,4 @@
-// This file is only here for its proof, which follows a period's reports through a ledger.
+// This file is only here for its proofs, which follow a period's reports through a ledger.
 
 import ../metering/history { are_whole_packets }
 import ../metering/report { MeterId, Report, Unit, delivered_in, entered_in }
@@ -6,7 +6,7 @@ import ../metering/schedule { Period }
 import ../metering/tunnel { Flow }
 import ./cycle { Cycle }
 import ./ledger { Ledger }
-import ./reconcile { Doubt, usage_of }
+import ./reconcile { ClosedPeriod, Doubt, has_traffic, usage_of }
 
 // Given one whole report from each enrolled meter, in any order, a period that has drained is
 // settled at once, and the bill grows by just their sums.
@@ -40,27 +40,7 @@ pub fn settle(edit ledger: Ledger, reports: [Report], now: Moment) {
         == total_delivered(before, flow, unit) + delivered_in(reports, flow, unit)
   }
 
-  for done, report in reports {
-    invariant identical(ledger.cycle, before)
-    invariant every meter: MeterId {
-      ledger.expects(meter, period) == (old ledger).expects(meter, period)
-        and not ledger.inbox(period).conflicting.has(meter)
-        and ledger.inbox(period).readings.get(meter) is not some(:reset)
-    }
-
-    invariant every at, other in reports {
-      ledger.inbox(period).readings.has(other.meter) == (at < done)
-    }
-
-    invariant every flow: Flow, unit: Unit {
-      ledger.inbox(period).entered(flow, unit) == entered_in(reports[..done], flow, unit)
-        and ledger.inbox(period).delivered(flow, unit) == delivered_in(reports[..done], flow, unit)
-    }
-
-    ledger.submit(report)
-  }
-
-  prove reports[..reports.size] == reports
+  submit_all(edit ledger, reports)
   prove every meter: MeterId {
     if ledger.expects(meter, period) { ledger.inbox(period).readings.has(meter) }
   }
@@ -71,23 +51,156 @@ pub fn settle(edit ledger: Ledger, reports: [Report], now: Moment) {
   prove _closed is not none
 }
 
-// These are the meters that are enrolled for the oldest open period, and none has reported yet.
-// With no meters at all, a ledger would wait out `max_wait` before it settled.
-pub spec fn awaits(ledger: Ledger, meters: [MeterId]) -> Bool {
+// A flow that keeps to its route settles with just the sums of the reports, if each meter on that
+// route gave a whole one. Any of the other meters may be missing or reset.
+pub fn settle_flow(edit ledger: Ledger, reports: [Report], flow: Flow, now: Moment) {
+  spec before = (old ledger).cycle
+  spec period = before.end_period
+
+  proved require would_take(ledger, reports) and is_overdue(ledger, now)
+  proved require every meter: MeterId {
+    if is_needed(ledger, flow, meter) { reports.map(report => report.meter).has(meter) }
+  }
+
+  proved require every report in reports {
+    if is_needed(ledger, flow, report.meter) {
+      report.reading is :counted(_)
+    } else {
+      not has_traffic(report.reading, flow)
+    }
+  }
+
+  proved require are_whole_packets(
+    delivered_in(reports, flow, :packets),
+    delivered_in(reports, flow, :bytes),
+  )
+  proved require are_whole_packets(
+    entered_in(reports, flow, :packets) - delivered_in(reports, flow, :packets),
+    entered_in(reports, flow, :bytes) - delivered_in(reports, flow, :bytes),
+  )
+
+  claim succeeds
+  claim ledger.cycle.end_period == period + 1 and has_settled(ledger.cycle, flow, period)
+  claim every unit: Unit {
+    total_entered(ledger.cycle, flow, unit)
+        == total_entered(before, flow, unit) + entered_in(reports, flow, unit)
+      and total_delivered(ledger.cycle, flow, unit)
+        == total_delivered(before, flow, unit) + delivered_in(reports, flow, unit)
+  }
+
+  submit_all(edit ledger, reports)
+  prove not ledger.strays(flow, period)
+  prove ledger.inbox(period).is_explained_by_loss(flow)
+  prove every doubt: Doubt { not ledger.has_cause(period, flow, doubt) }
+  _closed = ledger.close_next(now)
+  prove _closed is some(closed) and closed.doubts_about(flow).is_empty()
+}
+
+fn submit_all(edit ledger: Ledger, reports: [Report]) {
+  spec period = (old ledger).cycle.end_period
+
+  proved require would_take(ledger, reports)
+
+  claim succeeds and has_filed(ledger, old ledger, reports)
+
+  for done, report in reports {
+    invariant has_filed(ledger, old ledger, reports[..done])
+
+    prove not ledger.inbox(period).readings.has(report.meter)
+    ledger.submit(report)
+  }
+
+  prove reports[..reports.size] == reports
+}
+
+// The oldest open period has just these reports, and nothing else has changed.
+spec fn has_filed(ledger: Ledger, before: Ledger, reports: [Report]) -> Bool {
+  period = before.cycle.end_period
+  inbox = ledger.inbox(period)
+  identical(ledger.cycle, before.cycle)
+    and ledger.has_same_terms(before)
+    and (every meter: MeterId {
+      not inbox.conflicting.has(meter)
+        and inbox.readings.has(meter) == any report in reports { report.meter == meter }
+    })
+    and (every report in reports {
+      inbox.readings.get(report.meter) is some(reading) and identical(reading, report.reading)
+    })
+    and every flow: Flow, unit: Unit {
+      inbox.entered(flow, unit) == entered_in(reports, flow, unit)
+        and inbox.delivered(flow, unit) == delivered_in(reports, flow, unit)
+    }
+}
+
+// They're for the oldest open period, from different enrolled meters, and none has reported yet.
+spec fn would_take(ledger: Ledger, reports: [Report]) -> Bool {
+  is_ready_for(ledger, reports.map(report => report.meter)) and every report in reports {
+    report.schedule == ledger.cycle.schedule and report.period == ledger.cycle.end_period
+  }
+}
+
+// These are different meters that are enrolled for the oldest open period, and none has reported.
+pub spec fn is_ready_for(ledger: Ledger, meters: [MeterId]) -> Bool {
   period = ledger.cycle.end_period
-  not meters.is_empty()
-    and ledger.inbox(period).readings.is_empty()
+  ledger.inbox(period).readings.is_empty()
     and ledger.inbox(period).conflicting.is_empty()
-    and (every meter: MeterId { meters.has(meter) == ledger.expects(meter, period) })
+    and (every meter in meters { ledger.expects(meter, period) })
     and every j in 0..meters.size {
       every i in 0..j { meters[i] != meters[j] }
     }
+}
+
+// The oldest open period closes now, whichever reports are missing.
+pub spec fn is_overdue(ledger: Ledger, now: Moment) -> Bool {
+  ledger.has_waited_out(ledger.cycle.end_period, now)
+}
+
+// Whether a meter is enrolled for the oldest open period, and is on the flow's route.
+pub spec fn is_needed(ledger: Ledger, flow: Flow, meter: MeterId) -> Bool {
+  period = ledger.cycle.end_period
+  ledger.expects(meter, period) and ledger.is_on_route(flow, meter, period)
+}
+
+// These are the meters that are enrolled for the oldest open period, and none has reported yet.
+// With no meters at all, a ledger would wait out `max_wait` before it settled.
+pub spec fn awaits(ledger: Ledger, meters: [MeterId]) -> Bool {
+  not meters.is_empty() and is_ready_for(ledger, meters) and every meter: MeterId {
+    if ledger.expects(meter, ledger.cycle.end_period) { meters.has(meter) }
+  }
+}
+
+// Two ledgers have the same meters and reports, and only one has routes. A flow that settles in the
+// other settles in that one too, with the same figures.
+pub proof fn routes_do_no_harm(routed: Ledger, unrouted: Ledger, flow: Flow, now: Moment) {
+  spec period = routed.cycle.end_period
+
+  require unrouted.cycle.end_period == period and unrouted.cycle.schedule == routed.cycle.schedule
+  require routed.has_same_terms(unrouted)
+    and identical(routed.inbox(period), unrouted.inbox(period))
+  require every meter: MeterId { unrouted.is_on_route(flow, meter, period) }
+
+  claim if next_closed(unrouted, now) returns some(without)
+      and next_closed(routed, now) returns some(closed) {
+    if without.doubts_about(flow).is_empty() {
+      closed.doubts_about(flow).is_empty()
+        and usage_of(closed.flows, flow) == usage_of(without.flows, flow)
+    }
+  }
+}
+
+fn next_closed(ledger: Ledger, now: Moment) -> ClosedPeriod? {
+  var closing = copy ledger
+  closing.close_next(now)
 }
 
 pub spec fn has_no_new_doubts(cycle: Cycle, before: Cycle) -> Bool {
   every flow: Flow, period: Period {
     cycle.doubts_about(flow, period) == before.doubts_about(flow, period)
   }
+}
+
+pub spec fn has_settled(cycle: Cycle, flow: Flow, period: Period) -> Bool {
+  period < cycle.end_period and cycle.doubts_about(flow, period).is_empty()
 }
 
 pub spec fn total_entered(cycle: Cycle, flow: Flow, unit: Unit) -> Int {

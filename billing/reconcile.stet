@@ -145,7 +145,7 @@ fn flows_in(reading: Reading) -> List<Flow> {
   tallies.filter_map((flow, tally) => if tally == Tally {} { none } else { flow })
 }
 
-internal spec fn has_traffic(reading: Reading, flow: Flow) -> Bool {
+pub spec fn has_traffic(reading: Reading, flow: Flow) -> Bool {
   reading is :counted(tallies) and tallies.get(flow) is some(tally) and tally != Tally {}
 }
 
