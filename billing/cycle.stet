@@ -215,6 +215,12 @@ pub data Statement {
 pub fn Cycle.statement(self, flow: Flow) -> Statement {
   claim result.usage == usage_of(@flows, flow)
   claim every period: Period { result.doubts_in(period) == @doubts_about(flow, period) }
+  claim every i, run in result.unverified {
+    run.first_period < run.end_period
+      and not run.doubts.is_empty()
+      and (i == 0 or result.unverified[i - 1].end_period <= run.first_period)
+  }
+
   claim result.flow == flow and result.schedule == @schedule
   claim result.start == @schedule.start_of(@first_period)
   claim result.end == @schedule.start_of(@end_period)
@@ -232,13 +238,13 @@ pub fn Cycle.statement(self, flow: Flow) -> Statement {
 }
 
 fn Cycle.unverified(self, flow: Flow) -> Timeline<List<Doubt>> {
-  claim every period: Int { (result.at(period) else []) == @doubts_about(flow, period) }
+  claim every period: Int { lists(result, period, @doubts_about(flow, period)) }
 
   var unverified = Timeline<List<Doubt>>.new(), first: Int = @first_period
   while first < @end_period {
     invariant first <= @end_period and unverified.is_over_by(first)
     invariant every period: Int {
-      period >= first or (unverified.at(period) else []) == @doubts_about(flow, period)
+      period >= first or lists(unverified, period, @doubts_about(flow, period))
     }
 
     // Only the meters' doubts change from `first` up to `end`.
@@ -253,6 +259,15 @@ fn Cycle.unverified(self, flow: Flow) -> Timeline<List<Doubt>> {
   }
 
   unverified
+}
+
+// A period with no doubts isn't listed at all.
+spec fn lists(unverified: Timeline<List<Doubt>>, period: Int, doubts: [Doubt]) -> Bool {
+  if unverified.at(period) is some(listed) {
+    listed == doubts and not doubts.is_empty()
+  } else {
+    doubts.is_empty()
+  }
 }
 
 // Adds the doubts about the meters on a route, for the periods from `first` up to `end`.
@@ -271,7 +286,7 @@ fn add_doubts_on(
   }
 
   claim every period in first..end {
-    (unverified.at(period) else []) == doubts_on(route, meter_doubts.at(period) else [])
+    lists(unverified, period, doubts_on(route, meter_doubts.at(period) else []))
   }
 
   runs = meter_doubts.overlapping(first, end)
@@ -280,7 +295,7 @@ fn add_doubts_on(
       if period < first {
         identical(unverified.at(period), (old unverified).at(period))
       } else if done > 0 and period < min(runs[done - 1].end, end) {
-        (unverified.at(period) else []) == doubts_on(route, meter_doubts.at(period) else [])
+        lists(unverified, period, doubts_on(route, meter_doubts.at(period) else []))
       } else {
         unverified.at(period) is none
       }
