@@ -5,8 +5,8 @@ A Stet package that lets a carrier bill only for the bytes that its network deli
 Each entry wraps a customer's packets in a tunnel, with a color bit that flips every period. Entries
 and exits count each color separately, and a color is read once its stragglers have drained. A
 ledger adds up all the meters' reports, so routes can change at any time, and turns them into
-statements of usage and loss. A period with a missing or reset counter is marked unverified, and is
-neither estimated nor billed.
+statements of usage and loss. Each flow is settled on its own. In a period in which it may use a
+missing or reset counter, it's marked unverified, and is neither estimated nor billed.
 
 The package does no I/O. You pass in the packets and the time, carry the reports, and store the
 results.
@@ -25,7 +25,10 @@ fn main() {
   var entry = Entry.new(1, schedule, flow_count: 100, now: booted)
   var exit = Exit.new(1, schedule, flow_count: 100, now: booted)
   period = schedule.first_whole_period(booted)
-  var ledger = Ledger.new(schedule, [entry.id(), exit.id()], period, max_wait: 30s)
+  var ledger = Ledger.new(schedule, [entry.id(), exit.id(), :exit(2)], period, max_wait: 30s)
+
+  // Exit 2 will never report. Flow 7's route avoids it, but flow 8 has no route.
+  ledger.set_route(7, [entry.id(), exit.id()], from: period - 1)
 
   source = addr.parse("2001:db8::1") else panic("bad address")
   destination = addr.parse("2001:db8::2") else panic("bad address")
@@ -44,8 +47,9 @@ fn main() {
   later = schedule.drained_at(period) + schedule.max_skew
   ledger.submit(entry.report(period, later))
   ledger.submit(exit.report(period, later))
-  while ledger.close_next(later) is not none {}
-  Console.print("{ledger.end_cycle().statement(7)}")
+  while ledger.close_next(later + 30s) is not none {}
+  cycle = ledger.end_cycle()
+  for flow in [7, 8] { Console.print("{cycle.statement(flow)}") }
 }
 ```
 
@@ -55,6 +59,12 @@ Flow 7, 1970-01-01T00:01:00.000Z to 1970-01-01T00:02:00.000Z
   lost       1000 bytes, 1 packet
   delivered  2000 bytes, 2 packets
   unverified 0 periods, not included
+Flow 8, 1970-01-01T00:01:00.000Z to 1970-01-01T00:02:00.000Z
+  entered    0 bytes, 0 packets
+  lost       0 bytes, 0 packets
+  delivered  0 bytes, 0 packets
+  unverified 1 period, not included
+    1970-01-01T00:01:00.000Z to 1970-01-01T00:02:00.000Z: exit 2 didn't report
 ```
 
 demo/main.stet goes on to a failed link, a route change, a reset and a lost report. Build it with
@@ -67,9 +77,13 @@ demo/main.stet goes on to a failed link, a route change, a reset and a lost repo
 | `exit.deliver` | Counts the customer's packet, and returns it without a copy. If this or `admit` fails with a `Refusal`, nothing was counted, so drop the packet and go on. |
 | `report`, `reset`, `prefetch` | Read a drained period, wipe the counters, or warm the cache for a batch, on either kind of meter. |
 | `ledger.submit` | Takes reports in any order, and any number of times. To send one between machines, use `bytes.encode` and `bytes.try_decode`. |
-| `ledger.close_next` | Closes the oldest period, as settled with each flow's usage, or as unverified with the reasons. |
+| `ledger.close_next` | Closes the oldest period, and returns it as a `ClosedPeriod`. |
+| `closed.flows`, `doubts_about` | Give the usage of each settled flow that had traffic, and the reasons why any flow is unverified. |
+| `closed.doubts`, `is_settled`, `strayed` | Give all of the period's reasons, whether it has none, and the flows that strayed, in rising order. |
+| `ledger.set_route`, `remove_route` | Give a flow a route, or take it away, from some period on. |
 | `ledger.enroll`, `retire` | Add or remove a meter from some period on. |
 | `ledger.cycle`, `end_cycle` | Give the totals so far, from which `statement(flow)` is made. `end_cycle` also starts new ones. |
+| `statement.unverified`, `unverified_count` | Give the flow's unverified periods, as runs that have the same reasons, and count them. |
 
 The mark's layout hasn't been checked against the text of RFC 9343, or against another
 implementation. Its flow id has 20 bits, so a network has at most 1,048,576 flows.
@@ -80,7 +94,7 @@ Your side of the bargain:
 - Read entries `max_skew` after a period drains, for the reason under "When a clock leaps". There's
   only time for that if the period is longer than the delay plus three times the skew.
 - If a report may not have arrived, resend the one that you have, and don't read the meter again.
-  After a reset the second report would differ, which makes an open period unverified.
+  After a reset the second report would differ, which makes the meter bad in an open period.
 - Enroll a meter for every period in which it carries any traffic, even the ones in which it starts
   or dies. Otherwise the period can settle without it, and bytes that left by such an exit look
   lost.
@@ -89,9 +103,29 @@ Your side of the bargain:
 - Keep the clocks within `max_skew`, and set a router's before you make its meter if you can. A
   meter notices a wrong clock only when it leaps.
 - Let only your own tunnels' frames reach an exit, and don't duplicate them. With no per-packet
-  records, a duplicate can hide a loss. One forged frame can make a period unverified for everyone.
+  records, a duplicate can hide a loss. One forged frame can leave any flow unverified for a period.
 - Carry frames and reports over links that detect damage. Neither a mark nor a report has a
   checksum, so a flipped bit can change a figure, or move a packet to another flow's bill.
+
+## Routes
+
+A meter is *bad* in a period if its report is missing, says that it was reset, or differs from
+another that it sent. A flow that may use a bad meter is unverified, even if it looks idle. Any other
+flow settles with the sums of the reports, unless loss can't explain its own counts.
+
+A flow with no route may use every meter, so any bad one leaves it unverified. A *route* is the
+entries and exits that a flow may use, and needs at least one of each. It doesn't enroll them.
+
+Routes change in mid-period, so in the period that `set_route` names, the flow may also use every
+meter that it could before the call. That's why the example names the period before the ledger's
+first. In later periods, the call overrides earlier ones. Closed periods never change.
+
+A flow *strays* if any report that the ledger took shows its traffic at a meter off its route. For
+that period alone, it's treated as having no route.
+
+Routes have a limit. **Traffic that strays only to a missing or reset meter goes unseen, so its flow
+can settle with wrong figures.** Bytes that left by such an exit look lost, and bytes that came in by
+such an entry can hide a loss. So put a flow's backup entries and exits on its route too.
 
 ## When a clock leaps
 
@@ -129,6 +163,11 @@ gave roughly:
 | 65,536 | 20 ns | 25 ns | 12 and 21 ns | 13 ms |
 | 1,048,576 | 55 ns | 75 ns | 23 and 29 ns | 0.3 s |
 
+Those flows have no routes. With 1,000 meters and a route of two for each of 1,048,576 flows, the
+routes took about 250 bytes a flow, and a busy period took 1.5 s to settle. A bad meter is recorded
+once for all flows, so a statement goes through each change in the cycle's bad meters. After 30 days
+of those meters losing one report in 1,000, a statement took 0.5 ms, or 2 ms with no route.
+
 ## What's proved
 
 These are proved of the calls in the table above, and every figure is proved in both bytes and
@@ -139,6 +178,10 @@ all enrolled. Suppose that no meter missed part of a period, that each packet wh
 in it is one that an entry counted in it, and that none was duplicated. Read every meter in time,
 with no leap that spoils the period, and submit the reports. The period then settles, each flow is
 billed for just what the exits delivered, and what entered is that plus what the network dropped.
+
+**One flow,** also in proved.stet, gets the same whichever meters off its route are missing or reset.
+There, only the enrolled meters on its route must have counted the whole period, no other report may
+show its traffic, and the period is closed once the wait is over.
 
 **Schedules** are accepted just when neither bound is negative, and the period is longer than the
 delay plus twice the skew.
@@ -179,17 +222,24 @@ delay plus twice the skew.
   cycle ends. A repeat changes nothing.
 - Periods close once each, in order, when they have drained and their reports are in or the wait is
   over.
-- A period is unverified just when a report is missing or says that its meter was reset, one meter's
-  reports differ, or a flow's counts can't be split into delivered and lost packets of 20 to 65,527
-  bytes. Each reason that's given is true, and no flow's total changes.
-- Otherwise the bill grows by just the sums of the reports. What's lost is the difference between
-  the entries' and the exits' sums, and is never negative. A statement's fields hold those totals.
+- A route is refused, and changes nothing, just when it has no entry or no exit. Giving or removing
+  one changes what that flow may use as described above, and no other flow's route. It changes no
+  total or reason in the cycle, and routes carry over to the next cycle.
+- A flow strays just when a report that the ledger took shows its traffic off its route.
+- A flow is unverified just when it may use a bad meter, or else its counts can't be split into
+  delivered and lost packets of 20 to 65,527 bytes. It has just those reasons, and its totals don't
+  change. The period lists every bad meter and each flow with such counts, and nothing else.
+- Otherwise the flow's bill grows by just the sums of the reports. What's lost is the difference
+  between the entries' and the exits' sums, and is never negative.
+- A flow that would settle with no route also settles with any, and has the same figures.
+- A statement's fields hold its flow's totals, and just its unverified periods, in order, each with
+  the reasons that it closed with.
 
 **Where the proofs stop**
 - They take the times that you pass, and your side of the bargain, on trust.
-- The main rule's proof is about the oldest open period. It reads the meters at one moment, and
-  submits each report once. Any other order of calls is covered one call at a time, by the rules for
-  leaps, reports and the ledger.
+- The proofs of the main rule, and of one flow, are about the oldest open period. They read the
+  meters at one moment, and submit each report once. Any other order of calls is covered one call at
+  a time, by the rules for leaps, reports and the ledger.
 - When a period starts and can close is only proved within 18,000 years of 1970.
 
 ## What's only tested
@@ -198,13 +248,16 @@ delay plus twice the skew.
   their statements with a record of every packet, under reordering, route changes, skewed clocks,
   resets, restarts, and lost or repeated reports. It also checks each period's figures under clocks
   that go far out, but for the limit after a period drains that's given above.
+  tests/model.tests compares closed periods and statements with a slow model of routes and strays.
 - That one wrong time refuses timely packets for at most three periods, over a whole run of calls.
 - That updating a counter is one lookup. A test counts packets for the most flows that a meter can
   have, under a limit on CPU time that a scan of all the counters can't meet. It would miss a short
   scan, such as one of 64. The times under Speed are measured by hand.
 - That if delays break the bound, a flow is still never billed more, in all, than it received.
-- Which reason a call gives when it fails, and that an unverified period names each meter that's
-  missing or reset, or else each flow that loss can't explain.
+- Which reason a call gives when it fails, the order of reasons and of strays, that `closed.flows`
+  leaves out idle flows, and that a statement's runs are as long as they can be, and their count.
+- That a silent meter costs no memory for each flow in each period. test/silent_meter.stet lets a
+  ledger with 200,000 routes grow by at most 10 MB in 1,000 such periods.
 - The outer header's addresses, a report's encoding as bytes, and a statement's text.
 - That the example above runs in a project of its own.
 
