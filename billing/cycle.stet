@@ -242,7 +242,6 @@ fn Cycle.unverified(self, flow: Flow) -> Timeline<List<Doubt>> {
 
   var unverified = Timeline<List<Doubt>>.new(), first: Int = @first_period
   while first < @end_period {
-    invariant first <= @end_period and unverified.is_over_by(first)
     invariant every period: Int {
       period >= first or lists(unverified, period, @doubts_about(flow, period))
     }

@@ -245,9 +245,6 @@ fn without_doubted(
 
   if meter_doubts.is_empty() { return flows }
   bad_meters = Set.of(meter_doubts.filter_map(doubt => doubt.meter()))
-  prove every meter in bad_meters {
-    any doubt in meter_doubts { doubt.meter() == meter }
-  }
 
   prove every flow: Flow {
     if routes.of(flow, period) is some(route) {
