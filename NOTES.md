@@ -37,9 +37,9 @@ None.
   report that was made before it still stands, but reading that period again gives one that differs.
 - Only a leap takes a meter back to an earlier period of a color. If its clock steps ahead by less
   and returns, it may refuse packets as late until the clock catches up, even after a reset.
-- A flow that may use no bad meter is still unverified if loss can't explain its counts, and no other
-  flow is. What was delivered and what was lost must each be a total of packets of 20 to 65,527
-  bytes.
+- A flow that may use no bad meter is still unverified if loss can't explain its counts, and no
+  other flow is. What was delivered and what was lost must each be a total of packets of 20 to
+  65,527 bytes.
 - A flow with no route may use every meter. A route needs an entry and an exit, and enrolls neither.
 - In the period that a route is given from, the flow may also use all that it could before the call.
   In later periods, the call overrides earlier ones.

@@ -110,8 +110,8 @@ Your side of the bargain:
 ## Routes
 
 A meter is *bad* in a period if its report is missing, says that it was reset, or differs from
-another that it sent. A flow that may use a bad meter is unverified, even if it looks idle. Any other
-flow settles with the sums of the reports, unless loss can't explain its own counts.
+another that it sent. A flow that may use a bad meter is unverified, even if it looks idle. Any
+other flow settles with the sums of the reports, unless loss can't explain its own counts.
 
 A flow with no route may use every meter, so any bad one leaves it unverified. A *route* is the
 entries and exits that a flow may use, and needs at least one of each. It doesn't enroll them.
@@ -124,8 +124,8 @@ A flow *strays* if any report that the ledger took shows its traffic at a meter 
 that period alone, it's treated as having no route.
 
 Routes have a limit. **Traffic that strays only to a missing or reset meter goes unseen, so its flow
-can settle with wrong figures.** Bytes that left by such an exit look lost, and bytes that came in by
-such an entry can hide a loss. So put a flow's backup entries and exits on its route too.
+can settle with wrong figures.** Bytes that left by such an exit look lost, and bytes that came in
+by such an entry can hide a loss. So put a flow's backup entries and exits on its route too.
 
 ## When a clock leaps
 
@@ -146,10 +146,10 @@ The rule has three limits:
 - So can **a clock that's far behind, and is put right in steps of up to three periods.** With 60 s
   periods, an entry that admits packets at 610, 400, 500 and 612 seconds leaps only at 400, and
   reports period 10 without its first packet.
-- **An entry's clock may go wrong within `max_skew` after a period drains.** If the entry has already
-  reported that period, an exit with a slower clock can still count a wrongly colored packet in it.
-  The packet was delivered, but it can hide a real loss, or leave its flow unverified. To avoid
-  that, read entries `max_skew` after the period drains.
+- **An entry's clock may go wrong within `max_skew` after a period drains.** If the entry has
+  already reported that period, an exit with a slower clock can still count a wrongly colored packet
+  in it. The packet was delivered, but it can hide a real loss, or leave its flow unverified. To
+  avoid that, read entries `max_skew` after the period drains.
 
 ## Speed
 
@@ -179,9 +179,9 @@ in it is one that an entry counted in it, and that none was duplicated. Read eve
 with no leap that spoils the period, and submit the reports. The period then settles, each flow is
 billed for just what the exits delivered, and what entered is that plus what the network dropped.
 
-**One flow,** also in proved.stet, gets the same whichever meters off its route are missing or reset.
-There, only the enrolled meters on its route must have counted the whole period, no other report may
-show its traffic, and the period is closed once the wait is over.
+**One flow,** also in proved.stet, gets the same whichever meters off its route are missing or
+reset. There, only the enrolled meters on its route must have counted the whole period, no other
+report may show its traffic, and the period is closed once the wait is over.
 
 **Schedules** are accepted just when neither bound is negative, and the period is longer than the
 delay plus twice the skew.
@@ -228,7 +228,7 @@ delay plus twice the skew.
 - A flow strays just when a report that the ledger took shows its traffic off its route.
 - A flow is unverified just when it may use a bad meter, or else its counts can't be split into
   delivered and lost packets of 20 to 65,527 bytes. It has just those reasons, and its totals don't
-  change. The period lists every bad meter and each flow with such counts, and nothing else.
+  change. The period lists just the bad meters, and the flows that are unverified for their counts.
 - Otherwise the flow's bill grows by just the sums of the reports. What's lost is the difference
   between the entries' and the exits' sums, and is never negative.
 - A flow that would settle with no route also settles with any, and has the same figures.
@@ -257,7 +257,8 @@ delay plus twice the skew.
 - Which reason a call gives when it fails, the order of reasons and of strays, that `closed.flows`
   leaves out idle flows, and that a statement's runs are as long as they can be, and their count.
 - That a silent meter costs no memory for each flow in each period. test/silent_meter.stet lets a
-  ledger with 200,000 routes grow by at most 10 MB in 1,000 such periods.
+  ledger with 200,000 routes grow by at most 10 MB in 1,000 such periods. A flow that strays on and
+  off does take room each time that changes its reasons.
 - The outer header's addresses, a report's encoding as bytes, and a statement's text.
 - That the example above runs in a project of its own.
 
