@@ -1,7 +1,10 @@
 # Notes
 
 ## Open questions
-None.
+- Should a list be refused if two of one flow's statements share a period? That happens if one is
+  given twice, or a bill so far is given with a later statement of the same cycle. Adding them up
+  would break rules 2 and 6, so today it's refused, even if the flow was idle. The invoice could
+  keep just the longer one, but a statement doesn't name its ledger, so that might drop real usage.
 
 ## Rules that must always hold
 1. In a period in which a flow settles, its bytes that entered equal those delivered plus those that
@@ -11,7 +14,7 @@ None.
 4. A flow is unverified in a period in which it may use a bad meter, and nothing is estimated or
    billed for it. A meter is bad if its report is missing, says reset, or differs from another.
 5. A color is read only after its stragglers have drained.
-6. Nobody pays twice, however often a report is sent.
+6. Nobody pays twice, however often a report is sent or a statement is given.
 7. Counting a packet takes one lookup, even at a leap, and leaves no record of the packet.
 8. A flow's period is unverified only for cause. A report that the ledger took is kept until its
    period closes, even if a cycle ends first.
@@ -25,6 +28,8 @@ None.
     unverified.
 14. A closed period never changes, even if a route is given for it or its missing report turns up.
 15. A meter that stays silent doesn't cost memory for each flow in each period.
+16. An invoice's total is exactly the sum of its lines, in bytes and in packets.
+17. The order of the statements never changes an invoice, or the reason why they're refused.
 
 ## Other rules
 - A billed byte is one of the customer's IP packet, including its own header but no link padding.
@@ -53,3 +58,10 @@ None.
 - A report from a meter that isn't enrolled is rejected, and voids nothing.
 - A period with no meters enrolled and no reports is settled as idle, once `max_wait` is over.
 - A statement counts a packet in the period that it entered in.
+- An invoice has a line for each flow that has a statement, in rising order, which adds up that
+  flow's usage and unverified periods. Time that its statements don't cover counts as neither.
+- An invoice runs from the earliest start to the latest end. A statement that covers no period
+  counts toward those and gets its flow a line, but shares a period with no other.
+- A list is refused if it's empty, or else if its schedules differ in any of their three durations,
+  or else for a shared period. That reason names the lowest such flow, and its first such period.
+- As on a statement, an invoice's text has commas in a count of periods, but not of bytes or packets.
