@@ -4,6 +4,7 @@
 pub module
 
 import ./billing/cycle
+import ./billing/invoice
 import ./billing/ledger
 import ./billing/reconcile
 import ./billing/usage
@@ -46,3 +47,7 @@ pub type Statement = cycle.Statement
 pub type UnverifiedRun = cycle.UnverifiedRun
 pub type Usage = usage.Usage
 pub type Total = usage.Total
+
+pub type Invoice = invoice.Invoice
+pub type InvoiceLine = invoice.InvoiceLine
+pub type InvalidInvoice = invoice.InvalidInvoice

@@ -102,9 +102,7 @@ fn add_usage(edit totals: Map<Flow, Usage>, flows: Map<Flow, Usage>) {
       is_sum(usage_of(totals, other), usage_of(old totals, other), added)
     }
 
-    edit total = totals.get_or_insert(flow, Usage {})
-    total.entered.add(usage.entered)
-    total.delivered.add(usage.delivered)
+    totals.get_or_insert(flow, Usage {}).add(usage)
   }
 }
 

@@ -28,6 +28,11 @@ internal spec fn Total.amount(self, unit: Unit) -> Int {
 // `delivered.bytes` is the amount to bill.
 pub data Usage { entered: Total = Total {}, delivered: Total = Total {} }
 
+internal fn Usage.add(edit self, other: Usage) {
+  @entered.add(other.entered)
+  @delivered.add(other.delivered)
+}
+
 pub fn Usage.lost(self) -> Total {
   claim @entered.bytes == @delivered.bytes + result.bytes
   claim @entered.packets == @delivered.packets + result.packets

@@ -1,0 +1,62 @@
+// Adds a customer's statements up into one invoice.
+
+import ../metering/tunnel { Flow }
+import ./cycle { Statement }
+import ./usage { Usage }
+
+// The sum of one flow's statements. The reasons for its unverified periods stay on those.
+pub data InvoiceLine { flow: Flow, usage: Usage = Usage {}, unverified_count: Int = 0 }
+
+pub type Invoice {
+  pub readonly start: Moment,
+  pub readonly end: Moment,
+  // One for each flow that has a statement, in rising order of flow.
+  pub readonly lines: List<InvoiceLine>,
+  pub readonly total: Usage,
+}
+
+pub Invoice is Equal
+
+// Why a list of statements makes no invoice.
+pub type InvalidInvoice = no_statements | schedules_differ
+
+InvalidInvoice is Shown {
+  fn text(self) -> Text {
+    match self {
+      :no_statements => "an invoice needs at least one statement"
+      :schedules_differ => "the statements' schedules differ"
+    }
+  }
+}
+
+// The statements may be for any flows and from any of a ledger's cycles, in any order.
+pub fn Invoice.new(statements: [Statement]) -> Invoice fails InvalidInvoice {
+  first = statements.first() else fail :no_statements
+  if statements.any(statement => statement.schedule != first.schedule) { fail :schedules_differ }
+
+  var start = first.start, end = first.end
+  for statement in statements {
+    start = min(start, statement.start)
+    end = max(end, statement.end)
+  }
+
+  lines = lines_of(statements)
+  Invoice { start, end, total: total_of(lines), lines }
+}
+
+fn lines_of(statements: [Statement]) -> List<InvoiceLine> {
+  var lines = Map<Flow, InvoiceLine>()
+  for statement in statements {
+    edit line = lines.get_or_insert(statement.flow, InvoiceLine { flow: statement.flow })
+    line.usage.add(statement.usage)
+    line.unverified_count += statement.unverified_count()
+  }
+
+  lines.keys().sorted().map(flow => lines[flow])
+}
+
+fn total_of(lines: [InvoiceLine]) -> Usage {
+  var total = Usage {}
+  for line in lines { total.add(line.usage) }
+  total
+}

@@ -1,0 +1,128 @@
+// In each period from 10 on, flow 7 sends three packets of 100 bytes, of which exit 1 delivers two,
+// and flow 10 sends one of 1,000 bytes, which exit 2 delivers. Flow 9 is idle, and has no route.
+// Exit 1 doesn't report period 11.
+
+import delivered {
+  Cycle, Flow, InvalidInvoice, Invoice, InvoiceLine, Ledger, MeterId, Reading, Report, Schedule,
+  Statement, Tally, Total, Usage,
+}
+import ./helpers { at, minutes }
+
+// The first cycle is periods 10 and 11, the second is 12 to 14, and the ledger's is still running.
+type Books { first: Cycle, second: Cycle, ledger: Ledger }
+
+fn Books.new() -> Books {
+  var ledger = Ledger.new(minutes(), [:entry(1), :entry(2), :exit(1), :exit(2)], 10, max_wait: 0s)
+  ledger.set_route(7, [:entry(1), :exit(1)], from: 9)
+  ledger.set_route(10, [:entry(2), :exit(2)], from: 9)
+  for _ in 10..=11 { close(edit ledger) }
+  first = ledger.end_cycle()
+  for _ in 12..=14 { close(edit ledger) }
+  second = ledger.end_cycle()
+  Books { first, second, ledger }
+}
+
+fn close(edit ledger: Ledger) {
+  period = ledger.cycle.end_period
+  submit(edit ledger, :entry(1), 7, Tally { packets: 3, bytes: 300 })
+  if period != 11 {
+    submit(edit ledger, :exit(1), 7, Tally { packets: 2, bytes: 200 })
+  }
+
+  submit(edit ledger, :entry(2), 10, Tally { packets: 1, bytes: 1000 })
+  submit(edit ledger, :exit(2), 10, Tally { packets: 1, bytes: 1000 })
+  _ = ledger.close_next(minutes().drained_at(period)) else panic("still open")
+}
+
+fn submit(edit ledger: Ledger, meter: MeterId, flow: Flow, tally: Tally) {
+  reading: Reading = :counted(Map.of_pairs([(flow, tally)]))
+  ledger.submit(Report { meter, schedule: minutes(), period: ledger.cycle.end_period, reading })
+}
+
+// The test that calls this runs once for each order.
+fn in_each_order(statements: [Statement]) -> List<Statement> {
+  var ordered = List<Statement>()
+  for statement in statements { ordered.insert(each(0..=ordered.size), statement) }
+  ordered
+}
+
+fn usage(entered: (Int, Int), delivered: (Int, Int)) -> Usage {
+  Usage {
+    entered: Total { bytes: entered.0, packets: entered.1 },
+    delivered: Total { bytes: delivered.0, packets: delivered.1 },
+  }
+}
+
+// Each line's flow, delivered bytes and unverified periods.
+fn summary(invoice: Invoice) -> List<(Int, i128, Int)> {
+  invoice.lines.map(line => (Int(line.flow), line.usage.delivered.bytes, line.unverified_count))
+}
+
+test "two flows' statements from two cycles add up, in any order" {
+  books = Books.new()
+  statements = [
+    books.first.statement(7),
+    books.first.statement(10),
+    books.second.statement(7),
+    books.second.statement(10),
+  ]
+
+  invoice = Invoice.new(in_each_order(statements))
+  expect invoice == Invoice.new(statements)
+  expect invoice.start == at(600) and invoice.end == at(900)
+  expect summary(invoice) == [(7, 800, 1), (10, 5000, 0)]
+  expect invoice.total == usage(entered: (6200, 17), delivered: (5800, 13))
+}
+
+test "one statement makes an invoice with its own figures" {
+  invoice = Invoice.new([Books.new().first.statement(7)])
+  expect invoice.start == at(600) and invoice.end == at(720)
+  expect invoice.total == usage(entered: (300, 3), delivered: (200, 2))
+  expect invoice.total.lost() == Total { bytes: 100, packets: 1 }
+  expect invoice.lines == [InvoiceLine { flow: 7, usage: invoice.total, unverified_count: 1 }]
+}
+
+test "time that a flow's statements don't cover is neither billed nor unverified" {
+  books = Books.new()
+  invoice = Invoice.new(in_each_order([books.first.statement(7), books.second.statement(10)]))
+  expect invoice.start == at(600) and invoice.end == at(900)
+  expect summary(invoice) == [(7, 200, 1), (10, 3000, 0)]
+  expect invoice.total.delivered.bytes == 3200
+}
+
+test "the running cycle gives a bill so far" {
+  var books = Books.new()
+  close(edit books.ledger)
+  invoice = Invoice.new(in_each_order([books.first.statement(7), books.ledger.cycle.statement(7)]))
+  expect invoice.start == at(600) and invoice.end == at(960)
+  expect summary(invoice) == [(7, 400, 1)]
+  expect invoice.total.delivered.bytes == 400 and invoice.total.lost().bytes == 200
+}
+
+test "an idle flow has a line" {
+  books = Books.new()
+  invoice = Invoice.new(in_each_order([books.first.statement(9), books.first.statement(7)]))
+  expect summary(invoice) == [(7, 200, 1), (9, 0, 1)]
+  expect invoice.total.delivered.bytes == 200
+}
+
+test "a statement that covers no period gives a line of zeros, and counts toward the end" {
+  books = Books.new()
+  invoice = Invoice.new(in_each_order([books.ledger.cycle.statement(10), books.first.statement(7)]))
+  expect invoice.start == at(600) and invoice.end == at(900)
+  expect invoice.lines[1..] == [InvoiceLine { flow: 10, usage: Usage {}, unverified_count: 0 }]
+  expect invoice.total.delivered.bytes == 200
+}
+
+test "an empty list is refused" {
+  expect Invoice.new([]) fails :no_statements
+  expect "{InvalidInvoice.no_statements}" == "an invoice needs at least one statement"
+}
+
+test "statements whose schedules differ in any way are refused" {
+  (period_length, max_delay, max_skew) = each((30s, 5s, 1s), (60s, 6s, 1s), (60s, 5s, 2s))
+  other = Ledger.new(Schedule.new(period_length, max_delay, max_skew), [], 10, max_wait: 0s)
+  statements = in_each_order([Books.new().first.statement(7), other.cycle.statement(10)])
+  expect Invoice.new(statements) fails :schedules_differ
+  expect "{InvalidInvoice.schedules_differ}" == "the statements' schedules differ"
+}
