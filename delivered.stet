@@ -6,6 +6,7 @@ pub module
 import ./billing/cycle
 import ./billing/invoice
 import ./billing/ledger
+import ./billing/overlap
 import ./billing/reconcile
 import ./billing/usage
 import ./metering/bank
@@ -51,3 +52,4 @@ pub type Total = usage.Total
 pub type Invoice = invoice.Invoice
 pub type InvoiceLine = invoice.InvoiceLine
 pub type InvalidInvoice = invoice.InvalidInvoice
+pub type Overlap = overlap.Overlap

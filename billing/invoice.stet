@@ -2,6 +2,7 @@
 
 import ../metering/tunnel { Flow }
 import ./cycle { Statement }
+import ./overlap { Overlap, first_overlap }
 import ./usage { Usage }
 
 // The sum of one flow's statements. The reasons for its unverified periods stay on those.
@@ -18,21 +19,25 @@ pub type Invoice {
 pub Invoice is Equal
 
 // Why a list of statements makes no invoice.
-pub type InvalidInvoice = no_statements | schedules_differ
+pub type InvalidInvoice = no_statements | schedules_differ | overlap(Overlap)
 
 InvalidInvoice is Shown {
   fn text(self) -> Text {
     match self {
       :no_statements => "an invoice needs at least one statement"
       :schedules_differ => "the statements' schedules differ"
+      :overlap(Overlap { flow, start }) =>
+        "flow {flow} has more than one statement for the period that starts at {start}"
     }
   }
 }
 
-// The statements may be for any flows and from any of a ledger's cycles, in any order.
+// The statements may be for any flows and from any of a ledger's cycles, in any order. But no
+// two of one flow's may share a period, as a bill so far does with that cycle's later statement.
 pub fn Invoice.new(statements: [Statement]) -> Invoice fails InvalidInvoice {
   first = statements.first() else fail :no_statements
   if statements.any(statement => statement.schedule != first.schedule) { fail :schedules_differ }
+  if first_overlap(statements) is some(found) { fail :overlap(found) }
 
   var start = first.start, end = first.end
   for statement in statements {

@@ -3,8 +3,8 @@
 // Exit 1 doesn't report period 11.
 
 import delivered {
-  Cycle, Flow, InvalidInvoice, Invoice, InvoiceLine, Ledger, MeterId, Reading, Report, Schedule,
-  Statement, Tally, Total, Usage,
+  Cycle, Flow, InvalidInvoice, Invoice, InvoiceLine, Ledger, MeterId, Overlap, Reading, Report,
+  Schedule, Statement, Tally, Total, Usage,
 }
 import ./helpers { at, minutes }
 
@@ -125,4 +125,52 @@ test "statements whose schedules differ in any way are refused" {
   statements = in_each_order([Books.new().first.statement(7), other.cycle.statement(10)])
   expect Invoice.new(statements) fails :schedules_differ
   expect "{InvalidInvoice.schedules_differ}" == "the statements' schedules differ"
+}
+
+test "a statement that's given twice is refused, even if its flow was idle" {
+  books = Books.new()
+  flow = each(7, 9)
+  twice = [books.first.statement(flow), books.first.statement(10), books.first.statement(flow)]
+  expect refusal(in_each_order(twice)) == :overlap(Overlap { flow, start: at(600) })
+}
+
+test "a bill so far is refused beside a later statement of the same cycle" {
+  var books = Books.new()
+  close(edit books.ledger)
+  so_far = books.ledger.cycle.statement(7)
+  close(edit books.ledger)
+  third = books.ledger.end_cycle()
+
+  statements = in_each_order([so_far, books.second.statement(7), third.statement(7)])
+  reason = refusal(statements) else panic("period 15 is billed twice")
+  expect "{reason}"
+    == "flow 7 has more than one statement for the period that starts at 1970-01-01T00:15:00.000Z"
+  expect summary(Invoice.new([so_far, third.statement(10)])) == [(7, 200, 0), (10, 2000, 0)]
+}
+
+test "a statement that covers no period overlaps no other" {
+  var books = Books.new()
+  empty = books.ledger.cycle.statement(7)
+  close(edit books.ledger)
+  later = books.ledger.cycle.statement(7)
+
+  statements = in_each_order([empty, empty, later, books.second.statement(7)])
+  expect summary(Invoice.new(statements)) == [(7, 800, 0)]
+  expect refusal(statements + [later]) == :overlap(Overlap { flow: 7, start: at(900) })
+}
+
+test "a list with several faults has the same reason in any order" {
+  books = Books.new()
+  faults = [books.first.statement(10), books.second.statement(7), books.first.statement(7)]
+  var statements = in_each_order(faults) + faults
+  expect refusal(statements) == :overlap(Overlap { flow: 7, start: at(600) })
+
+  other = Ledger.new(Schedule.new(30s, max_delay: 5s, max_skew: 1s), [], 10, max_wait: 0s)
+  statements.insert(each(0..=statements.size), other.cycle.statement(10))
+  expect refusal(statements) == :schedules_differ
+}
+
+fn refusal(statements: [Statement]) -> InvalidInvoice? {
+  _ = Invoice.new(statements) catch reason { return reason }
+  none
 }
