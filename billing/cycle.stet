@@ -347,7 +347,7 @@ Statement is Shown {
   }
 }
 
-fn amount(total: Total) -> Text {
+internal fn amount(total: Total) -> Text {
   noun = if total.packets == 1 { "packet" } else { "packets" }
   "{total.bytes} bytes, {total.packets} {noun}"
 }

@@ -1,7 +1,7 @@
 // Adds a customer's statements up into one invoice.
 
 import ../metering/tunnel { Flow }
-import ./cycle { Statement }
+import ./cycle { Statement, amount }
 import ./overlap { Overlap, first_overlap }
 import ./usage { Usage }
 
@@ -64,4 +64,23 @@ fn total_of(lines: [InvoiceLine]) -> Usage {
   var total = Usage {}
   for line in lines { total.add(line.usage) }
   total
+}
+
+Invoice is Shown {
+  fn text(self) -> Text {
+    """
+      Invoice, {@start} to {@end}
+        {@lines.map(line => "{line}").join("\n  ")}
+        entered    {amount(@total.entered)}
+        lost       {amount(@total.lost())}
+        delivered  {amount(@total.delivered)}
+      """
+  }
+}
+
+InvoiceLine is Shown {
+  fn text(self) -> Text {
+    traffic = "{@usage.delivered.bytes} bytes delivered, {@usage.lost().bytes} lost"
+    "flow {@flow}: {traffic}, {@unverified_count.with_noun("period")} unverified"
+  }
 }

@@ -72,6 +72,14 @@ test "two flows' statements from two cycles add up, in any order" {
   expect invoice.start == at(600) and invoice.end == at(900)
   expect summary(invoice) == [(7, 800, 1), (10, 5000, 0)]
   expect invoice.total == usage(entered: (6200, 17), delivered: (5800, 13))
+  expect "{invoice}" == """
+    Invoice, 1970-01-01T00:10:00.000Z to 1970-01-01T00:15:00.000Z
+      flow 7: 800 bytes delivered, 400 lost, 1 period unverified
+      flow 10: 5000 bytes delivered, 0 lost, 0 periods unverified
+      entered    6200 bytes, 17 packets
+      lost       400 bytes, 4 packets
+      delivered  5800 bytes, 13 packets
+    """
 }
 
 test "one statement makes an invoice with its own figures" {
@@ -103,6 +111,7 @@ test "an idle flow has a line" {
   books = Books.new()
   invoice = Invoice.new(in_each_order([books.first.statement(9), books.first.statement(7)]))
   expect summary(invoice) == [(7, 200, 1), (9, 0, 1)]
+  expect "{invoice}".lines()[2] == "  flow 9: 0 bytes delivered, 0 lost, 1 period unverified"
   expect invoice.total.delivered.bytes == 200
 }
 
@@ -112,6 +121,22 @@ test "a statement that covers no period gives a line of zeros, and counts toward
   expect invoice.start == at(600) and invoice.end == at(900)
   expect invoice.lines[1..] == [InvoiceLine { flow: 10, usage: Usage {}, unverified_count: 0 }]
   expect invoice.total.delivered.bytes == 200
+}
+
+test "an invoice words its counts as a statement does" {
+  var books = Books.new()
+  close(edit books.ledger)
+
+  // No meter reports the next 1,000 periods.
+  while books.ledger.close_next(minutes().drained_at(1015)) is not none {}
+  statement = books.ledger.cycle.statement(10)
+  expect "{statement}".contains("1,000 periods")
+  expect "{Invoice.new([statement])}".lines()[1..] == [
+    "  flow 10: 1000 bytes delivered, 0 lost, 1,000 periods unverified",
+    "  entered    1000 bytes, 1 packet",
+    "  lost       0 bytes, 0 packets",
+    "  delivered  1000 bytes, 1 packet",
+  ]
 }
 
 test "an empty list is refused" {
