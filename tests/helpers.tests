@@ -2,6 +2,7 @@
 
 import addr
 import ../billing/cycle { Statement }
+import ../billing/invoice { InvalidInvoice, Invoice }
 import ../billing/reconcile { ClosedPeriod, Doubt }
 import ../metering/report { Reading, Tally }
 import ../metering/schedule { Schedule }
@@ -63,4 +64,10 @@ pub fn is_void(closed: ClosedPeriod?, doubts: [Doubt]) -> Bool {
     and not period.is_settled()
     and period.doubts() == doubts
     and period.flows.is_empty()
+}
+
+// Why these statements make no invoice, or none if they do make one.
+pub fn refusal(statements: [Statement]) -> InvalidInvoice? {
+  _ = Invoice.new(statements) catch reason { return reason }
+  none
 }

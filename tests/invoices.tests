@@ -6,7 +6,7 @@ import delivered {
   Cycle, Flow, InvalidInvoice, Invoice, InvoiceLine, Ledger, MeterId, Overlap, Reading, Report,
   Schedule, Statement, Tally, Total, Usage,
 }
-import ./helpers { at, minutes }
+import ./helpers { at, minutes, refusal }
 
 // The first cycle is periods 10 and 11, the second is 12 to 14, and the ledger's is still running.
 type Books { first: Cycle, second: Cycle, ledger: Ledger }
@@ -193,9 +193,4 @@ test "a list with several faults has the same reason in any order" {
   other = Ledger.new(Schedule.new(30s, max_delay: 5s, max_skew: 1s), [], 10, max_wait: 0s)
   statements.insert(each(0..=statements.size), other.cycle.statement(10))
   expect refusal(statements) == :schedules_differ
-}
-
-fn refusal(statements: [Statement]) -> InvalidInvoice? {
-  _ = Invoice.new(statements) catch reason { return reason }
-  none
 }
