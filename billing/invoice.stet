@@ -2,7 +2,7 @@
 
 import ../metering/tunnel { Flow }
 import ./cycle { Statement, amount }
-import ./overlap { Overlap, first_overlap }
+import ./overlap { Overlap, are_disjoint, first_overlap }
 import ./usage { Usage }
 
 // The sum of one flow's statements. The reasons for its unverified periods stay on those.
@@ -35,6 +35,16 @@ InvalidInvoice is Shown {
 // The statements may be for any flows and from any of a ledger's cycles, in any order. But no
 // two of one flow's may share a period, as a bill so far does with that cycle's later statement.
 pub fn Invoice.new(statements: [Statement]) -> Invoice fails InvalidInvoice {
+  claim if statements.is_empty() {
+    fails :no_statements
+  } else if not have_one_schedule(statements) {
+    fails :schedules_differ
+  } else if not are_disjoint(statements) {
+    fails :overlap(found) and found.is_first_in(statements)
+  } else {
+    succeeds
+  }
+
   first = statements.first() else fail :no_statements
   if statements.any(statement => statement.schedule != first.schedule) { fail :schedules_differ }
   if first_overlap(statements) is some(found) { fail :overlap(found) }
@@ -47,6 +57,12 @@ pub fn Invoice.new(statements: [Statement]) -> Invoice fails InvalidInvoice {
 
   lines = lines_of(statements)
   Invoice { start, end, total: total_of(lines), lines }
+}
+
+internal spec fn have_one_schedule(statements: [Statement]) -> Bool {
+  every a in statements {
+    every b in statements { a.schedule == b.schedule }
+  }
 }
 
 fn lines_of(statements: [Statement]) -> List<InvoiceLine> {

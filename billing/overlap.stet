@@ -10,17 +10,71 @@ type Span { flow: Flow, start: Moment, end: Moment }
 
 // The earliest overlap of the lowest flow that has one, so the statements' order can't change it.
 internal fn first_overlap(statements: [Statement]) -> Overlap? {
+  claim if result is some(found) { found.is_first_in(statements) } else { are_disjoint(statements) }
+
   // A cycle in which no period has closed covers nothing, though another may start when it does.
   spans = statements
     .map(statement => Span { flow: statement.flow, start: statement.start, end: statement.end })
     .filter(span => span.start < span.end)
     .sorted_by(span => (span.flow, span.start))
 
+  prove every flow: Flow, moment: Moment {
+    times_covered(statements, flow, moment) == spans.count(span => span.covers(flow, moment))
+  }
+
   for i, span in spans {
+    invariant every j in 0..i {
+      every k in 0..j {
+        spans[k].flow < spans[j].flow or spans[k].end <= spans[j].start
+      }
+    }
+
+    invariant every flow: Flow, moment: Moment {
+      spans[..i].count(done => done.covers(flow, moment)) <= 1
+    }
+
     if i > 0 and spans[i - 1].flow == span.flow and span.start < spans[i - 1].end {
+      prove spans[..i].count(done => done.covers(span.flow, span.start)) >= 1 by {
+        prove spans[..i][i - 1].covers(span.flow, span.start)
+      }
+
+      prove spans[i..].count(later => later.covers(span.flow, span.start)) >= 1 by {
+        prove spans[i..][0].covers(span.flow, span.start)
+      }
+
+      prove spans.count(other => other.covers(span.flow, span.start)) > 1
+      prove every flow: Flow, moment: Moment {
+        if (flow, moment) < (span.flow, span.start) {
+          spans.count(other => other.covers(flow, moment)) <= 1
+        }
+      } by {
+        prove every later in spans[i..] { not later.covers(flow, moment) }
+        prove spans[i..].count(later => later.covers(flow, moment)) == 0
+      }
+
       return Overlap { flow: span.flow, start: span.start }
     }
   }
 
   none
+}
+
+spec fn Span.covers(self, flow: Flow, moment: Moment) -> Bool {
+  @flow == flow and @start <= moment < @end
+}
+
+internal spec fn times_covered(statements: [Statement], flow: Flow, moment: Moment) -> Int {
+  statements.count(
+    statement => statement.flow == flow and statement.start <= moment < statement.end
+  )
+}
+
+internal spec fn are_disjoint(statements: [Statement]) -> Bool {
+  every flow: Flow, moment: Moment { times_covered(statements, flow, moment) <= 1 }
+}
+
+internal spec fn Overlap.is_first_in(self, statements: [Statement]) -> Bool {
+  times_covered(statements, @flow, @start) > 1 and every flow: Flow, moment: Moment {
+    if (flow, moment) < (@flow, @start) { times_covered(statements, flow, moment) <= 1 }
+  }
 }
