@@ -1,9 +1,10 @@
 // Adds a customer's statements up into one invoice.
 
+import ../metering/report { Unit }
 import ../metering/tunnel { Flow }
-import ./cycle { Statement, amount }
+import ./cycle { Statement, UnverifiedRun, amount }
 import ./overlap { Overlap, are_disjoint, first_overlap }
-import ./usage { Usage }
+import ./usage { Column, Usage }
 
 // The sum of one flow's statements. The reasons for its unverified periods stay on those.
 pub data InvoiceLine { flow: Flow, usage: Usage = Usage {}, unverified_count: Int = 0 }
@@ -15,6 +16,8 @@ pub type Invoice {
   pub readonly lines: List<InvoiceLine>,
   pub readonly total: Usage,
 }
+  claim are_in_rising_order(@lines)
+  claim is_total_of(@total, @lines)
 
 pub Invoice is Equal
 
@@ -45,6 +48,10 @@ pub fn Invoice.new(statements: [Statement]) -> Invoice fails InvalidInvoice {
     succeeds
   }
 
+  claim if succeeds {
+    is_extent_of(result.start, result.end, statements) and are_lines_of(result.lines, statements)
+  }
+
   first = statements.first() else fail :no_statements
   if statements.any(statement => statement.schedule != first.schedule) { fail :schedules_differ }
   if first_overlap(statements) is some(found) { fail :overlap(found) }
@@ -59,15 +66,20 @@ pub fn Invoice.new(statements: [Statement]) -> Invoice fails InvalidInvoice {
   Invoice { start, end, total: total_of(lines), lines }
 }
 
-internal spec fn have_one_schedule(statements: [Statement]) -> Bool {
-  every a in statements {
-    every b in statements { a.schedule == b.schedule }
-  }
-}
-
 fn lines_of(statements: [Statement]) -> List<InvoiceLine> {
+  claim are_in_rising_order(result) and are_lines_of(result, statements)
+
   var lines = Map<Flow, InvoiceLine>()
-  for statement in statements {
+  for done, statement in statements {
+    invariant every flow: Flow {
+      lines.has(flow) == any earlier in statements[..done] { earlier.flow == flow }
+    }
+
+    invariant every flow: Flow {
+      spec so_far = lines.get(flow) else InvoiceLine { flow }
+      so_far.flow == flow and so_far.adds_up(statements[..done])
+    }
+
     edit line = lines.get_or_insert(statement.flow, InvoiceLine { flow: statement.flow })
     line.usage.add(statement.usage)
     line.unverified_count += statement.unverified_count()
@@ -77,8 +89,15 @@ fn lines_of(statements: [Statement]) -> List<InvoiceLine> {
 }
 
 fn total_of(lines: [InvoiceLine]) -> Usage {
+  claim is_total_of(result, lines)
+
   var total = Usage {}
-  for line in lines { total.add(line.usage) }
+  for done, line in lines {
+    invariant is_total_of(total, lines[..done])
+
+    total.add(line.usage)
+  }
+
   total
 }
 
@@ -98,5 +117,62 @@ InvoiceLine is Shown {
   fn text(self) -> Text {
     traffic = "{@usage.delivered.bytes} bytes delivered, {@usage.lost().bytes} lost"
     "flow {@flow}: {traffic}, {@unverified_count.with_noun("period")} unverified"
+  }
+}
+
+internal spec fn have_one_schedule(statements: [Statement]) -> Bool {
+  every a in statements {
+    every b in statements { a.schedule == b.schedule }
+  }
+}
+
+// They're the earliest start and the latest end of any statement.
+spec fn is_extent_of(start: Moment, end: Moment, statements: [Statement]) -> Bool {
+  (every statement in statements { start <= statement.start and statement.end <= end })
+    and (any statement in statements { statement.start == start })
+    and (any statement in statements { statement.end == end })
+}
+
+spec fn are_in_rising_order(lines: [InvoiceLine]) -> Bool {
+  lines.strictly_sorted((a, b) => a.flow < b.flow)
+}
+
+spec fn are_lines_of(lines: [InvoiceLine], statements: [Statement]) -> Bool {
+  (every statement in statements {
+    any line in lines { line.flow == statement.flow }
+  })
+    and (every line in lines {
+      any statement in statements { statement.flow == line.flow }
+    })
+    and (every line in lines { line.adds_up(statements) })
+}
+
+spec fn InvoiceLine.adds_up(self, statements: [Statement]) -> Bool {
+  @unverified_count == unverified_in(statements, @flow) and every column: Column, unit: Unit {
+    @usage.amount(column, unit) == amount_in(statements, @flow, column, unit)
+  }
+}
+
+internal spec fn amount_in(statements: [Statement], flow: Flow, column: Column, unit: Unit) -> Int {
+  statements.sum(statement => {
+    if statement.flow == flow { statement.usage.amount(column, unit) } else { 0 }
+  })
+}
+
+internal spec fn unverified_in(statements: [Statement], flow: Flow) -> Int {
+  statements.sum(statement => if statement.flow == flow {
+    periods_in(statement.unverified)
+  } else {
+    0
+  })
+}
+
+spec fn periods_in(runs: [UnverifiedRun]) -> Int {
+  runs.sum(run => run.end_period - run.first_period)
+}
+
+spec fn is_total_of(total: Usage, lines: [InvoiceLine]) -> Bool {
+  every column: Column, unit: Unit {
+    total.amount(column, unit) == lines.sum(line => line.usage.amount(column, unit))
   }
 }

@@ -40,5 +40,16 @@ pub fn Usage.lost(self) -> Total {
   Total { packets: @entered.packets - @delivered.packets, bytes: @entered.bytes - @delivered.bytes }
 }
 
+// With a Unit, lets one claim cover all of a usage's figures.
+pub spec type Column = entered | delivered | lost
+
+internal spec fn Usage.amount(self, column: Column, unit: Unit) -> Int {
+  match column {
+    :entered => @entered.amount(unit)
+    :delivered => @delivered.amount(unit)
+    :lost => @entered.amount(unit) - @delivered.amount(unit)
+  }
+}
+
 // False if dropped packets can't be the reason for the difference between the two ends.
 internal fn Usage.is_consistent(self) -> Bool { @delivered.is_possible() and @lost().is_possible() }
