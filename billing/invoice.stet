@@ -133,11 +133,11 @@ spec fn is_extent_of(start: Moment, end: Moment, statements: [Statement]) -> Boo
     and (any statement in statements { statement.end == end })
 }
 
-spec fn are_in_rising_order(lines: [InvoiceLine]) -> Bool {
+internal spec fn are_in_rising_order(lines: [InvoiceLine]) -> Bool {
   lines.strictly_sorted((a, b) => a.flow < b.flow)
 }
 
-spec fn are_lines_of(lines: [InvoiceLine], statements: [Statement]) -> Bool {
+internal spec fn are_lines_of(lines: [InvoiceLine], statements: [Statement]) -> Bool {
   (every statement in statements {
     any line in lines { line.flow == statement.flow }
   })
@@ -147,7 +147,7 @@ spec fn are_lines_of(lines: [InvoiceLine], statements: [Statement]) -> Bool {
     and (every line in lines { line.adds_up(statements) })
 }
 
-spec fn InvoiceLine.adds_up(self, statements: [Statement]) -> Bool {
+internal spec fn InvoiceLine.adds_up(self, statements: [Statement]) -> Bool {
   @unverified_count == unverified_in(statements, @flow) and every column: Column, unit: Unit {
     @usage.amount(column, unit) == amount_in(statements, @flow, column, unit)
   }

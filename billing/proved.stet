@@ -1,12 +1,19 @@
-// This file is only here for its proofs, which follow a period's reports through a ledger.
+// This file is only here for its proofs, which follow a period's reports through a ledger, and
+// statements into an invoice.
 
 import ../metering/history { are_whole_packets }
 import ../metering/report { MeterId, Report, Unit, delivered_in, entered_in }
 import ../metering/schedule { Period }
 import ../metering/tunnel { Flow }
-import ./cycle { Cycle }
+import ./cycle { Cycle, Statement }
+import ./invoice {
+  InvalidInvoice, Invoice, InvoiceLine, amount_in, are_in_rising_order, are_lines_of,
+  have_one_schedule, unverified_in,
+}
 import ./ledger { Ledger }
+import ./overlap { are_disjoint, times_covered }
 import ./reconcile { ClosedPeriod, Doubt, has_traffic, usage_of }
+import ./usage { Column, Usage }
 
 // Given one whole report from each enrolled meter, in any order, a period that has drained is
 // settled at once, and the bill grows by just their sums.
@@ -209,4 +216,74 @@ pub spec fn total_entered(cycle: Cycle, flow: Flow, unit: Unit) -> Int {
 
 pub spec fn total_delivered(cycle: Cycle, flow: Flow, unit: Unit) -> Int {
   usage_of(cycle.flows, flow).delivered.amount(unit)
+}
+
+// Statements make the same invoice in any order, or are refused for the same reason.
+pub proof fn order_never_matters(a: [Statement], b: [Statement]) {
+  require is_permutation(a, b)
+
+  claim refusal_of(a) == refusal_of(b)
+  claim if Invoice.new(a) returns first and Invoice.new(b) returns second {
+    identical(first, second)
+  }
+
+  permutation_has_same_items(a, b)
+  prove have_one_schedule(a) == have_one_schedule(b)
+  prove every flow: Flow, moment: Moment {
+    times_covered(a, flow, moment) == times_covered(b, flow, moment)
+  }
+
+  prove every first: Invoice, second: Invoice {
+    if are_lines_of(first.lines, a) and are_lines_of(second.lines, b) {
+      identical(first.lines, second.lines) and first.total == second.total
+    }
+  } by {
+    lines_are_shared(first.lines, second.lines, a, b)
+    lines_are_shared(second.lines, first.lines, b, a)
+    same_members_sorted(first.lines, second.lines, (line, other) => line.flow < other.flow)
+    same_amounts(first.total, second.total)
+  }
+}
+
+fn refusal_of(statements: [Statement]) -> InvalidInvoice? {
+  _ = Invoice.new(statements) catch reason { return reason }
+  none
+}
+
+proof fn lines_are_shared(
+  first: [InvoiceLine],
+  second: [InvoiceLine],
+  a: [Statement],
+  b: [Statement],
+) {
+  require is_permutation(a, b) and are_lines_of(first, a) and are_lines_of(second, b)
+
+  claim every line in first { second.has(line) }
+
+  permutation_has_same_items(a, b)
+  prove every line in first {
+    any other in second { other.flow == line.flow }
+  }
+
+  prove every line: InvoiceLine, other: InvoiceLine {
+    if line.flow == other.flow and line.adds_up(a) and other.adds_up(b) { line == other }
+  } by {
+    prove unverified_in(a, line.flow) == unverified_in(b, line.flow)
+    prove every column: Column, unit: Unit {
+      amount_in(a, line.flow, column, unit) == amount_in(b, line.flow, column, unit)
+    }
+
+    same_amounts(line.usage, other.usage)
+  }
+}
+
+proof fn same_amounts(a: Usage, b: Usage) {
+  require every column: Column, unit: Unit { a.amount(column, unit) == b.amount(column, unit) }
+
+  claim a == b
+
+  prove a.amount(:entered, :bytes) == b.amount(:entered, :bytes)
+  prove a.amount(:entered, :packets) == b.amount(:entered, :packets)
+  prove a.amount(:delivered, :bytes) == b.amount(:delivered, :bytes)
+  prove a.amount(:delivered, :packets) == b.amount(:delivered, :packets)
 }
