@@ -1,9 +1,9 @@
 // This file is only here for its proofs, which follow a period's reports through a ledger, and
 // statements into an invoice.
 
-import ../metering/history { are_whole_packets }
+import ../metering/history { Packet, are_whole_packets }
 import ../metering/report { MeterId, Report, Unit, delivered_in, entered_in }
-import ../metering/schedule { Period }
+import ../metering/schedule { Period, Schedule }
 import ../metering/tunnel { Flow }
 import ./cycle { Cycle, Statement }
 import ./invoice {
@@ -286,4 +286,67 @@ proof fn same_amounts(a: Usage, b: Usage) {
   prove a.amount(:entered, :packets) == b.amount(:entered, :packets)
   prove a.amount(:delivered, :bytes) == b.amount(:delivered, :bytes)
   prove a.amount(:delivered, :packets) == b.amount(:delivered, :packets)
+}
+
+// Suppose that each statement bills just those of the `delivered` packets that it covers. Whichever
+// statements are given, a line then bills a packet once if any of its flow's covers it, and
+// otherwise not at all.
+pub proof fn nobody_pays_twice(statements: [Statement], schedule: Schedule, delivered: [Packet]) {
+  require every statement in statements {
+    statement.usage.delivered.bytes
+      == delivered.sum(packet => bytes_billed(statement, statement.flow, packet, schedule))
+  }
+
+  claim if Invoice.new(statements) returns invoice {
+    every line in invoice.lines {
+      line.usage.delivered.bytes
+        == delivered.sum(packet => bytes_owed(statements, line.flow, packet, schedule))
+    }
+  }
+
+  prove every flow: Flow {
+    if are_disjoint(statements) {
+      amount_in(statements, flow, :delivered, :bytes)
+        == delivered.sum(packet => bytes_owed(statements, flow, packet, schedule))
+    }
+  } by {
+    prove every packet in delivered {
+      bytes_owed(statements, flow, packet, schedule)
+        == statements.sum(statement => bytes_billed(statement, flow, packet, schedule))
+    } by {
+      is_billed_once(statements, flow, packet, schedule)
+    }
+
+    // Adding up by statement comes to the same as adding up by packet.
+    sum_by_rows_or_columns(
+      statements,
+      delivered,
+      (statement, packet) => bytes_billed(statement, flow, packet, schedule),
+      statement => {
+        if statement.flow == flow { statement.usage.amount(:delivered, :bytes) } else { 0 }
+      },
+      packet => bytes_owed(statements, flow, packet, schedule),
+    )
+  }
+}
+
+proof fn is_billed_once(statements: [Statement], flow: Flow, packet: Packet, schedule: Schedule) {
+  require times_covered(statements, packet.flow, schedule.start_of(packet.period)) <= 1
+
+  claim bytes_owed(statements, flow, packet, schedule)
+    == statements.sum(statement => bytes_billed(statement, flow, packet, schedule))
+}
+
+spec fn bytes_owed(statements: [Statement], flow: Flow, packet: Packet, schedule: Schedule) -> Int {
+  is_covered = any statement in statements { covers(statement, packet, schedule) }
+  if packet.flow == flow and is_covered { packet.size } else { 0 }
+}
+
+spec fn bytes_billed(statement: Statement, flow: Flow, packet: Packet, schedule: Schedule) -> Int {
+  if packet.flow == flow and covers(statement, packet, schedule) { packet.size } else { 0 }
+}
+
+spec fn covers(statement: Statement, packet: Packet, schedule: Schedule) -> Bool {
+  statement.flow == packet.flow
+    and statement.start <= schedule.start_of(packet.period) < statement.end
 }
