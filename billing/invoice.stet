@@ -92,12 +92,7 @@ fn total_of(lines: [InvoiceLine]) -> Usage {
   claim is_total_of(result, lines)
 
   var total = Usage {}
-  for done, line in lines {
-    invariant is_total_of(total, lines[..done])
-
-    total.add(line.usage)
-  }
-
+  for line in lines { total.add(line.usage) }
   total
 }
 
@@ -120,7 +115,7 @@ InvoiceLine is Shown {
   }
 }
 
-internal spec fn have_one_schedule(statements: [Statement]) -> Bool {
+spec fn have_one_schedule(statements: [Statement]) -> Bool {
   every a in statements {
     every b in statements { a.schedule == b.schedule }
   }
@@ -133,7 +128,7 @@ spec fn is_extent_of(start: Moment, end: Moment, statements: [Statement]) -> Boo
     and (any statement in statements { statement.end == end })
 }
 
-internal spec fn are_in_rising_order(lines: [InvoiceLine]) -> Bool {
+spec fn are_in_rising_order(lines: [InvoiceLine]) -> Bool {
   lines.strictly_sorted((a, b) => a.flow < b.flow)
 }
 
@@ -159,7 +154,7 @@ internal spec fn amount_in(statements: [Statement], flow: Flow, column: Column, 
   })
 }
 
-internal spec fn unverified_in(statements: [Statement], flow: Flow) -> Int {
+spec fn unverified_in(statements: [Statement], flow: Flow) -> Int {
   statements.sum(statement => if statement.flow == flow {
     periods_in(statement.unverified)
   } else {

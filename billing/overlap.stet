@@ -22,6 +22,8 @@ internal fn first_overlap(statements: [Statement]) -> Overlap? {
     times_covered(statements, flow, moment) == spans.count(span => span.covers(flow, moment))
   }
 
+  // Until there's an overlap, a flow's latest span is also its last to end, so only neighbors need
+  // comparing.
   for i, span in spans {
     invariant every j in 0..i {
       every k in 0..j {
@@ -29,27 +31,13 @@ internal fn first_overlap(statements: [Statement]) -> Overlap? {
       }
     }
 
-    invariant every flow: Flow, moment: Moment {
-      spans[..i].count(done => done.covers(flow, moment)) <= 1
-    }
-
     if i > 0 and spans[i - 1].flow == span.flow and span.start < spans[i - 1].end {
-      prove spans[..i].count(done => done.covers(span.flow, span.start)) >= 1 by {
-        prove spans[..i][i - 1].covers(span.flow, span.start)
-      }
-
-      prove spans[i..].count(later => later.covers(span.flow, span.start)) >= 1 by {
-        prove spans[i..][0].covers(span.flow, span.start)
-      }
-
+      prove spans[..i].count(done => done.covers(span.flow, span.start)) >= 1
       prove spans.count(other => other.covers(span.flow, span.start)) > 1
       prove every flow: Flow, moment: Moment {
         if (flow, moment) < (span.flow, span.start) {
           spans.count(other => other.covers(flow, moment)) <= 1
         }
-      } by {
-        prove every later in spans[i..] { not later.covers(flow, moment) }
-        prove spans[i..].count(later => later.covers(flow, moment)) == 0
       }
 
       return Overlap { flow: span.flow, start: span.start }

@@ -6,14 +6,10 @@ import ../metering/report { MeterId, Report, Unit, delivered_in, entered_in }
 import ../metering/schedule { Period, Schedule }
 import ../metering/tunnel { Flow }
 import ./cycle { Cycle, Statement }
-import ./invoice {
-  InvalidInvoice, Invoice, InvoiceLine, amount_in, are_in_rising_order, are_lines_of,
-  have_one_schedule, unverified_in,
-}
+import ./invoice { InvalidInvoice, Invoice, InvoiceLine, amount_in, are_lines_of }
 import ./ledger { Ledger }
 import ./overlap { are_disjoint, times_covered }
 import ./reconcile { ClosedPeriod, Doubt, has_traffic, usage_of }
-import ./usage { Column, Usage }
 
 // Given one whole report from each enrolled meter, in any order, a period that has drained is
 // settled at once, and the bill grows by just their sums.
@@ -228,7 +224,6 @@ pub proof fn order_never_matters(a: [Statement], b: [Statement]) {
   }
 
   permutation_has_same_items(a, b)
-  prove have_one_schedule(a) == have_one_schedule(b)
   prove every flow: Flow, moment: Moment {
     times_covered(a, flow, moment) == times_covered(b, flow, moment)
   }
@@ -238,10 +233,10 @@ pub proof fn order_never_matters(a: [Statement], b: [Statement]) {
       identical(first.lines, second.lines) and first.total == second.total
     }
   } by {
+    // Each has all of the other's lines, and there's only one way to put those in rising order.
     lines_are_shared(first.lines, second.lines, a, b)
     lines_are_shared(second.lines, first.lines, b, a)
     same_members_sorted(first.lines, second.lines, (line, other) => line.flow < other.flow)
-    same_amounts(first.total, second.total)
   }
 }
 
@@ -260,32 +255,9 @@ proof fn lines_are_shared(
 
   claim every line in first { second.has(line) }
 
-  permutation_has_same_items(a, b)
-  prove every line in first {
-    any other in second { other.flow == line.flow }
-  }
-
   prove every line: InvoiceLine, other: InvoiceLine {
     if line.flow == other.flow and line.adds_up(a) and other.adds_up(b) { line == other }
-  } by {
-    prove unverified_in(a, line.flow) == unverified_in(b, line.flow)
-    prove every column: Column, unit: Unit {
-      amount_in(a, line.flow, column, unit) == amount_in(b, line.flow, column, unit)
-    }
-
-    same_amounts(line.usage, other.usage)
   }
-}
-
-proof fn same_amounts(a: Usage, b: Usage) {
-  require every column: Column, unit: Unit { a.amount(column, unit) == b.amount(column, unit) }
-
-  claim a == b
-
-  prove a.amount(:entered, :bytes) == b.amount(:entered, :bytes)
-  prove a.amount(:entered, :packets) == b.amount(:entered, :packets)
-  prove a.amount(:delivered, :bytes) == b.amount(:delivered, :bytes)
-  prove a.amount(:delivered, :packets) == b.amount(:delivered, :packets)
 }
 
 // Suppose that each statement bills just those of the `delivered` packets that it covers. Whichever
