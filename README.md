@@ -6,7 +6,8 @@ Each entry wraps a customer's packets in a tunnel, with a color bit that flips e
 and exits count each color separately, and a color is read once its stragglers have drained. A
 ledger adds up all the meters' reports, so routes can change at any time, and turns them into
 statements of usage and loss. Each flow is settled on its own. In a period in which it may use a
-missing or reset counter, it's marked unverified, and is neither estimated nor billed.
+missing or reset counter, it's marked unverified, and is neither estimated nor billed. A customer's
+statements can then be added up into one invoice.
 
 The package does no I/O. You pass in the packets and the time, carry the reports, and store the
 results.
@@ -17,7 +18,7 @@ Add it with `stet add PATH carrier/delivered`, where PATH is this folder.
 
 ```stet
 import addr
-import carrier/delivered { Entry, Exit, Ledger, Schedule, Tunnel, headroom }
+import carrier/delivered { Entry, Exit, Invoice, Ledger, Schedule, Tunnel, headroom }
 
 fn main() {
   schedule = Schedule.new(period_length: 60s, max_delay: 5s, max_skew: 1s)
@@ -49,7 +50,9 @@ fn main() {
   ledger.submit(exit.report(period, later))
   while ledger.close_next(later + 30s) is not none {}
   cycle = ledger.end_cycle()
-  for flow in [7, 8] { Console.print("{cycle.statement(flow)}") }
+  statements = [cycle.statement(7), cycle.statement(8)]
+  for statement in statements { Console.print("{statement}") }
+  Console.print("{Invoice.new(statements)}")
 }
 ```
 
@@ -65,6 +68,12 @@ Flow 8, 1970-01-01T00:01:00.000Z to 1970-01-01T00:02:00.000Z
   delivered  0 bytes, 0 packets
   unverified 1 period, not included
     1970-01-01T00:01:00.000Z to 1970-01-01T00:02:00.000Z: exit 2 didn't report
+Invoice, 1970-01-01T00:01:00.000Z to 1970-01-01T00:02:00.000Z
+  flow 7: 2000 bytes delivered, 1000 lost, 0 periods unverified
+  flow 8: 0 bytes delivered, 0 lost, 1 period unverified
+  entered    3000 bytes, 3 packets
+  lost       1000 bytes, 1 packet
+  delivered  2000 bytes, 2 packets
 ```
 
 demo/main.stet goes on to a failed link, a route change, a reset and a lost report. Build it with
@@ -84,6 +93,7 @@ demo/main.stet goes on to a failed link, a route change, a reset and a lost repo
 | `ledger.enroll`, `retire` | Add or remove a meter from some period on. |
 | `ledger.cycle`, `end_cycle` | Give the totals so far, from which `statement(flow)` is made. `end_cycle` also starts new ones. |
 | `statement.unverified`, `unverified_count` | Give the flow's unverified periods, as runs that have the same reasons, and count them. |
+| `Invoice.new` | Adds a list of statements up into one invoice, or fails with an `InvalidInvoice`. |
 
 The mark's layout hasn't been checked against the text of RFC 9343, or against another
 implementation. Its flow id has 20 bits, so a network has at most 1,048,576 flows.
@@ -127,6 +137,28 @@ Routes have a limit. **Traffic that strays only to a missing or reset meter goes
 can settle with wrong figures.** Bytes that left by such an exit look lost, and bytes that came in
 by such an entry can hide a loss. So put a flow's backup entries and exits on its route too.
 
+## Invoices
+
+`Invoice.new` takes statements in any order, for any flows and from any of a ledger's cycles,
+including the running one. It changes nothing, so you can make an invoice again.
+
+An invoice runs from the earliest `start` of any statement to the latest `end`. Its `lines` are in
+rising order of `flow`, and each has the sum of that flow's `usage` and `unverified_count`. Its
+`total` is the sum of their usage. Time that a flow's statements don't cover is neither billed nor
+unverified.
+
+A list is refused for the first of these reasons that applies:
+
+| Reason | When |
+|-|-|
+| `no_statements` | It's empty. |
+| `schedules_differ` | Two statements' schedules differ in period, delay or skew. |
+| `overlap` | Two of one flow's statements share a period, which would be counted twice. It names the lowest such flow, and when its first such period starts. |
+
+So give each statement once, and **replace a bill so far with that cycle's later statement.** An
+invoice only sees its own list, so it's up to you not to charge for one period on two invoices. It
+also takes each statement's figures on trust, and can't tell apart two ledgers with one schedule.
+
 ## When a clock leaps
 
 A meter can't know which of two times is right, so entries and exits follow one rule. A call is a
@@ -167,6 +199,8 @@ Those flows have no routes. With 1,000 meters and a route of two for each of 1,0
 routes took about 250 bytes a flow, and a busy period took 1.5 s to settle. A bad meter is recorded
 once for all flows, so a statement goes through each change in the cycle's bad meters. After 30 days
 of those meters losing one report in 1,000, a statement took 0.5 ms, or 2 ms with no route.
+
+An invoice of 300,000 shuffled statements for 100,000 flows took 0.1 s.
 
 ## What's proved
 
@@ -235,6 +269,18 @@ delay plus twice the skew.
 - A statement's fields hold its flow's totals, and just its unverified periods, in order, each with
   the reasons that it closed with.
 
+**Invoices**
+- A list is refused just when the table under Invoices says, and for that reason.
+- Otherwise the invoice has one line for each flow that has a statement, and no others, in rising
+  order. A line has just the sums of its flow's statements: what entered, was delivered and was
+  lost, and the periods in their unverified runs.
+- An invoice runs from the earliest start of any statement to the latest end.
+- An invoice's total is exactly the sum of its lines.
+- Any order of the statements gives the same invoice, or the same refusal.
+- No invoice bills a byte twice. If each statement bills just the bytes that were delivered for its
+  flow and periods, a line bills each of its flow's delivered bytes once if any of the statements
+  covers it, and bills no others. This one is only stated in bytes.
+
 **Where the proofs stop**
 - They take the times that you pass, and your side of the bargain, on trust.
 - The proofs of the main rule, and of one flow, are about the oldest open period. They read the
@@ -254,8 +300,12 @@ delay plus twice the skew.
   have, under a limit on CPU time that a scan of all the counters can't meet. It would miss a short
   scan, such as one of 64. The times under Speed are measured by hand.
 - That if delays break the bound, a flow is still never billed more, in all, than it received.
-- Which reason a call gives when it fails, the order of reasons and of strays, that `closed.flows`
-  leaves out idle flows, and that a statement's runs are as long as they can be, and their count.
+- Which reason a call other than `Invoice.new` gives when it fails, the order of reasons and of
+  strays, that `closed.flows` leaves out idle flows, and that a statement's runs are as long as they
+  can be, and their count.
+- The path from a ledger's reports to an invoice, the text of an invoice and of its refusals, and
+  that 300,000 statements take under 3 s. tests/invoice_model.tests also compares invoices with a
+  slow model.
 - That a silent meter costs no memory for each flow in each period. test/silent_meter.stet lets a
   ledger with 200,000 routes grow by at most 10 MB in 1,000 such periods. A flow that strays on and
   off does take room each time that changes its reasons.
