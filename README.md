@@ -204,32 +204,36 @@ An invoice of 300,000 shuffled statements for 100,000 flows took 0.1 s.
 
 ## What's proved
 
-These are proved of the calls in the table above, and every figure is proved in both bytes and
-packets. `stet prove --list-claims` prints the claims.
+These are proved of the calls under "Use it", in both bytes and packets unless a rule says
+otherwise. "Where the proofs stop", below, applies to all of them. `stet prove --list-claims` prints
+the claims.
 
-**The main rule,** in proved.stet, is for any number of entries and exits, each with its own id and
-all enrolled. Suppose that no meter missed part of a period, that each packet which an exit counted
-in it is one that an entry counted in it, and that none was duplicated. Read every meter in time,
-with no leap that spoils the period, and submit the reports. The period then settles, each flow is
-billed for just what the exits delivered, and what entered is that plus what the network dropped.
+**The main rule** is in proved.stet. A period settles, each flow is billed for just what the exits
+delivered, and what entered is that plus what the network dropped. That holds for any number of
+entries and exits, provided that:
+- Each has its own id, is enrolled, and counted the whole period.
+- Each packet that an exit counted in the period is one that an entry counted in it, and none was
+  duplicated.
+- Every meter is read in time, with no leap that spoils the period, and its report is submitted.
 
-**One flow,** also in proved.stet, gets the same whichever meters off its route are missing or
-reset. There, only the enrolled meters on its route must have counted the whole period, no other
-report may show its traffic, and the period is closed once the wait is over.
+**One flow** settles with those same figures even if meters off its route are missing or reset. Only
+the enrolled meters on its route must have counted the whole period. No other report may show its
+traffic, and the period must be closed once the wait is over.
 
 **Schedules** are accepted just when neither bound is negative, and the period is longer than the
 delay plus twice the skew.
 
 **Leaps**
-- At a leap, the rules below for packets and reports hold as they would of a new meter. So it never
-  reports a count from before its latest leap, nor figures for a period that had begun by then. The
-  leap spoils just the periods given above, and a call that fails changes nothing.
-- A timely packet that an entry colored before its clock leapt back to the right time is never
-  counted in a period later than those.
-- A call only shuts out periods that have drained by its own time. After one with a wrong time, a
-  meter whose clock is right again is open to timely packets from three periods later at most.
-- With a right clock, no call is a leap between a meter's making, or its reading of one period, and
-  the end of the time to read its next whole one.
+- After a leap, a meter counts and reports as a new one would. So it never reports a count from
+  before its latest leap. The leap *spoils* just the periods that start no later than `max_delay`
+  plus twice `max_skew` after its time, which means that they're reported as reset.
+- A call that fails changes nothing.
+- If an entry's clock leaps back to the right time, a timely packet that it colored earlier is never
+  counted in a period after the spoiled ones. That doesn't hold if a restart puts the clock right.
+- A call only stops a meter counting periods that have drained by that call's time. After one call
+  with a wrong time, a meter takes timely packets again within three periods of its clock being
+  right.
+- A meter with a right clock doesn't leap until its next reading is overdue.
 
 **Packets**
 - An entry admits every well-formed packet that fits, if it has a counter for the flow and hasn't
@@ -246,9 +250,9 @@ delay plus twice the skew.
 **Reports**
 - A meter reports a period just when it has drained and its color hasn't been used again, so never
   while a timely packet could still arrive. After that, it counts nothing more in that period.
-- A report adds up every packet that its meter counted in the period, whatever calls came before.
-  But if the meter started or was reset once the period may have begun, or a leap spoiled the
-  period, it has no figures.
+- A report adds up every packet that its meter has counted in the period since it was made or last
+  leapt. It has no figures if that leap spoiled the period. Nor has it any if the meter was made or
+  reset once the period may have begun, and hasn't leapt since.
 
 **The ledger**
 - It takes a report just when it's on the ledger's schedule, for an open period and from an enrolled
@@ -277,12 +281,15 @@ delay plus twice the skew.
 - An invoice runs from the earliest start of any statement to the latest end.
 - An invoice's total is exactly the sum of its lines.
 - Any order of the statements gives the same invoice, or the same refusal.
-- No invoice bills a byte twice. If each statement bills just the bytes that were delivered for its
-  flow and periods, a line bills each of its flow's delivered bytes once if any of the statements
-  covers it, and bills no others. This one is only stated in bytes.
+- If its statements' figures are right, an invoice bills each delivered byte that they cover just
+  once, and no other byte. This is only stated in bytes, and of one invoice at a time.
 
 **Where the proofs stop**
-- They take the times that you pass, and your side of the bargain, on trust.
+- They take the times that you pass, and your side of the bargain, on trust. That includes the
+  ledger's time: **given one far in the future, `close_next` closes periods that haven't happened,**
+  as unverified and for good.
+- A meter judges by its own clock whether it counted a whole period. So a restart or a leap with the
+  clock behind can wipe counts from a period that still settles, as "When a clock leaps" shows.
 - The proofs of the main rule, and of one flow, are about the oldest open period. They read the
   meters at one moment, and submit each report once. Any other order of calls is covered one call at
   a time, by the rules for leaps, reports and the ledger.
