@@ -65,3 +65,84 @@ All from separate projects that import the package.
   panicked, and none of those reports got more billed than had entered.
 - Periods of 1 µs and of the longest Duration, periods before 1970 and near both ends of their
   range, and the longest `max_wait`.
+
+## 2027-01-08, at d0b442c
+
+Two bugs: a wrong bill, and one of speed. I looked where the review above didn't, at meters that are
+read while their clocks are wrong, at takeovers, and at a ledger's time and memory over days. The
+schedule and the units are as above, and meters are made at 590.
+
+### Bug 1: a report made by a fast clock settles that period when it really comes
+
+**Input.** Enroll entry 1 and exit 1. The exit's clock is 600 s fast from 605 until 730, and is then
+put right, so it leaps both ways. Each minute, read `last_drained(now)` from each meter by its own
+clock, the entry at 7 s past and the exit at 8 s past, and submit the report at once. Run
+README.md's `close_next` loop every second, with the right time. Packets are admitted at 610 and
+670, and delivered a second later. One more is admitted at 1270, in period 21, and **dropped**.
+
+**Right answer.** Period 21 has 100 bytes lost and none delivered, or else is unverified. Nothing is
+billed, since the only deliveries were in periods 10 and 11, which are unverified (NOTES.md's rules
+2 and 4). The clock did break `max_skew`, but the meter noticed, and every clock had been right for
+over eight minutes when period 21 began. This isn't one of README.md's "three limits".
+
+**What it did.** At 728 the ledger took the exit's report for period 21, which held the packet from
+670. At 1327, **period 21 settled with 100 bytes delivered and none lost,** and the invoice billed
+them. The exit's true report came a second later, and was rejected as closed.
+
+- If the true report comes before the entry's, the period is unverified for reports that differ. If
+  it's lost, the period settles wrongly and nothing is even rejected.
+- A fast entry does the same, in the order that README.md advises, with exits read first. With
+  packets admitted at 1270 and 1280 and the second dropped, period 21 settled with none lost.
+- A clock that was an hour fast for three minutes gave two wrong periods, an hour later.
+
+tests/network.tests never reads a meter while its clock is wrong.
+
+### Bug 2: calling `close_next` after each report takes minutes
+
+**Input.** Enroll entries and exits 0 to 499. Submit a week of reports with no traffic (10,080
+periods), in order and with none missing. After each one, run README.md's `close_next` loop with the
+time at which it was read, a second after its period drained.
+
+**Right answer.** A few seconds. With that loop run once a period, the same reports take 1.4 s.
+
+**What it did.** It took **175 s**, which would be 12 minutes for a month. A live ledger wouldn't
+notice 17 ms a period. It hurts when a caller replays its calls after a restart, as gap 5 above
+makes it do.
+
+### Gaps for the owner to decide
+
+I saw each of these, and they're numbered on from those above.
+
+6. **One wrong time at a meter can stop billing until that time.** In period 10, read and submit
+   every unread period up to `last_drained(now)` from an exit, with `now` at 6,000,000. The meter
+   recovers at its next call, and the ledger's own time is always right. But the ledger keeps those
+   reports, so 99,989 periods (69 days) close as "exit 1 was reset", though true reports came in
+   time.
+7. **An exit that takes over just after a flip carries the period before.** A packet is admitted at
+   659. Exit 2 is made at 661, in period 11, and delivers it at 662. If exit 2 is enrolled from 11,
+   period 10 settles with that packet lost. So it does if exit 2 is enrolled from 10, but is put on
+   the flow's route from 11. Naming 10 makes it unverified, which is right. README.md speaks of the
+   period in which a meter starts or a route changes, and doesn't say to name the one before.
+8. **Closed periods that a caller keeps take gigabytes if routes change.** With 200,000 routed flows
+   and no traffic, a day's `ClosedPeriod`s took 16 MB. With 10 random flows rerouted each period,
+   they took 2.8 GB. Each ended `Cycle` that's kept takes 37 MB, even if no route changed.
+9. **Enrolling a meter that's already enrolled takes memory for good.** README.md says to "enroll a
+   meter for every period". Doing just that for 1,000 meters took 135 MB in a week, though a cycle
+   ended each day.
+10. **A silent meter does cost memory for flows that stray on and off,** as README.md warns and
+    NOTES.md's rule 15 doesn't. With one dead exit, and 20,000 flows that are off their routes and
+    busy only every other period, the ledger grew by 227 MB in 1,000 periods. If they're busy in
+    every period, it grows by 13 MB.
+
+### What I tried that held
+
+All from a separate project that imports the package.
+
+- An hour of packets with a link that fails, and right clocks, against a record of every packet.
+- Changing a schedule, a cycle's totals, an invoice or a meter from outside. The compiler refuses
+  each.
+- Showing a refusal, a rejection, a reason and the errors of routes, reading and schedules.
+- A meter with no flows or a negative number, and a prefetch of a flow that it doesn't have.
+- Odd IPv4 header lengths, and IPv6 packets with no payload. Both ends counted the same size.
+- A day of 10 route changes a period, with closed periods dropped, took 0.2 s and 7 MB. Routes of
+  101 meters take 4 KB a flow.
