@@ -1,10 +1,7 @@
 # Notes
 
 ## Open questions
-- Should a list be refused if two of one flow's statements share a period? That happens if one is
-  given twice, or a bill so far is given with a later statement of the same cycle. Adding them up
-  would break rules 2 and 6, so today it's refused, even if the flow was idle. The invoice could
-  keep just the longer one, but a statement doesn't name its ledger, so that might drop real usage.
+None.
 
 ## Rules that must always hold
 1. In a period in which a flow settles, its bytes that entered equal those delivered plus those that
@@ -63,5 +60,6 @@
 - An invoice runs from the earliest start to the latest end. A statement that covers no period
   counts toward those and gets its flow a line, but shares a period with no other.
 - A list is refused if it's empty, or else if its schedules differ in any of their three durations,
-  or else for a shared period. That reason names the lowest such flow, and its first such period.
+  or else if two of one flow's statements share a period, even an idle one. That reason names the
+  lowest such flow, and its first such period.
 - As on a statement, an invoice's text has commas in a count of periods, but not of bytes or packets.
