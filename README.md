@@ -46,8 +46,8 @@ fn main() {
   }
 
   later = schedule.drained_at(period) + schedule.max_skew
-  ledger.submit(entry.report(period, later))
-  ledger.submit(exit.report(period, later))
+  ledger.submit(entry.report(period, later), later)
+  ledger.submit(exit.report(period, later), later)
   while ledger.close_next(later + 30s) is not none {}
   cycle = ledger.end_cycle()
   statements = [cycle.statement(7), cycle.statement(8)]

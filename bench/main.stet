@@ -54,8 +54,8 @@ fn time_period(flow_count: FlowCount, prefetches: Bool) {
   began = Clock.monotonic()
   drained = schedule.drained_at(period)
   var ledger = Ledger.new(schedule, [entry.id(), exit.id()], period, max_wait: 0s)
-  ledger.submit(entry.report(period, drained))
-  ledger.submit(exit.report(period, drained))
+  ledger.submit(entry.report(period, drained), drained)
+  ledger.submit(exit.report(period, drained), drained)
   _ = ledger.close_next(drained)
   settling = Clock.monotonic() - began
 

@@ -136,8 +136,9 @@ pub fn Ledger.remove_route(edit self, flow: Flow, from: Period) {
   @cycle.remove_route(flow, from)
 }
 
-// Takes a report. They may come in any order, and more than once.
-pub fn Ledger.submit(edit self, take report: Report) fails Rejection {
+// Takes a report, with the time of its arrival by the ledger's clock. Reports may come in any
+// order, and more than once.
+pub fn Ledger.submit(edit self, take report: Report, _arrived: Moment) fails Rejection {
   spec sent = old report
 
   claim succeeds

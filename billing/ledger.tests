@@ -9,9 +9,13 @@ fn report(meter: MeterId, period: Period, reading: Reading = counted(1, 100)) ->
   Report { meter, schedule: minutes(), period, reading }
 }
 
+fn Ledger.submit_in_time(edit self, report: Report) {
+  @submit(report, minutes().drained_at(report.period))
+}
+
 fn Ledger.submit_both(edit self, period: Period) {
-  @submit(report(:exit(1), period))
-  @submit(report(:entry(1), period))
+  @submit_in_time(report(:exit(1), period))
+  @submit_in_time(report(:entry(1), period))
 }
 
 fn billed(cycle: Cycle) -> i128 { cycle.statement(7).usage.delivered.bytes }
@@ -28,7 +32,7 @@ test "a period closes as soon as it has drained and all its reports are in" {
 test "a missing report holds up later periods only until the wait is over" {
   var ledger = new_ledger()
   ledger.submit_both(1)
-  ledger.submit(report(:entry(1), 0))
+  ledger.submit_in_time(report(:entry(1), 0))
   expect ledger.close_next(at(166) - 1us) is none
   closed = ledger.close_next(at(166))
   expect closed?.period == 0 and is_void(closed, [:missing(:exit(1))])
@@ -64,7 +68,7 @@ test "reports that are sent again aren't billed again, in this cycle or the next
 test "reports and conflicts that are waiting when a cycle ends are kept for the next" {
   var ledger = new_ledger()
   for period in 0..3 { ledger.submit_both(period) }
-  ledger.submit(report(:exit(1), 2, counted(1, 99)))
+  ledger.submit_in_time(report(:exit(1), 2, counted(1, 99)))
   _ = ledger.close_next(at(186))
   expect billed(ledger.end_cycle()) == 100
 
@@ -77,12 +81,12 @@ test "one exit can take over from another" {
   var ledger = new_ledger()
   ledger.retire(:exit(1), from: 1)
   ledger.enroll(:exit(2), from: 1)
-  expect ledger.submit(report(:exit(2), 0)) fails :not_enrolled
-  expect ledger.submit(report(:exit(1), 1)) fails :not_enrolled
+  expect ledger.submit_in_time(report(:exit(2), 0)) fails :not_enrolled
+  expect ledger.submit_in_time(report(:exit(1), 1)) fails :not_enrolled
 
   ledger.submit_both(0)
-  ledger.submit(report(:entry(1), 1))
-  ledger.submit(report(:exit(2), 1))
+  ledger.submit_in_time(report(:entry(1), 1))
+  ledger.submit_in_time(report(:exit(2), 1))
   while ledger.close_next(at(126)) is not none {}
   expect billed(ledger.cycle) == 200
 }
@@ -98,5 +102,5 @@ test "a meter that's retired after it reported still counts" {
 test "a meter on another schedule is rejected" {
   var ledger = new_ledger()
   stray = Report { ..report(:exit(1), 0), schedule: Schedule.new(60s, 4s, 1s) }
-  expect ledger.submit(stray) fails :wrong_schedule
+  expect ledger.submit_in_time(stray) fails :wrong_schedule
 }

@@ -43,7 +43,7 @@ pub fn settle(edit ledger: Ledger, reports: [Report], now: Moment) {
         == total_delivered(before, flow, unit) + delivered_in(reports, flow, unit)
   }
 
-  submit_all(edit ledger, reports)
+  submit_all(edit ledger, reports, now)
   prove every meter: MeterId {
     if ledger.expects(meter, period) { ledger.inbox(period).readings.has(meter) }
   }
@@ -91,7 +91,7 @@ pub fn settle_flow(edit ledger: Ledger, reports: [Report], flow: Flow, now: Mome
         == total_delivered(before, flow, unit) + delivered_in(reports, flow, unit)
   }
 
-  submit_all(edit ledger, reports)
+  submit_all(edit ledger, reports, now)
   prove not ledger.strays(flow, period)
   prove ledger.inbox(period).is_explained_by_loss(flow)
   prove every doubt: Doubt { not ledger.has_cause(period, flow, doubt) }
@@ -99,7 +99,7 @@ pub fn settle_flow(edit ledger: Ledger, reports: [Report], flow: Flow, now: Mome
   prove _closed is some(closed) and closed.doubts_about(flow).is_empty()
 }
 
-fn submit_all(edit ledger: Ledger, reports: [Report]) {
+fn submit_all(edit ledger: Ledger, reports: [Report], now: Moment) {
   spec period = (old ledger).cycle.end_period
 
   proved require would_take(ledger, reports)
@@ -110,7 +110,7 @@ fn submit_all(edit ledger: Ledger, reports: [Report]) {
     invariant has_filed(ledger, old ledger, reports[..done])
 
     prove not ledger.inbox(period).readings.has(report.meter)
-    ledger.submit(report)
+    ledger.submit(report, now)
   }
 
   prove reports[..reports.size] == reports

@@ -49,8 +49,8 @@ fn main() {
 
     // Every meter is read as soon as a period has drained.
     if unread <= schedule.last_drained(now) {
-      if now != report_is_lost { ledger.submit(entry.report(unread, now)) }
-      for edit exit in exits { ledger.submit(exit.report(unread, now)) }
+      if now != report_is_lost { ledger.submit(entry.report(unread, now), now) }
+      for edit exit in exits { ledger.submit(exit.report(unread, now), now) }
       unread += 1
     }
 

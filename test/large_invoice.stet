@@ -40,11 +40,12 @@ fn shuffled_statements(flow_count: Size, cycle_count: Size) -> List<Statement> {
 
   var ledger = Ledger.new(schedule, meters, 0, max_wait: 0s), statements = List<Statement>()
   for period in 0..cycle_count {
+    now = schedule.drained_at(period)
     for meter in meters {
-      ledger.submit(Report { meter, schedule, period, reading: :counted(tallies) })
+      ledger.submit(Report { meter, schedule, period, reading: :counted(tallies) }, now)
     }
 
-    _ = ledger.close_next(schedule.drained_at(period)) else panic("both reports are in")
+    _ = ledger.close_next(now) else panic("both reports are in")
     cycle = ledger.end_cycle()
     for flow in flows { statements.push(cycle.statement(flow)) }
   }

@@ -42,11 +42,12 @@ fn run(edit ledger: Ledger, readings: [Reading; 3]) {
   var after_first = 0
   for count in 0..1000 {
     period = ledger.cycle.end_period
+    now = schedule.drained_at(period)
     for i, meter in [MeterId.entry(1), :entry(2), :exit(2)] {
-      ledger.submit(Report { meter, schedule, period, reading: readings[i] })
+      ledger.submit(Report { meter, schedule, period, reading: readings[i] }, now)
     }
 
-    _ = ledger.close_next(schedule.drained_at(period)) else panic("the wait is over")
+    _ = ledger.close_next(now) else panic("the wait is over")
     if count == 0 { after_first = resident_bytes() }
   }
 

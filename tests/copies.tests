@@ -15,8 +15,8 @@ test "a copied packet isn't billed as a loss that's smaller than any packet" {
   }
 
   var ledger = Ledger.new(minutes(), [entry.id(), exit.id()], 0, max_wait: 30s)
-  ledger.submit(entry.report(0, at(66)))
-  ledger.submit(exit.report(0, at(66)))
+  ledger.submit(entry.report(0, at(66)), at(66))
+  ledger.submit(exit.report(0, at(66)), at(66))
   expect is_void(ledger.close_next(at(66)), [:inconsistent(7)])
   expect ledger.cycle.statement(7).usage.delivered.bytes == 0
 }

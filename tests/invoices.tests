@@ -36,7 +36,11 @@ fn close(edit ledger: Ledger) {
 
 fn submit(edit ledger: Ledger, meter: MeterId, flow: Flow, tally: Tally) {
   reading: Reading = :counted(Map.of_pairs([(flow, tally)]))
-  ledger.submit(Report { meter, schedule: minutes(), period: ledger.cycle.end_period, reading })
+  period = ledger.cycle.end_period
+  ledger.submit(
+    Report { meter, schedule: minutes(), period, reading },
+    minutes().drained_at(period),
+  )
 }
 
 // The test that calls this runs once for each order.

@@ -25,8 +25,8 @@ fn Link.carry(edit self, now: Moment) { _ = @exit.deliver(send(edit @entry, now)
 
 fn Link.close(edit self, period: Period) -> ClosedPeriod? {
   now = minutes().drained_at(period)
-  @ledger.submit(@entry.report(period, now))
-  @ledger.submit(@exit.report(period, now))
+  @ledger.submit(@entry.report(period, now), now)
+  @ledger.submit(@exit.report(period, now), now)
   @ledger.close_next(now)
 }
 

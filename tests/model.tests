@@ -153,8 +153,8 @@ fn World.report(edit self, meter: MeterId, period: Int) {
   reading: Reading = if @rng.chance(0.08) { :reset } else { :counted(tallies) }
   for _ in 0..@rng.between(1, 2) {
     report = Report { meter, schedule: minutes(), period, reading }
-    @ledger.submit(report)
-    @unrouted.submit(report)
+    @ledger.submit(report, minutes().drained_at(period))
+    @unrouted.submit(report, minutes().drained_at(period))
     @model.readings.get_or_insert((meter, period), []).push(reading)
   }
 }

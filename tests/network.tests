@@ -272,7 +272,9 @@ fn record(edit total: Total, size: Int) {
 fn Network.update_ledger(edit self) {
   for (arrives, report) in @mail {
     if arrives != @tick { continue }
-    @ledger.submit(report) catch :period_closed { expect report.period < @outcomes.size }
+    @ledger.submit(report, moment(@tick)) catch :period_closed {
+      expect report.period < @outcomes.size
+    }
   }
 
   tick = @tick

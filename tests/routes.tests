@@ -39,7 +39,11 @@ fn but(take readings: Readings, meter: MeterId, reading: Reading?) -> Readings {
 }
 
 fn submit(edit ledger: Ledger, meter: MeterId, reading: Reading) {
-  ledger.submit(Report { meter, schedule: minutes(), period: ledger.cycle.end_period, reading })
+  period = ledger.cycle.end_period
+  ledger.submit(
+    Report { meter, schedule: minutes(), period, reading },
+    minutes().drained_at(period),
+  )
 }
 
 // It only waits if a report is missing.
