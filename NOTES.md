@@ -1,7 +1,10 @@
 # Notes
 
 ## Open questions
-None.
+- Should an entry stay on a flow's route for a period longer at each end, if it reports a reset? A
+  packet that its wrong clock colored can be counted one period later or earlier than it entered.
+  If the entry is off the route then, the flow settles, and that packet can hide a loss. Today it
+  doesn't stay, since a leap's report looks like any reset's, and rule 12 would no longer hold.
 
 ## Rules that must always hold
 1. In a period in which a flow settles, its bytes that entered equal those delivered plus those that

@@ -172,7 +172,7 @@ matter. Packets with a wrong color may still be on their way, so it reports as r
 that starts no later than `max_delay` plus twice `max_skew` after the leap's time. A meter that's
 neither used nor read for more than three periods leaps too.
 
-The rule has three limits:
+The rule has four limits:
 - Smaller steps of the clock are taken on trust. So **a restart with the clock up to three periods
   behind can still go unnoticed,** and its period can settle without the counts that were wiped.
 - So can **a clock that's far behind, and is put right in steps of up to three periods.** With 60 s
@@ -182,6 +182,10 @@ The rule has three limits:
   already reported that period, an exit with a slower clock can still count a wrongly colored packet
   in it. The packet was delivered, but it can hide a real loss, or leave its flow unverified. To
   avoid that, read entries `max_skew` after the period drains.
+- **A wrongly colored packet can outlast its entry's place on a route.** It may be counted in the
+  period before or after its own. If the entry isn't on the flow's route then, the flow settles, and
+  the packet can hide a loss. To avoid that, put an entry on a route a period early, and take it off
+  a period late.
 
 ## Speed
 
@@ -300,7 +304,7 @@ delay plus twice the skew.
 - Whole runs of many periods and cycles, with every kind of call mixed. tests/network.tests compares
   their statements with a record of every packet, under reordering, route changes, skewed clocks,
   resets, restarts, and lost or repeated reports. It also checks each period's figures under clocks
-  that go far out, but for the limit after a period drains that's given above.
+  that go far out, but for the last two limits under "When a clock leaps".
   tests/model.tests compares closed periods and statements with a slow model of routes and strays.
 - That one wrong time refuses timely packets for at most three periods, over a whole run of calls.
 - That updating a counter is one lookup. A test counts packets for the most flows that a meter can

@@ -1,6 +1,6 @@
 // Meters whose clocks are far out. Period 10 runs from 600 to 660, and drains at 666.
 
-import delivered { ClosedPeriod, Entry, Exit, Flow, Ledger, Period, Reading, Total, Usage }
+import delivered { ClosedPeriod, Doubt, Entry, Exit, Flow, Ledger, Period, Reading, Total, Usage }
 import ./helpers { at, backbone, counted, ipv4_packet, is_void, minutes, with_headroom }
 
 fn new_entry(now: Moment) -> Entry { Entry.new(1, minutes(), flow_count: 100, now: now) }
@@ -172,4 +172,21 @@ test "one wrong time refuses timely packets for at most three periods" (
   for seconds in 0..480 {
     link.carry(now + seconds * 1s) catch :late { expect seconds < 180 }
   }
+}
+
+test "a wrongly colored packet hides a loss only if its entry has left the route" {
+  (moved_in, is_unverified) = each((10, false), (11, true))
+  var link = Link.new(), backup = Entry.new(2, minutes(), flow_count: 100, now: at(590))
+  link.ledger.enroll(backup.id(), from: 11)
+  link.ledger.set_route(7, [:entry(1), :exit(1), :entry(2)], from: 9)
+  link.ledger.set_route(7, [:entry(2), :exit(1)], from: moved_in)
+
+  _ = link.exit.deliver(send(edit link.entry, at(70)), at(660))  // It really enters at 656.
+  link.entry.reset(at(657))
+  _ = link.close(10)
+  _ = send(edit backup, at(670))  // This one is dropped.
+  link.ledger.submit(backup.report(11, at(726)), at(726))
+  closed = link.close(11) else panic("every report is in")
+  expect closed.doubts_about(7) == if is_unverified { [Doubt.reset(:entry(1))].list() } else { [] }
+  expect closed.flows.has(7) == not is_unverified
 }

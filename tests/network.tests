@@ -36,6 +36,7 @@ fn Router.now(self) -> Moment { moment(@clock + @error) }
 
 data Trip {
   arrives: Int,
+  entry: Int,
   router: Int,
   frame: List<u8>,
   packet: List<u8>,
@@ -71,6 +72,8 @@ type Network {
   // Periods that a stray could still be counted in, at an exit with a slower clock, when its entry
   // had already reported them. No meter can tell, as README.md says.
   exposed: Set<Int> = Set(),
+  // The flow and the entry of each stray, by the period that its exit counted it in.
+  strays: Map<Int, List<(Flow, Int)>> = Map(),
 }
 
 fn run(
@@ -147,11 +150,23 @@ fn Network.spoil(edit self, period: Int, meters: [MeterId]) {
 // Whether a meter that lost its counters or its report was on the flow's route at any time in the
 // period.
 fn Network.is_spoiled_for(self, flow: Flow, period: Int) -> Bool {
-  bad = @spoiled.get(period) else return false
+  @spoiled.get(period) is some(bad) and @may_use_any(flow, period, bad)
+}
+
+// Whether a stray was counted in this period, though its entry wasn't on its flow's route then. No
+// ledger can tell, as README.md says.
+fn Network.has_unseen_stray(self, period: Int) -> Bool {
+  strays = @strays.get(period) else return false
+  strays.any(((flow, entry)) => not @may_use_any(flow, period, [:entry(entry)]))
+}
+
+fn Network.may_use_any(self, flow: Flow, period: Int, meters: [MeterId]) -> Bool {
   routes = @routes.get(flow) else return true
   for i, route in routes {
     is_in_use = route.from <= period <= (routes.get(i + 1)?.from else period)
-    if is_in_use and (bad.has(:entry(route.entry)) or bad.has(:exit(route.exit))) { return true }
+    if is_in_use and (meters.has(:entry(route.entry)) or meters.has(:exit(route.exit))) {
+      return true
+    }
   }
 
   false
@@ -218,8 +233,15 @@ fn Network.send_packet(edit self) {
   var frame = with_headroom(packet) + @rng.bytes(@rng.below(4))
 
   route: Route? = @routes.get(flow)?.last()
-  edit router = @routers[route?.entry else @rng.below(router_count)]
-  frame.truncate(router.entry.admit(edit frame, flow, backbone(), router.now()))
+  entry = route?.entry else @rng.below(router_count)
+  edit router = @routers[entry]
+  sent_size = router.entry.admit(edit frame, flow, backbone(), router.now()) catch :late {
+    // From one wrong time to another, a clock may step back by less than a leap.
+    expect router.error != 0
+    return
+  }
+
+  frame.truncate(sent_size)
   is_stray = router.error != 0
   period = router.clock / @timing.period_length()
   if is_stray and @schedule.last_drained(moment(@tick)) < router.next_to_read - 1 {
@@ -237,6 +259,7 @@ fn Network.send_packet(edit self) {
   if @rng.chance(0.5) { frame = detoured(frame, @rng.below(3)) }
   @trips.push(Trip {
     arrives,
+    entry,
     router: route?.exit else @rng.below(router_count),
     frame,
     packet,
@@ -257,6 +280,10 @@ fn Network.deliver_packets(edit self) {
     }
 
     expect delivery.packet == trip.packet and delivery.flow == trip.flow
+    if trip.is_stray {
+      @strays.get_or_insert(delivery.period, []).push((trip.flow, trip.entry))
+    }
+
     record(edit @truth[trip.period][trip.flow].delivered, trip.packet.size)
   }
 
@@ -337,7 +364,7 @@ test "wrong clocks void only nearby periods, and the rest are exact" (timing: Ti
   for period, outcome in network.outcomes {
     if network.exposed.has(period) { continue }
     expect outcome.is_settled() or network.spoiled.has(period)
-    network.expect_exact(outcome)
+    if not network.has_unseen_stray(period) { network.expect_exact(outcome) }
   }
 }
 
