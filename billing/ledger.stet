@@ -138,7 +138,7 @@ pub fn Ledger.remove_route(edit self, flow: Flow, from: Period) {
 
 // Takes a report, with the time of its arrival by the ledger's clock. Reports may come in any
 // order, and more than once.
-pub fn Ledger.submit(edit self, take report: Report, _arrived: Moment) fails Rejection {
+pub fn Ledger.submit(edit self, take report: Report, arrived: Moment) fails Rejection {
   spec sent = old report
 
   claim succeeds
@@ -147,6 +147,9 @@ pub fn Ledger.submit(edit self, take report: Report, _arrived: Moment) fails Rej
       and @expects(sent.meter, sent.period))
 
   claim if fails { identical(self, old self) }
+
+  // Whatever a meter's clock says, no period is billed from a report that came before it was over.
+  claim if succeeds { sent.period < @cycle.schedule.period_at(arrived) }
 
   // It's filed under its own meter and period, and nowhere else.
   claim if succeeds {

@@ -30,6 +30,8 @@ data Router {
   error: Int = 0,
   corrected_at: Int = 0,
   next_to_read: Int = 0,
+  // The last period that was read by a wrong clock.
+  misread: Int? = none,
 }
 
 fn Router.now(self) -> Moment { moment(@clock + @error) }
@@ -113,7 +115,11 @@ fn Network.step(edit self) {
   for number in 0..router_count {
     // Clocks jump about within the skew, even backward.
     @routers[number].clock = @tick + @rng.between(0, @timing.max_skew)
-    if @tick < @routers[number].corrected_at { continue }
+    if @tick < @routers[number].corrected_at {
+      @misread_meters(number)
+      continue
+    }
+
     @routers[number].error = 0
     @read_meters(number)
     if @rng.below(60 * @timing.period_length()) != 0 { continue }
@@ -181,6 +187,25 @@ fn Network.read_meters(edit self, number: Int) {
   }
 }
 
+// A router doesn't know that its clock is wrong, and reads whichever period seems to have drained.
+fn Network.misread_meters(edit self, number: Int) {
+  edit router = @routers[number]
+  now = router.now()
+  period = @schedule.last_drained(now)
+  if router.misread == period { return }
+  router.misread = period
+
+  // A clock that has stepped back may ask for a period whose color has been used again.
+  reports = [
+    router.entry.report(period, now) catch :overwritten { return },
+    router.exit.report(period, now) catch :overwritten { return },
+  ]
+
+  for report in reports {
+    @mail.push((@tick + @rng.below(3 * @timing.period_length()), report))
+  }
+}
+
 // Reports are lost, repeated and reordered.
 fn Network.post(edit self, report: Report) {
   copies = if @rng.chance(0.01) { 0 } else { @rng.between(1, 2) }
@@ -206,13 +231,15 @@ fn Network.reset_a_meter(edit self, number: Int) {
   for period in router.next_to_read..=last_begun { @spoil(period, [meter]) }
 }
 
-// The router's clock goes far out, perhaps in a restart, and stays so for up to a period.
+// The router's clock goes far out, perhaps in a restart, and stays so for up to a period. If the
+// run has time to recover, it may last for four, so that its meters report figures.
 fn Network.upset_clock(edit self, number: Int) {
   length = @timing.period_length()
   edit router = @routers[number]
   distance = @rng.between(6 * length, if @rng.chance(0.5) { 12 * length } else { 1 << 50 })
   router.error = if @rng.chance(0.5) { distance } else { -distance }
-  router.corrected_at = @tick + @rng.between(1, length)
+  is_long = @tick < (period_count - 4) * length and @rng.chance(0.5)
+  router.corrected_at = @tick + @rng.between(1, if is_long { 4 * length } else { length })
   if @rng.chance(0.5) {
     router.entry = Entry.new(number, @schedule, flow_count, router.now())
     router.exit = Exit.new(number, @schedule, flow_count, router.now())
