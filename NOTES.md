@@ -30,6 +30,8 @@
 15. A meter that stays silent doesn't cost memory for each flow in each period.
 16. An invoice's total is exactly the sum of its lines, in bytes and in packets.
 17. The order of the statements never changes an invoice, or the reason why they're refused.
+18. A report that arrives early never affects a bill, and one from a meter whose clock is within the
+    skew of the ledger's is never early.
 
 ## Other rules
 - A billed byte is one of the customer's IP packet, including its own header but no link padding.

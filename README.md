@@ -85,7 +85,7 @@ demo/main.stet goes on to a failed link, a route change, a reset and a lost repo
 | `entry.admit` | Counts the IPv4 or IPv6 packet at `frame[headroom..]`, and writes 48 bytes of headers before it: IPv6, with an AltMark option (RFC 9343). |
 | `exit.deliver` | Counts the customer's packet, and returns it without a copy. If this or `admit` fails with a `Refusal`, nothing was counted, so drop the packet and go on. |
 | `report`, `reset`, `prefetch` | Read a drained period, wipe the counters, or warm the cache for a batch, on either kind of meter. |
-| `ledger.submit` | Takes reports in any order, and any number of times. To send one between machines, use `bytes.encode` and `bytes.try_decode`. |
+| `ledger.submit` | Takes a report and the time of its arrival, or fails with a `Rejection`. Reports may come in any order, and any number of times. To send one between machines, use `bytes.encode` and `bytes.try_decode`. |
 | `ledger.close_next` | Closes the oldest period, and returns it as a `ClosedPeriod`. |
 | `closed.flows`, `doubts_about` | Give the usage of each settled flow that had traffic, and the reasons why any flow is unverified. |
 | `closed.doubts`, `is_settled`, `strayed` | Give all of the period's reasons, whether it has none, and the flows that strayed, in rising order. |
@@ -105,13 +105,14 @@ Your side of the bargain:
   only time for that if the period is longer than the delay plus three times the skew.
 - If a report may not have arrived, resend the one that you have, and don't read the meter again.
   After a reset the second report would differ, which makes the meter bad in an open period.
+- Never resend a report that was rejected as early. It would be taken once its period had drained.
 - Enroll a meter for every period in which it carries any traffic, even the ones in which it starts
   or dies. Otherwise the period can settle without it, and bytes that left by such an exit look
   lost.
 - Give each entry, and each exit, a number of its own, even if they share a router. The ledger takes
   two with one number for one meter, and can settle with only one's counts.
-- Keep the clocks within `max_skew`, and set a router's before you make its meter if you can. A
-  meter notices a wrong clock only when it leaps.
+- Keep the clocks within `max_skew`, including the ledger's, and set a router's before you make its
+  meter if you can. A meter notices a wrong clock only when it leaps.
 - Let only your own tunnels' frames reach an exit, and don't duplicate them. With no per-packet
   records, a duplicate can hide a loss. One forged frame can leave any flow unverified for a period.
 - Carry frames and reports over links that detect damage. Neither a mark nor a report has a
@@ -187,6 +188,16 @@ The rule has four limits:
   the packet can hide a loss. To avoid that, put an entry on a route a period early, and take it off
   a period late.
 
+## The ledger and wrong clocks
+
+Give `submit` the time at which each report arrived, by the ledger's clock, even when you replay
+reports after a restart. A report is rejected as *early* if its period hasn't drained by that time
+plus `max_skew`. The other reasons come first: the wrong schedule, a closed period, and a meter that
+isn't enrolled. A rejected report changes nothing.
+
+That has a limit. **A fast clock's report that's held back until its period has drained is still
+taken,** and the period can settle with its figures.
+
 ## Speed
 
 A packet costs one array lookup, even at a leap, and a meter takes 48 bytes for each flow.
@@ -259,9 +270,11 @@ delay plus twice the skew.
   reset once the period may have begun, and hasn't leapt since.
 
 **The ledger**
-- It takes a report just when it's on the ledger's schedule, for an open period and from an enrolled
-  meter. It files it under that meter and period, and keeps it until the period closes, even if a
-  cycle ends. A repeat changes nothing.
+- It takes a report just when it's on the ledger's schedule, for an open period, from an enrolled
+  meter and not early. It files it under that meter and period, and keeps it until the period
+  closes, even if a cycle ends. A repeat changes nothing, and nor does a report that it rejects.
+- It never takes a report that arrived before its period was over. A report is never early if its
+  period had drained by a clock that's within `max_skew` of the ledger's.
 - Periods close once each, in order, when they have drained and their reports are in or the wait is
   over.
 - A route is refused, and changes nothing, just when it has no entry or no exit. Giving or removing
@@ -311,9 +324,9 @@ delay plus twice the skew.
   have, under a limit on CPU time that a scan of all the counters can't meet. It would miss a short
   scan, such as one of 64. The times under Speed are measured by hand.
 - That if delays break the bound, a flow is still never billed more, in all, than it received.
-- Which reason a call other than `Invoice.new` gives when it fails, the order of reasons and of
-  strays, that `closed.flows` leaves out idle flows, and that a statement's runs are as long as they
-  can be, and their count.
+- Which reason a call other than `Invoice.new` gives when it fails, apart from `early`, the order of
+  reasons and of strays, that `closed.flows` leaves out idle flows, and that a statement's runs are
+  as long as they can be, and their count.
 - The path from a ledger's reports to an invoice, the text of an invoice and of its refusals, and
   that 300,000 statements take under 3 s. tests/invoice_model.tests also compares invoices with a
   slow model.

@@ -3,8 +3,8 @@
 
 import ./billing/ledger { Ledger }
 import ./billing/proved as billing {
-  awaits, has_no_new_doubts, has_settled, is_needed, is_overdue, is_ready_for, settle, settle_flow,
-  total_delivered, total_entered,
+  awaits, has_no_new_doubts, has_settled, is_in_time, is_needed, is_overdue, is_ready_for, settle,
+  settle_flow, total_delivered, total_entered,
 }
 import ./billing/reconcile { has_traffic }
 import ./metering/history { Packet, are_whole_packets, traffic_in }
@@ -80,6 +80,7 @@ pub fn bill_flow(
   spec delivered = (old meters).delivered()
 
   proved require meters.are_ready(before.schedule, period, now) and is_overdue(ledger, now)
+  proved require is_in_time(ledger, now)
   proved require is_ready_for(ledger, meters.ids() + others.map(report => report.meter))
   proved require every meter: MeterId { meters.ids().has(meter) == is_needed(ledger, flow, meter) }
   proved require every report in others {

@@ -32,7 +32,7 @@ pub type Ledger {
   }
 
 // Why a ledger didn't take a report.
-pub type Rejection = wrong_schedule | period_closed | not_enrolled
+pub type Rejection = wrong_schedule | period_closed | not_enrolled | early
 
 Rejection is Shown {
   fn text(self) -> Text {
@@ -40,6 +40,7 @@ Rejection is Shown {
       :wrong_schedule => "the meter's schedule isn't the ledger's"
       :period_closed => "the period is already closed"
       :not_enrolled => "the meter isn't enrolled for that period"
+      :early => "the report came before its period had drained"
     }
   }
 }
@@ -140,16 +141,24 @@ pub fn Ledger.remove_route(edit self, flow: Flow, from: Period) {
 // order, and more than once.
 pub fn Ledger.submit(edit self, take report: Report, arrived: Moment) fails Rejection {
   spec sent = old report
+  spec is_wanted = sent.schedule == (old @cycle).schedule
+    and sent.period >= (old @cycle).end_period
+    and (old self).expects(sent.meter, sent.period)
 
-  claim succeeds
-    == (sent.schedule == @cycle.schedule
-      and sent.period >= @cycle.end_period
-      and @expects(sent.meter, sent.period))
-
+  claim succeeds == (is_wanted and not @is_early(sent.period, arrived))
+  claim (fails :early) == (is_wanted and @is_early(sent.period, arrived))
   claim if fails { identical(self, old self) }
 
   // Whatever a meter's clock says, no period is billed from a report that came before it was over.
   claim if succeeds { sent.period < @cycle.schedule.period_at(arrived) }
+
+  // It's never early if the period had drained by a clock that's within the skew of the ledger's.
+  claim every read_at: Moment {
+    if sent.period <= sent.schedule.last_drained(read_at)
+        and read_at - arrived <= sent.schedule.max_skew {
+      never (fails :early)
+    }
+  }
 
   // It's filed under its own meter and period, and nowhere else.
   claim if succeeds {
@@ -163,7 +172,13 @@ pub fn Ledger.submit(edit self, take report: Report, arrived: Moment) fails Reje
   if report.schedule != @cycle.schedule { fail :wrong_schedule }
   if report.period < @cycle.end_period { fail :period_closed }
   if not @roster.has(report.meter, report.period) { fail :not_enrolled }
+  if @is_early(report.period, arrived) { fail :early }
   @open.get_or_insert(report.period, Inbox.new()).add(report.meter, take report.reading)
+}
+
+// Whether no clock that's within the skew of the ledger's can have seen the period drain.
+internal fn Ledger.is_early(self, period: Period, now: Moment) -> Bool {
+  period > @cycle.schedule.last_drained(now + @cycle.schedule.max_skew)
 }
 
 // Closes the oldest open period and adds it to the cycle, if all its reports are in or the wait for

@@ -104,3 +104,26 @@ test "a meter on another schedule is rejected" {
   stray = Report { ..report(:exit(1), 0), schedule: Schedule.new(60s, 4s, 1s) }
   expect ledger.submit_in_time(stray) fails :wrong_schedule
 }
+
+test "a report is early until its period has drained by its arrival plus the skew" {
+  var ledger = new_ledger()
+  expect ledger.submit(report(:exit(1), 10), at(665) - 1us) fails :early
+  expect ledger.open.is_empty()
+  expect ledger.submit(report(:exit(1), 10), at(665)) succeeds
+  expect "{Rejection.early}" == "the report came before its period had drained"
+}
+
+test "every other reason comes before being early" {
+  var ledger = Ledger.new(minutes(), [:entry(1), :exit(1)], 10, max_wait: 30s)
+  stray = Report { ..report(:exit(1), 10), schedule: Schedule.new(60s, 4s, 1s) }
+  expect ledger.submit(stray, at(600)) fails :wrong_schedule
+  expect ledger.submit(report(:exit(1), 9), at(600)) fails :period_closed
+  expect ledger.submit(report(:exit(2), 10), at(600)) fails :not_enrolled
+}
+
+test "an early report doesn't conflict with the true one" {
+  var ledger = new_ledger()
+  ledger.submit_both(0)
+  expect ledger.submit(report(:exit(1), 0, :reset), at(30)) fails :early
+  expect ledger.close_next(at(66))?.is_settled() == true
+}

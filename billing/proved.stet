@@ -18,7 +18,7 @@ pub fn settle(edit ledger: Ledger, reports: [Report], now: Moment) {
   spec period = before.end_period
 
   proved require awaits(ledger, reports.map(report => report.meter))
-  proved require now >= before.schedule.drained_at(period)
+  proved require now >= before.schedule.drained_at(period) and is_in_time(ledger, now)
   proved require every report in reports {
     report.schedule == before.schedule and report.period == period and report.reading is :counted(_)
   }
@@ -60,7 +60,7 @@ pub fn settle_flow(edit ledger: Ledger, reports: [Report], flow: Flow, now: Mome
   spec before = (old ledger).cycle
   spec period = before.end_period
 
-  proved require would_take(ledger, reports) and is_overdue(ledger, now)
+  proved require would_take(ledger, reports, now) and is_overdue(ledger, now)
   proved require every meter: MeterId {
     if is_needed(ledger, flow, meter) { reports.map(report => report.meter).has(meter) }
   }
@@ -102,7 +102,7 @@ pub fn settle_flow(edit ledger: Ledger, reports: [Report], flow: Flow, now: Mome
 fn submit_all(edit ledger: Ledger, reports: [Report], now: Moment) {
   spec period = (old ledger).cycle.end_period
 
-  proved require would_take(ledger, reports)
+  proved require would_take(ledger, reports, now)
 
   claim succeeds and has_filed(ledger, old ledger, reports)
 
@@ -136,10 +136,17 @@ spec fn has_filed(ledger: Ledger, before: Ledger, reports: [Report]) -> Bool {
 }
 
 // They're for the oldest open period, from different enrolled meters, and none has reported yet.
-spec fn would_take(ledger: Ledger, reports: [Report]) -> Bool {
-  is_ready_for(ledger, reports.map(report => report.meter)) and every report in reports {
-    report.schedule == ledger.cycle.schedule and report.period == ledger.cycle.end_period
-  }
+spec fn would_take(ledger: Ledger, reports: [Report], now: Moment) -> Bool {
+  is_ready_for(ledger, reports.map(report => report.meter))
+    and is_in_time(ledger, now)
+    and every report in reports {
+      report.schedule == ledger.cycle.schedule and report.period == ledger.cycle.end_period
+    }
+}
+
+// A report for the oldest open period wouldn't be early.
+pub spec fn is_in_time(ledger: Ledger, now: Moment) -> Bool {
+  not ledger.is_early(ledger.cycle.end_period, now)
 }
 
 // These are different meters that are enrolled for the oldest open period, and none has reported.

@@ -326,8 +326,12 @@ fn record(edit total: Total, size: Int) {
 fn Network.update_ledger(edit self) {
   for (arrives, report) in @mail {
     if arrives != @tick { continue }
-    @ledger.submit(report, moment(@tick)) catch :period_closed {
-      expect report.period < @outcomes.size
+    @ledger.submit(report, moment(@tick)) catch reason {
+      expect match reason {
+        :period_closed => report.period < @outcomes.size
+        :early => @fault is :wrong_clocks
+        :wrong_schedule | :not_enrolled => false
+      }
     }
   }
 

@@ -66,6 +66,7 @@ test "what a fast exit reported ahead of time isn't billed when that period come
   statement = link.ledger.cycle.statement(7)
   expect statement.usage == Usage { entered: packets(1), delivered: packets(0) }
   expect runs_of(statement) == [(10, 11, "exit 1 didn't report"), (12, 13, "exit 1 was reset")]
+  expect link.rejections == [(668, :early), (728, :early)]
 }
 
 test "what a fast entry reported ahead of time hides no loss when that period comes" {
