@@ -1,7 +1,7 @@
 // What wrong clocks may do to a bill. Period 10 runs from 600 to 660, and drains at 666.
 
-import delivered { Entry, Exit, Ledger, MeterId, Rejection, Statement, Total, Usage }
-import ./helpers { at, backbone, ipv4_packet, minutes, with_headroom }
+import delivered { Entry, Exit, Ledger, MeterId, Rejection, Report, Statement, Total, Usage }
+import ./helpers { at, backbone, counted, ipv4_packet, minutes, with_headroom }
 
 // Entry 1, exit 1 and their ledger, whose own clock is right.
 type Link {
@@ -74,4 +74,28 @@ test "what a fast entry reported ahead of time hides no loss when that period co
   statement = link.ledger.cycle.statement(7)
   expect statement.usage == Usage { entered: packets(2), delivered: packets(1) }
   expect runs_of(statement) == [(10, 11, "entry 1 didn't report"), (12, 13, "entry 1 was reset")]
+}
+
+fn Link.close_all(edit self, now: Moment) -> List<Int> {
+  var periods = List<Int>()
+  while @ledger.close_next(now) is some(closed) { periods.push(closed.period) }
+  periods
+}
+
+test "a wild time closes no period later than the latest that was reported" {
+  var link = Link {}
+  wild = at(6_000_000)
+  expect link.close_all(wild).size == 0
+
+  link.read(:entry(1), at(787), 787)
+  expect link.close_all(wild) == [10, 11, 12]
+  expect link.ledger.cycle.statement(7).unverified_count() == 3
+
+  reading = counted(1, 100)
+  for meter in [MeterId.entry(1), :exit(1)] {
+    link.ledger.submit(Report { meter, schedule: minutes(), period: 13, reading }, at(847))
+  }
+
+  expect link.ledger.close_next(at(847))?.is_settled() == true
+  expect link.ledger.cycle.statement(7).usage.delivered == packets(1)
 }
