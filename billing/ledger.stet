@@ -23,6 +23,11 @@ pub type Ledger {
   claim every method except [set_route, remove_route, close_next, end_cycle] {
     identical(@cycle, old @cycle)
   }
+  // Whatever time it's given, it closes no period later than the latest that was reported.
+  claim every method {
+    @cycle.end_period == (old @cycle).end_period
+      or (old self).has_report_from(@cycle.end_period - 1)
+  }
   // A report is kept until its period closes, and no longer.
   claim every period, _ in @open { period >= @cycle.end_period }
   claim every method except [submit] {
@@ -268,6 +273,11 @@ internal spec fn Ledger.expects(self, meter: MeterId, period: Period) -> Bool {
 }
 
 internal spec fn Ledger.inbox(self, period: Period) -> Inbox { @open.get(period) else Inbox.new() }
+
+// Whether it holds a report for this period or a later one.
+spec fn Ledger.has_report_from(self, period: Int) -> Bool {
+  any later, inbox in @open { later >= period and not inbox.readings.is_empty() }
+}
 
 spec fn Ledger.has_whole_counts(self, period: Period, flow: Flow) -> Bool {
   every meter: MeterId {
