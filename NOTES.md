@@ -32,6 +32,8 @@
 17. The order of the statements never changes an invoice, or the reason why they're refused.
 18. A report that arrives early never affects a bill, and one from a meter whose clock is within the
     skew of the ledger's is never early.
+19. Whatever time the ledger is given, it closes no period later than the latest one that it has
+    taken a report for.
 
 ## Other rules
 - A billed byte is one of the customer's IP packet, including its own header but no link padding.
@@ -58,7 +60,8 @@
 - A statement lists its own flow's unverified periods, as runs that have the same reasons. A run
   that crosses the end of a cycle is split there.
 - A report from a meter that isn't enrolled is rejected, and voids nothing.
-- A period with no meters enrolled and no reports is settled as idle, once `max_wait` is over.
+- A period with no meters enrolled and no reports is settled as idle, once `max_wait` is over and a
+  later period's report has been taken.
 - A statement counts a packet in the period that it entered in.
 - An invoice has a line for each flow that has a statement, in rising order, which adds up that
   flow's usage and unverified periods. Time that its statements don't cover counts as neither.

@@ -86,7 +86,7 @@ demo/main.stet goes on to a failed link, a route change, a reset and a lost repo
 | `exit.deliver` | Counts the customer's packet, and returns it without a copy. If this or `admit` fails with a `Refusal`, nothing was counted, so drop the packet and go on. |
 | `report`, `reset`, `prefetch` | Read a drained period, wipe the counters, or warm the cache for a batch, on either kind of meter. |
 | `ledger.submit` | Takes a report and the time of its arrival, or fails with a `Rejection`. Reports may come in any order, and any number of times. To send one between machines, use `bytes.encode` and `bytes.try_decode`. |
-| `ledger.close_next` | Closes the oldest period, and returns it as a `ClosedPeriod`. |
+| `ledger.close_next` | Closes the oldest period if it's due, and returns it as a `ClosedPeriod`. |
 | `closed.flows`, `doubts_about` | Give the usage of each settled flow that had traffic, and the reasons why any flow is unverified. |
 | `closed.doubts`, `is_settled`, `strayed` | Give all of the period's reasons, whether it has none, and the flows that strayed, in rising order. |
 | `ledger.set_route`, `remove_route` | Give a flow a route, or take it away, from some period on. |
@@ -195,8 +195,17 @@ reports after a restart. A report is rejected as *early* if its period hasn't dr
 plus `max_skew`. The other reasons come first: the wrong schedule, a closed period, and a meter that
 isn't enrolled. A rejected report changes nothing.
 
-That has a limit. **A fast clock's report that's held back until its period has drained is still
-taken,** and the period can settle with its figures.
+A period closes when it has drained, and either its reports are all in or `max_wait` is over. But it
+only closes once the ledger has taken a report for it or for a later period, even if no meter is
+enrolled. So a wrong time can cut short the wait for periods that have happened, but it closes no
+others.
+
+These rules have three limits:
+- **A fast clock's report that's held back until its period has drained is still taken,** and the
+  period can settle with its figures.
+- **Periods stay open while every meter is silent,** so no statement covers them yet.
+- **A wrong time that a meter and the ledger share is still believed.** The ledger takes that
+  meter's report, and closes the periods before it as unverified, for good.
 
 ## Speed
 
@@ -233,7 +242,7 @@ entries and exits, provided that:
 
 **One flow** settles with those same figures even if meters off its route are missing or reset. Only
 the enrolled meters on its route must have counted the whole period. No other report may show its
-traffic, and the period must be closed once the wait is over.
+traffic, some meter must report, and the period must be closed once the wait is over.
 
 **Schedules** are accepted just when neither bound is negative, and the period is longer than the
 delay plus twice the skew.
@@ -275,8 +284,9 @@ delay plus twice the skew.
   closes, even if a cycle ends. A repeat changes nothing, and nor does a report that it rejects.
 - It never takes a report that arrived before its period was over. A report is never early if its
   period had drained by a clock that's within `max_skew` of the ledger's.
-- Periods close once each, in order, when they have drained and their reports are in or the wait is
-  over.
+- Periods close once each, in order, when they have drained, their reports are in or the wait is
+  over, and a report has been taken for them or a later one. So whatever time it's given, it closes
+  no period later than the latest that it has taken a report for.
 - A route is refused, and changes nothing, just when it has no entry or no exit. Giving or removing
   one changes what that flow may use as described above, and no other flow's route. It changes no
   total or reason in the cycle, and routes carry over to the next cycle.
@@ -303,8 +313,7 @@ delay plus twice the skew.
 
 **Where the proofs stop**
 - They take the times that you pass, and your side of the bargain, on trust. That includes the
-  ledger's time: **given one far in the future, `close_next` closes periods that haven't happened,**
-  as unverified and for good.
+  time at which a report arrived, as "The ledger and wrong clocks" shows.
 - A meter judges by its own clock whether it counted a whole period. So a restart or a leap with the
   clock behind can wipe counts from a period that still settles, as "When a clock leaps" shows.
 - The proofs of the main rule, and of one flow, are about the oldest open period. They read the
@@ -319,6 +328,7 @@ delay plus twice the skew.
   resets, restarts, and lost or repeated reports. It also checks each period's figures under clocks
   that go far out, but for the last two limits under "When a clock leaps".
   tests/model.tests compares closed periods and statements with a slow model of routes and strays.
+  tests/closing_model.tests does so for which reports are taken, and when periods close.
 - That one wrong time refuses timely packets for at most three periods, over a whole run of calls.
 - That updating a counter is one lookup. A test counts packets for the most flows that a meter can
   have, under a limit on CPU time that a scan of all the counters can't meet. It would miss a short

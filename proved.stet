@@ -80,7 +80,7 @@ pub fn bill_flow(
   spec delivered = (old meters).delivered()
 
   proved require meters.are_ready(before.schedule, period, now) and is_overdue(ledger, now)
-  proved require is_in_time(ledger, now)
+  proved require is_in_time(ledger, now) and not (meters.ids().is_empty() and others.is_empty())
   proved require is_ready_for(ledger, meters.ids() + others.map(report => report.meter))
   proved require every meter: MeterId { meters.ids().has(meter) == is_needed(ledger, flow, meter) }
   proved require every report in others {

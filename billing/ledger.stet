@@ -29,7 +29,9 @@ pub type Ledger {
       or (old self).has_report_from(@cycle.end_period - 1)
   }
   // A report is kept until its period closes, and no longer.
-  claim every period, _ in @open { period >= @cycle.end_period }
+  claim every period, inbox in @open {
+    period >= @cycle.end_period and not inbox.readings.is_empty()
+  }
   claim every method except [submit] {
     every period: Period {
       period < @cycle.end_period or identical(@open.get(period), (old @open).get(period))
@@ -187,7 +189,7 @@ internal fn Ledger.is_early(self, period: Period, now: Moment) -> Bool {
 }
 
 // Closes the oldest open period and adds it to the cycle, if all its reports are in or the wait for
-// them is over. Call it until it returns none.
+// them is over. It needs a report for that period or a later one. Call it until it returns none.
 pub fn Ledger.close_next(edit self, now: Moment) -> ClosedPeriod? {
   spec oldest = (old @cycle).end_period
 
@@ -232,6 +234,10 @@ pub fn Ledger.close_next(edit self, now: Moment) -> ClosedPeriod? {
       }
     }
   }
+
+  // `now` may be wrong, so only a report shows that the period has happened.
+  if @open.is_empty() { return none }
+  prove @open.has(@open.key_at(0)) and @has_report_from(oldest)
 
   period = @cycle.end_period
   expected = @roster.meters(period)
@@ -305,7 +311,7 @@ spec fn Ledger.is_due(self, period: Period, now: Moment) -> Bool {
     if @expects(meter, period) { @inbox(period).readings.has(meter) }
   }
 
-  now >= drained and (has_all_reports or now >= drained + @max_wait)
+  @has_report_from(period) and now >= drained and (has_all_reports or now >= drained + @max_wait)
 }
 
 internal spec fn Ledger.is_on_route(self, flow: Flow, meter: MeterId, period: Period) -> Bool {

@@ -42,11 +42,16 @@ test "a missing report holds up later periods only until the wait is over" {
 
 test "a period that nobody reported is unverified, and not taken for an idle one" {
   var ledger = new_ledger()
+  expect ledger.close_next(at(166)) is none
+  ledger.submit_in_time(report(:exit(1), 1))
   expect is_void(ledger.close_next(at(166)), [:missing(:entry(1)), :missing(:exit(1))])
 }
 
-test "a period with no meters enrolled is settled as idle, once the wait is over" {
+test "a period with no meters enrolled is settled as idle, after the wait and a later report" {
   var ledger = Ledger.new(minutes(), [], 0, max_wait: 100s)
+  expect ledger.close_next(at(166)) is none
+  ledger.enroll(:exit(1), from: 1)
+  ledger.submit_in_time(report(:exit(1), 1))
   expect ledger.close_next(at(166) - 1us) is none
   expect ledger.close_next(at(166)) is some(closed)
     and closed.is_settled()

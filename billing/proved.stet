@@ -60,6 +60,7 @@ pub fn settle_flow(edit ledger: Ledger, reports: [Report], flow: Flow, now: Mome
   spec before = (old ledger).cycle
   spec period = before.end_period
 
+  proved require not reports.is_empty()
   proved require would_take(ledger, reports, now) and is_overdue(ledger, now)
   proved require every meter: MeterId {
     if is_needed(ledger, flow, meter) { reports.map(report => report.meter).has(meter) }
@@ -160,7 +161,7 @@ pub spec fn is_ready_for(ledger: Ledger, meters: [MeterId]) -> Bool {
     }
 }
 
-// The oldest open period closes now, whichever reports are missing.
+// The oldest open period has waited for its reports long enough.
 pub spec fn is_overdue(ledger: Ledger, now: Moment) -> Bool {
   ledger.has_waited_out(ledger.cycle.end_period, now)
 }
@@ -172,7 +173,7 @@ pub spec fn is_needed(ledger: Ledger, flow: Flow, meter: MeterId) -> Bool {
 }
 
 // These are the meters that are enrolled for the oldest open period, and none has reported yet.
-// With no meters at all, a ledger would wait out `max_wait` before it settled.
+// With no meters at all, a ledger would wait for `max_wait` and a later period's report.
 pub spec fn awaits(ledger: Ledger, meters: [MeterId]) -> Bool {
   not meters.is_empty() and is_ready_for(ledger, meters) and every meter: MeterId {
     if ledger.expects(meter, ledger.cycle.end_period) { meters.has(meter) }

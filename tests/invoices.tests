@@ -131,7 +131,9 @@ test "an invoice words its counts as a statement does" {
   var books = Books.new()
   close(edit books.ledger)
 
-  // No meter reports the next 1,000 periods.
+  // No meter reports the next 1,000 periods, but for exit 1 in the last.
+  report = Report { meter: :exit(1), schedule: minutes(), period: 1015, reading: :reset }
+  books.ledger.submit(report, minutes().drained_at(1015))
   while books.ledger.close_next(minutes().drained_at(1015)) is not none {}
   statement = books.ledger.cycle.statement(10)
   expect "{statement}".contains("1,000 periods")

@@ -179,14 +179,22 @@ test "closed periods and statements agree with a slow model" (seed: u64) {
   var world = World { rng: random.new(seed), ledger, unrouted: ledger }
   var periods = List<ClosedPeriod>(), cycles = List<Cycle>()
   for period in 0..period_count {
+    is_silent = world.rng.chance(0.05)
     for meter in enrolled {
       if world.rng.chance(0.5) { world.change_a_route() }
+      if is_silent { continue }
       count = if world.rng.chance(0.85) { 1 } else { world.rng.below(4) }
       for _ in 0..count { world.report(meter, period) }
     }
 
     if world.rng.chance(0.15) { cycles.push(world.ledger.end_cycle()) }
-    periods.push(world.close())
+
+    // A period that nobody reported stays open until a later one is reported.
+    if meters.all(meter => world.model.sent(meter, period).is_empty()) {
+      expect world.ledger.close_next(minutes().drained_at(period)) is none
+    } else {
+      while world.model.first_open <= period { periods.push(world.close()) }
+    }
   }
 
   // They're checked last, since no later call may change them.
