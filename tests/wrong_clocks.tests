@@ -99,3 +99,18 @@ test "a wild time closes no period later than the latest that was reported" {
   expect link.ledger.close_next(at(847))?.is_settled() == true
   expect link.ledger.cycle.statement(7).usage.delivered == packets(1)
 }
+
+test "a packet that a wrong clock colored hides no loss once a restart puts the clock right" {
+  var link = Link { entry: Entry.new(1, minutes(), flow_count: 8, now: at(10)) }
+  frame = link.admit(at(70))  // It's really 656.
+  link.entry = Entry.new(1, minutes(), flow_count: 8, now: at(657))
+  _ = link.exit.deliver(frame, at(660))
+  for second in [667, 727] {
+    for meter in [MeterId.entry(1), :exit(1)] { link.read(meter, at(second), second) }
+    if second == 667 { _ = link.admit(at(670)) }  // This one is dropped.
+  }
+
+  expect link.close_all(at(727)) == [10, 11]
+  statement = link.ledger.cycle.statement(7)
+  expect runs_of(statement) == [(10, 11, "entry 1 was reset")] and statement.usage == Usage {}
+}
