@@ -1,5 +1,6 @@
 // This file is only here for its proofs, which are about entries and exits together.
 
+import ./bank { FlowCount }
 import ./edge { Entry, Exit }
 import ./history { Packet, traffic_in }
 import ./meter { Meter }
@@ -99,6 +100,23 @@ pub proof fn a_leap_outlasts_wrong_colors(
 
   claim if schedule.period_of_arrival(color, arrived) is some(period) {
     period < schedule.first_period_after_leap(leapt)
+  }
+}
+
+// The same holds if the entry is made anew.
+pub proof fn a_restart_outlasts_wrong_colors(
+  number: Int,
+  schedule: Schedule,
+  flow_count: FlowCount,
+  color: Color,
+  entered: Moment,
+  made: Moment,
+  arrived: Moment,
+) {
+  require entered <= made and schedule.is_timely(entered, arrived)
+
+  claim if schedule.period_of_arrival(color, arrived) is some(period) {
+    period < Entry.new(number, schedule, flow_count, made).meter.first_whole_period
   }
 }
 

@@ -36,6 +36,11 @@ data Router {
 
 fn Router.now(self) -> Moment { moment(@clock + @error) }
 
+fn Router.restart(edit self, number: Int, schedule: Schedule) {
+  @entry = Entry.new(number, schedule, flow_count, @now())
+  @exit = Exit.new(number, schedule, flow_count, @now())
+}
+
 data Trip {
   arrives: Int,
   entry: Int,
@@ -120,7 +125,7 @@ fn Network.step(edit self) {
       continue
     }
 
-    @routers[number].error = 0
+    if @routers[number].error != 0 { @correct_clock(number) }
     @read_meters(number)
     if @rng.below(60 * @timing.period_length()) != 0 { continue }
     match @fault {
@@ -240,16 +245,20 @@ fn Network.upset_clock(edit self, number: Int) {
   router.error = if @rng.chance(0.5) { distance } else { -distance }
   is_long = @tick < (period_count - 4) * length and @rng.chance(0.5)
   router.corrected_at = @tick + @rng.between(1, if is_long { 4 * length } else { length })
-  if @rng.chance(0.5) {
-    router.entry = Entry.new(number, @schedule, flow_count, router.now())
-    router.exit = Exit.new(number, @schedule, flow_count, router.now())
-  }
+  if @rng.chance(0.5) { router.restart(number, @schedule) }
 
   // It may spoil fewer than these, depending on how soon its meters are next called.
   corrected_in = (router.corrected_at + @timing.max_skew) / length
   for period in router.next_to_read..=corrected_in + 2 {
     @spoil(period, [:entry(number), :exit(number)])
   }
+}
+
+// The clock is put right, perhaps in a restart.
+fn Network.correct_clock(edit self, number: Int) {
+  edit router = @routers[number]
+  router.error = 0
+  if @rng.chance(0.5) { router.restart(number, @schedule) }
 }
 
 // Each packet has its own overhead.
