@@ -21,7 +21,8 @@
 9. A meter never reports a count from before its latest leap, nor figures for a period that had
    begun by that leap's time.
 10. One wrong time never makes a meter refuse timely packets for more than three periods.
-11. A meter with a right clock, read in time for every period, never leaps.
+11. A meter with a right clock, read in time for every period, never leaps. That includes the
+    periods before its first whole one.
 12. Within the stated bounds, a flow that keeps to its route, with no bad meter on it, settles with
     just what was delivered and lost, whichever other meters are missing or reset.
 13. Routes never change the figures of a flow that would settle without them, or leave it
@@ -34,6 +35,8 @@
     skew of the ledger's is never early.
 19. Whatever time the ledger is given, it closes no period later than the latest one that it has
     taken a report for.
+20. A timely packet colored by an entry's wrong clock hides no loss once a restart puts that clock
+    right, just as after a leap.
 
 ## Other rules
 - A billed byte is one of the customer's IP packet, including its own header but no link padding.
@@ -41,7 +44,6 @@
 - An exit refuses a fragment of a tunnel's packet. Fragments that a customer sends count as packets.
 - A packet whose period has drained is refused, and counts as lost.
 - A packet that's so late that its color is in use again is counted in that later period.
-- A new meter is treated as one that was just reset, since it may have restarted.
 - A reset spoils every period that has begun by any meter's clock, or that the meter has reached. A
   report that was made before it still stands, but reading that period again gives one that differs.
 - Only a leap takes a meter back to an earlier period of a color. If its clock steps ahead by less

@@ -82,6 +82,7 @@ demo/main.stet goes on to a failed link, a route change, a reset and a lost repo
 | Call | What it does |
 |-|-|
 | `Schedule.new` | Sets the period, the longest delay, and the most that two clocks differ. The period must be longer than the delay plus twice the skew. |
+| `schedule.first_whole_period` | Gives the first period that a meter made at some time reports with figures. |
 | `entry.admit` | Counts the IPv4 or IPv6 packet at `frame[headroom..]`, and writes 48 bytes of headers before it: IPv6, with an AltMark option (RFC 9343). |
 | `exit.deliver` | Counts the customer's packet, and returns it without a copy. If this or `admit` fails with a `Refusal`, nothing was counted, so drop the packet and go on. |
 | `report`, `reset`, `prefetch` | Read a drained period, wipe the counters, or warm the cache for a batch, on either kind of meter. |
@@ -101,6 +102,7 @@ implementation. Its flow id has 20 bits, so a network has at most 1,048,576 flow
 Your side of the bargain:
 - Read each meter once a period has drained, and before its color is used again. Above, that's from
   6 to 59 seconds after the period ends. Read even an idle meter every period, or it will leap.
+  Start when it's made, and don't wait for its first whole period.
 - Read entries `max_skew` after a period drains, for the reason under "When a clock leaps". There's
   only time for that if the period is longer than the delay plus three times the skew.
 - If a report may not have arrived, resend the one that you have, and don't read the meter again.
@@ -169,9 +171,11 @@ call that fails changes nothing, and nor does `prefetch`.
 
 At a leap, the meter starts again. It answers that call and later ones as a new meter made at that
 time would, with the same id and flows, and its earlier counts, readings and resets no longer
-matter. Packets with a wrong color may still be on their way, so it reports as reset every period
-that starts no later than `max_delay` plus twice `max_skew` after the leap's time. A meter that's
-neither used nor read for more than three periods leaps too.
+matter. A meter that's neither used nor read for more than three periods leaps too.
+
+A leap or a restart may have put a clock right, with wrongly colored packets still on their way. So
+a meter reports as reset every period that starts no later than `max_delay` plus twice `max_skew`
+after it leaps or is made. `reset` doesn't wait for those packets.
 
 The rule has four limits:
 - Smaller steps of the clock are taken on trust. So **a restart with the clock up to three periods
@@ -249,11 +253,12 @@ delay plus twice the skew.
 
 **Leaps**
 - After a leap, a meter counts and reports as a new one would. So it never reports a count from
-  before its latest leap. The leap *spoils* just the periods that start no later than `max_delay`
-  plus twice `max_skew` after its time, which means that they're reported as reset.
+  before its latest leap. Making a meter, or a leap, *spoils* just the periods that start no later
+  than `max_delay` plus twice `max_skew` after its time, which means that they're reported as reset.
+  `first_whole_period` gives the next one.
 - A call that fails changes nothing.
-- If an entry's clock leaps back to the right time, a timely packet that it colored earlier is never
-  counted in a period after the spoiled ones. That doesn't hold if a restart puts the clock right.
+- If an entry's clock is put right by a leap or a restart, a timely packet that it colored earlier
+  is never counted in a period after the spoiled ones.
 - A call only stops a meter counting periods that have drained by that call's time. After one call
   with a wrong time, a meter takes timely packets again within three periods of its clock being
   right.
@@ -275,8 +280,8 @@ delay plus twice the skew.
 - A meter reports a period just when it has drained and its color hasn't been used again, so never
   while a timely packet could still arrive. After that, it counts nothing more in that period.
 - A report adds up every packet that its meter has counted in the period since it was made or last
-  leapt. It has no figures if that leap spoiled the period. Nor has it any if the meter was made or
-  reset once the period may have begun, and hasn't leapt since.
+  leapt. It has no figures if that spoiled the period. Nor has it any if the meter was reset once
+  the period may have begun, and hasn't leapt since.
 
 **The ledger**
 - It takes a report just when it's on the ledger's schedule, for an open period, from an enrolled

@@ -83,19 +83,29 @@ test "a reset or a restart spoils the current period and the unread one, but not
   expect exit.report(2, at(186)).reading == counted(1, 300)
 }
 
-test "a reset or a restart spoils the next period once the fastest clock may have begun it" {
+test "a reset spoils the next period once the fastest clock may have begun it" {
   (now, reading) = each((at(59) - 1us, Reading.counted(Map())), (at(59), Reading.reset))
   var entry = new_entry(), exit = new_exit()
-  if each(true, false) {
-    entry.reset(now)
-    exit.reset(now)
-  } else {
-    entry = Entry.new(1, minutes(), 8, now)
-    exit = Exit.new(1, minutes(), 8, now)
-  }
-
+  entry.reset(now)
+  exit.reset(now)
   expect entry.report(1, at(126)).reading == reading
   expect exit.report(1, at(126)).reading == reading
+}
+
+test "a restart spoils the next period if a wrongly colored packet could still reach it" {
+  (now, reading) = each((at(653) - 1us, Reading.counted(Map())), (at(653), Reading.reset))
+  var entry = Entry.new(1, minutes(), 8, now), exit = Exit.new(1, minutes(), 8, now)
+  expect entry.report(11, at(726)).reading == reading
+  expect exit.report(11, at(726)).reading == reading
+}
+
+test "a reset doesn't wait out wrong colors, or cut a restart's wait short" {
+  (made, reading) = each((at(590), Reading.counted(Map())), (at(653), Reading.reset))
+  var entry = Entry.new(1, minutes(), 8, made), exit = Exit.new(1, minutes(), 8, made)
+  entry.reset(at(653))
+  exit.reset(at(653))
+  expect entry.report(11, at(726)).reading == reading
+  expect exit.report(11, at(726)).reading == reading
 }
 
 test "a period that's read again after a reset has no figures" {

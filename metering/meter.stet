@@ -123,7 +123,7 @@ internal fn Meter.report(edit self, period: Period, now: Moment) -> Report fails
 internal fn Meter.reset(edit self, now: Moment) {
   spec before = (old self).as_of(now)
 
-  claim @first_whole_period >= max(before.first_whole_period, @schedule.first_whole_period(now))
+  claim @first_whole_period >= max(before.first_whole_period, @schedule.first_not_begun(now))
 
   // No period that loses a count can pass for whole, even if the reset sent the clock back.
   claim every flow: Flow, period: Period {
@@ -132,7 +132,7 @@ internal fn Meter.reset(edit self, now: Moment) {
 
   if @leaps_at(now) { @restart(now) }
   newest_used = max(@banks[0].period, @banks[1].period)
-  first_untouched = max(newest_used + 1, @schedule.first_whole_period(now))
+  first_untouched = max(newest_used + 1, @schedule.first_not_begun(now))
   @first_whole_period = max(@first_whole_period, first_untouched)
   @banks[0].clear()
   @banks[1].clear()
@@ -145,7 +145,7 @@ internal fn Meter.leaps_at(self, now: Moment) -> Bool { @schedule.is_leap(@last_
 fn Meter.restart(edit self, now: Moment) {
   proved require @leaps_at(now)
 
-  @first_whole_period = @schedule.first_period_after_leap(now)
+  @first_whole_period = @schedule.first_whole_period(now)
   @last_call = now
   @banks[0].restart()
   @banks[1].restart()
@@ -154,14 +154,9 @@ fn Meter.restart(edit self, now: Moment) {
 
 internal fn Meter.flow_count(self) -> FlowCount { @banks[0].flow_count() }
 
-// The meter that answers a call at this time. At a leap it's a new one, but for waiting longer for
-// its first whole period.
+// The meter that answers a call at this time. At a leap it's a new one.
 internal spec fn Meter.as_of(self, now: Moment) -> Meter {
-  if not @leaps_at(now) { return self }
-  Meter {
-    ..Meter.new(@id, @schedule, @flow_count(), now),
-    first_whole_period: @schedule.first_period_after_leap(now),
-  }
+  if @leaps_at(now) { Meter.new(@id, @schedule, @flow_count(), now) } else { self }
 }
 
 internal spec fn Meter.tally(self, flow: Flow, period: Period) -> Tally {
@@ -187,7 +182,7 @@ internal spec fn Meter.is_new(self, flow_count: FlowCount, now: Moment) -> Bool 
       @tally(flow, period) == Tally {}
         and @accepts(flow, period) == (flow < flow_count)
         and not @has_moved_past(period)
-        and (period < @first_whole_period) == @schedule.may_have_begun(period, now)
+        and (period < @first_whole_period) == @schedule.is_spoiled_by_start(period, now)
     }
 }
 

@@ -99,7 +99,7 @@ pub proof fn a_leap_outlasts_wrong_colors(
   require entered <= leapt and schedule.is_timely(entered, arrived)
 
   claim if schedule.period_of_arrival(color, arrived) is some(period) {
-    period < schedule.first_period_after_leap(leapt)
+    period < schedule.first_whole_period(leapt)
   }
 }
 
@@ -145,7 +145,7 @@ pub proof fn a_wrong_time_wears_off(before: Meter, after: Meter, now: Moment) {
 pub proof fn reading_in_time_never_leaps(meter: Meter, period: Period, now: Moment) {
   spec schedule = meter.schedule
 
-  require period <= schedule.first_whole_period(meter.last_call)
+  require period <= schedule.first_not_begun(meter.last_call)
   require meter.last_call.micros() - schedule.max_skew.micros()
     <= now.micros()
     <= schedule.start_micros(period + 2) - schedule.max_skew.micros()

@@ -92,9 +92,17 @@ pub fn Schedule.last_drained(self, now: Moment) -> Period {
   oldest_in_flight.floor_div(@period_length.micros()) - 1
 }
 
-// The first period that hasn't begun by any meter's clock, so a meter that starts now sees all of
-// it.
+// The first period that a meter reports with figures, if it's made now or leaps now. Its clock may
+// have been wrong until now, so the packets that it colored must arrive before any clock begins it.
 pub fn Schedule.first_whole_period(self, now: Moment) -> Period {
+  claim every period: Period { (period < result) == @is_spoiled_by_start(period, now) }
+
+  last_arrival = now.micros() + @max_delay.micros() + @max_skew.micros()
+  (last_arrival + @max_skew.micros()).floor_div(@period_length.micros()) + 1
+}
+
+// The first period that hasn't begun by any meter's clock.
+internal fn Schedule.first_not_begun(self, now: Moment) -> Period {
   claim every period: Period { (period < result) == @may_have_begun(period, now) }
 
   (now.micros() + @max_skew.micros()).floor_div(@period_length.micros()) + 1
@@ -105,18 +113,6 @@ internal fn Schedule.is_leap(self, last_call: Moment, now: Moment) -> Bool {
   claim result == (now - last_call > @period_length * 3 or last_call - now > @period_length * 3)
 
   (now.micros() - last_call.micros()).abs() > 3 * @period_length.micros()
-}
-
-// The first period that no clock begins until the packets from before a leap have arrived. Those
-// may have the wrong color.
-internal fn Schedule.first_period_after_leap(self, now: Moment) -> Period {
-  claim every period: Period {
-    (period < result)
-      == (@start_micros(period) <= now.micros() + @max_delay.micros() + 2 * @max_skew.micros())
-  }
-
-  last_arrival = now.micros() + @max_delay.micros() + @max_skew.micros()
-  (last_arrival + @max_skew.micros()).floor_div(@period_length.micros()) + 1
 }
 
 pub fn Schedule.start_of(self, period: Period) -> Moment {
@@ -148,6 +144,11 @@ internal spec fn Schedule.may_have_begun(self, period: Period, now: Moment) -> B
   now.micros() + @max_skew.micros() >= @start_micros(period)
 }
 
+// Whether a meter that's made at this time, or leaps, reports the period as reset.
+internal spec fn Schedule.is_spoiled_by_start(self, period: Period, now: Moment) -> Bool {
+  @start_micros(period) <= now.micros() + @max_delay.micros() + 2 * @max_skew.micros()
+}
+
 // Whether the period has been over for the longest delay, even by the slowest clock.
 internal spec fn Schedule.has_drained(self, period: Period, now: Moment) -> Bool {
   now.micros() - @max_skew.micros() >= @start_micros(period + 1) + @max_delay.micros()
@@ -161,11 +162,11 @@ pub spec fn Schedule.is_timely(self, entered: Moment, arrived: Moment) -> Bool {
 }
 
 // One bit is enough for an exit to put a timely packet in the period that it entered in. That
-// period can't be read yet, and a meter that starts just then doesn't take it for a whole one.
+// period can't be read yet, and a meter that's reset just then doesn't take it for a whole one.
 pub proof fn both_ends_agree(schedule: Schedule, entered: Moment, arrived: Moment) {
   require schedule.is_timely(entered, arrived)
 
   spec period = schedule.period_at(entered)
   claim schedule.period_of_arrival(color_of(period), arrived) == period
-  claim schedule.last_drained(arrived) < period < schedule.first_whole_period(arrived)
+  claim schedule.last_drained(arrived) < period < schedule.first_not_begun(arrived)
 }

@@ -29,7 +29,12 @@ test "a period drains after the longest delay and the worst skew" {
   expect schedule.last_drained(at(186)) == 2
 }
 
-test "a period isn't whole if a faster clock may have begun it" {
-  expect minutes().first_whole_period(at(119) - 1us) == 2
-  expect minutes().first_whole_period(at(119)) == 3
+test "a period has begun once a faster clock may have begun it" {
+  expect minutes().first_not_begun(at(119) - 1us) == 2
+  expect minutes().first_not_begun(at(119)) == 3
+}
+
+test "a period isn't whole if a packet that was colored earlier could be counted in it" {
+  expect minutes().first_whole_period(at(653) - 1us) == 11
+  expect minutes().first_whole_period(at(653)) == 12
 }

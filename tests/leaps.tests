@@ -108,6 +108,13 @@ test "an idle meter that's read every period never leaps" {
   }
 }
 
+test "a new idle meter can leap unless it's read before its first whole period" {
+  (first_read, reading) = each((11, idle()), (12, Reading.reset))
+  var exit = new_exit(at(653))
+  for period in first_read..12 { _ = exit.report(period, minutes().drained_at(period)) }
+  expect exit.report(12, at(838)).reading == reading
+}
+
 test "a meter that's neither used nor read for over three periods leaps" {
   var exit = new_exit(at(590))
   expect exit.report(12, at(786)).reading == :reset

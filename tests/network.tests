@@ -231,9 +231,10 @@ fn Network.reset_a_meter(edit self, number: Int) {
     else => router.exit = Exit.new(number, @schedule, flow_count, now)
   }
 
-  last_begun = (router.clock + @timing.max_skew) / @timing.period_length()
+  margin = if how < 2 { @timing.max_skew } else { @timing.max_delay + 2 * @timing.max_skew }
+  last_spoiled = (router.clock + margin) / @timing.period_length()
   meter: MeterId = if how % 2 == 0 { :entry(number) } else { :exit(number) }
-  for period in router.next_to_read..=last_begun { @spoil(period, [meter]) }
+  for period in router.next_to_read..=last_spoiled { @spoil(period, [meter]) }
 }
 
 // The router's clock goes far out, perhaps in a restart, and stays so for up to a period. If the
