@@ -225,8 +225,9 @@ gave roughly:
 
 Those flows have no routes. With 1,000 meters and a route of two for each of 1,048,576 flows, the
 routes took about 250 bytes a flow, and a busy period took 1.5 s to settle. A bad meter is recorded
-once for all flows, so a statement goes through each change in the cycle's bad meters. After 30 days
-of those meters losing one report in 1,000, a statement took 0.5 ms, or 2 ms with no route.
+once for all flows, and a statement looks up those on its flow's route. After 30 days of those
+meters losing one report in 1,000, the statements of 200,000 such flows took about 1 s in all. A
+flow with no route lists every bad meter, and its statement took 2 ms.
 
 An invoice of 300,000 shuffled statements for 100,000 flows took 0.1 s.
 
@@ -348,6 +349,8 @@ delay plus twice the skew.
 - That a silent meter costs no memory for each flow in each period. test/silent_meter.stet lets a
   ledger with 200,000 routes grow by at most 10 MB in 1,000 such periods. A flow that strays on and
   off does take room each time that changes its reasons.
+- That a month's statements for 200,000 routed flows take under 10 s, and that faults off a flow's
+  route don't slow its statement.
 - The outer header's addresses, a report's encoding as bytes, and a statement's text.
 - That the example above runs in a project of its own.
 

@@ -2,6 +2,7 @@
 
 import ../metering/schedule { Period, Schedule }
 import ../metering/tunnel { Flow }
+import ./meter_doubts { MeterDoubts, lists }
 import ./reconcile { ClosedPeriod, Doubt, doubts_on, usage_of }
 import ./routes { Route, Routes }
 import ./timeline { FlowTimelines, Timeline }
@@ -15,7 +16,7 @@ pub type Cycle {
   pub readonly end_period: Period,
   pub readonly flows: Map<Flow, Usage> = Map(),
   // A bad meter is recorded once for all flows, and a statement works out what it meant for one.
-  meter_doubts: Timeline<List<Doubt>> = Timeline.new(),
+  meter_doubts: MeterDoubts = MeterDoubts.new(),
   flow_doubts: FlowTimelines<Doubt> = FlowTimelines.new(),
   strays: FlowTimelines<Bool> = FlowTimelines.new(),
   // These go on past `end_period`, and the next cycle inherits them.
@@ -24,7 +25,7 @@ pub type Cycle {
   claim @first_period <= @end_period
   claim every flow: Flow, period: Int {
     @first_period <= period < @end_period
-      or (@meter_doubts.at(period) is none
+      or (@meter_doubts.at(period).is_empty()
         and @flow_doubts.at(flow, period) is none
         and @strays.at(flow, period) is none)
   }
@@ -82,10 +83,7 @@ internal fn Cycle.add_period(edit self, closed: ClosedPeriod) {
   claim @is_after_adding(old self, closed)
 
   add_usage(edit @flows, closed.flows)
-  if not closed.meter_doubts.is_empty() {
-    @meter_doubts.add(closed.period, closed.period + 1, closed.meter_doubts)
-  }
-
+  @meter_doubts.add(closed.period, closed.meter_doubts)
   add_flow_doubts(edit @flow_doubts, closed)
   add_strays(edit @strays, closed)
   @end_period += 1
@@ -181,7 +179,7 @@ internal spec fn Cycle.is_after_adding(self, before: Cycle, closed: ClosedPeriod
 // Why a flow is unverified in a period. It's empty if the flow settled.
 internal spec fn Cycle.doubts_about(self, flow: Flow, period: Int) -> [Doubt] {
   if @flow_doubts.at(flow, period) is some(doubt) { return [doubt] }
-  doubts_on(@route_in_force(flow, period), @meter_doubts.at(period) else [])
+  doubts_on(@route_in_force(flow, period), @meter_doubts.at(period))
 }
 
 fn Cycle.route_in_force(self, flow: Flow, period: Int) -> read Route? {
@@ -249,60 +247,13 @@ fn Cycle.unverified(self, flow: Flow) -> Timeline<List<Doubt>> {
     if @flow_doubts.at(flow, first) is some(doubt) {
       unverified.add(first, end, [doubt])
     } else {
-      add_doubts_on(edit unverified, @route_in_force(flow, first), @meter_doubts, first, end)
+      @meter_doubts.list_in(edit unverified, @route_in_force(flow, first), first, end)
     }
 
     first = end
   }
 
   unverified
-}
-
-// A period with no doubts isn't listed at all.
-spec fn lists(unverified: Timeline<List<Doubt>>, period: Int, doubts: [Doubt]) -> Bool {
-  if unverified.at(period) is some(listed) {
-    listed == doubts and not doubts.is_empty()
-  } else {
-    doubts.is_empty()
-  }
-}
-
-// Adds the doubts about the meters on a route, for the periods from `first` up to `end`.
-fn add_doubts_on(
-  edit unverified: Timeline<List<Doubt>>,
-  route: read Route?,
-  meter_doubts: Timeline<List<Doubt>>,
-  first: Int,
-  end: Int,
-) {
-  proved require first < end and unverified.is_over_by(first)
-
-  claim unverified.is_over_by(end)
-  claim every period: Int {
-    period >= first or identical(unverified.at(period), (old unverified).at(period))
-  }
-
-  claim every period in first..end {
-    lists(unverified, period, doubts_on(route, meter_doubts.at(period) else []))
-  }
-
-  runs = meter_doubts.overlapping(first, end)
-  for done, run in runs {
-    invariant every period: Int {
-      if period < first {
-        identical(unverified.at(period), (old unverified).at(period))
-      } else if done > 0 and period < min(runs[done - 1].end, end) {
-        lists(unverified, period, doubts_on(route, meter_doubts.at(period) else []))
-      } else {
-        unverified.at(period) is none
-      }
-    }
-
-    doubts = doubts_on(route, run.value)
-    if not doubts.is_empty() {
-      unverified.add(max(run.first, first), min(run.end, end), doubts)
-    }
-  }
 }
 
 // The next period in which a flow's route, its straying or its own doubt may differ.

@@ -19,6 +19,7 @@ pub type ClosedPeriod {
   internal readonly inconsistent: Set<Flow>,
 }
   claim every doubt in @meter_doubts { doubt is not :inconsistent(_) }
+  claim are_in_order(@meter_doubts)
 
 // Whether every flow settled, and no meter was bad.
 pub fn ClosedPeriod.is_settled(self) -> Bool {
@@ -72,6 +73,7 @@ internal fn doubts_on(route: read Route?, doubts: [Doubt]) -> List<Doubt> {
   }
 
   claim if every doubt in doubts { doubt.is_on(route) } { result == doubts }
+  claim if are_in_order(doubts) { are_in_order(result) }
 
   doubts.filter(doubt => doubt.is_on(route))
 }
@@ -90,7 +92,7 @@ Doubt is Shown {
   }
 }
 
-fn Doubt.meter(self) -> MeterId? {
+internal fn Doubt.meter(self) -> MeterId? {
   match self {
     :missing(meter) | :reset(meter) | :conflicting(meter) => meter
     :inconsistent(_) => none
@@ -102,14 +104,40 @@ internal fn Doubt.is_on(self, route: read Route?) -> Bool {
 }
 
 // Entries come first, then exits and then flows, each by number.
-fn Doubt.rank(self) -> (Int, Int, Bool) {
+fn Doubt.rank(self) -> (Int, Int, Int) {
   match self {
-    :missing(meter) | :reset(meter) | :conflicting(meter) => match meter {
-      :entry(number) => (0, number, self is :conflicting(_))
-      :exit(number) => (1, number, self is :conflicting(_))
-    }
-    :inconsistent(flow) => (2, flow, false)
+    :missing(:entry(number)) => (0, number, 0)
+    :reset(:entry(number)) => (0, number, 1)
+    :conflicting(:entry(number)) => (0, number, 2)
+    :missing(:exit(number)) => (1, number, 0)
+    :reset(:exit(number)) => (1, number, 1)
+    :conflicting(:exit(number)) => (1, number, 2)
+    :inconsistent(flow) => (2, flow, 0)
   }
+}
+
+internal fn Doubt.precedes(self, other: Doubt) -> Bool { @rank() < other.rank() }
+
+internal spec fn are_in_order(doubts: [Doubt]) -> Bool {
+  doubts.strictly_sorted((doubt, other) => doubt.precedes(other))
+}
+
+internal proof fn have_one_order(a: [Doubt], b: [Doubt]) {
+  require are_in_order(a) and are_in_order(b)
+  require every doubt: Doubt { a.has(doubt) == b.has(doubt) }
+
+  claim a == b
+
+  same_members_sorted(a, b, (doubt, other) => doubt.precedes(other))
+}
+
+internal fn in_order(take doubts: List<Doubt>) -> List<Doubt> {
+  claim are_in_order(result)
+  claim every doubt: Doubt { result.has(doubt) == (old doubts).has(doubt) }
+
+  doubts.sort_by(doubt => doubt.rank())
+  doubts.dedup()
+  doubts
 }
 
 // The readings that have come in for one period.
@@ -338,6 +366,7 @@ internal spec fn Inbox.is_billed_by(self, closed: ClosedPeriod) -> Bool {
 
 fn Inbox.doubts_about_meters(self, expected: [MeterId]) -> List<Doubt> {
   claim every doubt: Doubt { result.has(doubt) == @is_meter_doubt(expected, doubt) }
+  claim are_in_order(result)
 
   missing = expected.filter(meter => not @readings.has(meter))
   reset = @readings.filter((_, reading) => reading is :reset)
@@ -345,7 +374,7 @@ fn Inbox.doubts_about_meters(self, expected: [MeterId]) -> List<Doubt> {
     + reset.map((meter, _) => Doubt.reset(meter))
     + @conflicting.map((meter, _) => Doubt.conflicting(meter))
   prove every doubt in doubts { @is_meter_doubt(expected, doubt) }
-  doubts.sorted_by(doubt => doubt.rank())
+  in_order(doubts)
 }
 
 fn Inbox.totals(self) -> Map<Flow, Usage> {
