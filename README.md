@@ -229,6 +229,9 @@ once for all flows, and a statement looks up those on its flow's route. After 30
 meters losing one report in 1,000, the statements of 200,000 such flows took about 1 s in all. A
 flow with no route lists every bad meter, and its statement took 2 ms.
 
+A call to `close_next` that closes nothing doesn't go through the meters. A week of 1,000 meters'
+idle reports took about 1 s to replay, even with such a call after each.
+
 An invoice of 300,000 shuffled statements for 100,000 flows took 0.1 s.
 
 ## What's proved
@@ -351,6 +354,8 @@ delay plus twice the skew.
   off does take room each time that changes its reasons.
 - That a month's statements for 200,000 routed flows take under 10 s, and that faults off a flow's
   route don't slow its statement.
+- That a week of 1,000 meters' reports replays in under 10 s, and that more meters don't slow a call
+  to `close_next` that closes nothing.
 - The outer header's addresses, a report's encoding as bytes, and a statement's text.
 - That the example above runs in a project of its own.
 

@@ -14,7 +14,13 @@ pub type Ledger {
   max_wait: Duration,
   roster: Roster,
   open: Map<Period, Inbox> = Map(),
+  // The meters that have yet to report the oldest open period.
+  awaited: Set<MeterId> = Set(),
 }
+  claim every meter: MeterId {
+    @awaited.has(meter)
+      == (@expects(meter, @cycle.end_period) and not @inbox(@cycle.end_period).readings.has(meter))
+  }
   claim every method { @cycle.end_period >= (old @cycle).end_period }
   claim every method {
     @cycle.schedule == (old @cycle).schedule and @max_wait == old @max_wait
@@ -94,6 +100,8 @@ pub fn Ledger.enroll(edit self, meter: MeterId, from: Period) {
   }
 
   @roster.set(meter, from, is_enrolled: true)
+  oldest = @cycle.end_period
+  if from <= oldest and not has_reported(@open.get(oldest), meter) { @awaited.add(meter) }
 }
 
 // Stops expecting a meter's reports from this period on, when it must carry no more traffic.
@@ -104,6 +112,7 @@ pub fn Ledger.retire(edit self, meter: MeterId, from: Period) {
   }
 
   @roster.set(meter, from, is_enrolled: false)
+  if from <= @cycle.end_period { @awaited.swap_remove(meter) }
 }
 
 // Gives the entries and exits that a flow may use from this period on, without enrolling them. In
@@ -181,6 +190,7 @@ pub fn Ledger.submit(edit self, take report: Report, arrived: Moment) fails Reje
   if not @roster.has(report.meter, report.period) { fail :not_enrolled }
   if @is_early(report.period, arrived) { fail :early }
   @open.get_or_insert(report.period, Inbox.new()).add(report.meter, take report.reading)
+  if report.period == @cycle.end_period { @awaited.swap_remove(report.meter) }
 }
 
 // Whether no clock that's within the skew of the ledger's can have seen the period drain.
@@ -240,14 +250,12 @@ pub fn Ledger.close_next(edit self, now: Moment) -> ClosedPeriod? {
   prove @open.has(@open.key_at(0)) and @has_report_from(oldest)
 
   period = @cycle.end_period
-  expected = @roster.meters(period)
   drained = @cycle.schedule.drained_at(period)
-  is_complete =
-    @open.get(period) is some(waiting) and expected.all(meter => waiting.readings.has(meter))
+  is_complete = @awaited.is_empty() and @open.has(period)
   if now < drained or (now < drained + @max_wait and not is_complete) { return none }
 
   inbox = @open.swap_remove(period) else Inbox.new()
-  closed = inbox.reconcile(period, expected, @cycle.routes)
+  closed = inbox.reconcile(period, @awaited.keys(), @cycle.routes)
   prove every flow: Flow, meter: MeterId {
     if (old self).expects(meter, period) and (old self).may_use(flow, meter, period) {
       closed.doubts_about(flow).has(:missing(meter)) == not inbox.readings.has(meter)
@@ -258,7 +266,20 @@ pub fn Ledger.close_next(edit self, now: Moment) -> ClosedPeriod? {
   }
 
   @cycle.add_period(closed)
+  @awaited = yet_to_report(@roster.meters(period + 1), @open.get(period + 1))
   closed
+}
+
+fn yet_to_report(meters: [MeterId], inbox: read Inbox?) -> Set<MeterId> {
+  claim every meter: MeterId {
+    result.has(meter) == (meters.has(meter) and not has_reported(inbox, meter))
+  }
+
+  Set.of(meters.filter(meter => not has_reported(inbox, meter)))
+}
+
+fn has_reported(inbox: read Inbox?, meter: MeterId) -> Bool {
+  inbox?.readings.has(meter) else false
 }
 
 // Hands over the cycle for billing, and starts the next one at the oldest open period.

@@ -51,7 +51,7 @@ pub fn settle(edit ledger: Ledger, reports: [Report], now: Moment) {
   prove every flow: Flow { ledger.inbox(period).is_explained_by_loss(flow) }
   prove every flow: Flow, doubt: Doubt { not ledger.has_cause(period, flow, doubt) }
   _closed = ledger.close_next(now)
-  prove _closed is not none
+  prove _closed is some(closed) and every flow: Flow { closed.doubts_about(flow).is_empty() }
 }
 
 // A flow that keeps to its route settles with just the sums of the reports, if each meter on that
@@ -197,9 +197,45 @@ pub proof fn routes_do_no_harm(routed: Ledger, unrouted: Ledger, flow: Flow, now
         and usage_of(closed.flows, flow) == usage_of(without.flows, flow)
     }
   }
+
+  // Routes only take causes for doubt away.
+  prove every doubt: Doubt {
+    if routed.has_cause(period, flow, doubt) {
+      any other: Doubt { unrouted.has_cause(period, flow, other) }
+    }
+  }
+
+  prove every without: ClosedPeriod, closed: ClosedPeriod {
+    if is_outcome(without, unrouted)
+        and is_outcome(closed, routed)
+        and without.doubts_about(flow).is_empty() {
+      closed.doubts_about(flow).is_empty()
+        and usage_of(closed.flows, flow) == usage_of(without.flows, flow)
+    }
+  } by {
+    prove every doubt: Doubt { not unrouted.has_cause(period, flow, doubt) }
+    prove every doubt: Doubt { not closed.doubts_about(flow).has(doubt) }
+    prove closed.doubts_about(flow).is_empty()
+    prove every unit: Unit {
+      usage_of(closed.flows, flow).entered.amount(unit)
+          == usage_of(without.flows, flow).entered.amount(unit)
+        and usage_of(closed.flows, flow).delivered.amount(unit)
+          == usage_of(without.flows, flow).delivered.amount(unit)
+    }
+  }
+}
+
+// It has the figures and the reasons that the ledger's oldest open period should close with.
+spec fn is_outcome(closed: ClosedPeriod, ledger: Ledger) -> Bool {
+  period = ledger.cycle.end_period
+  ledger.inbox(period).is_billed_by(closed) and every flow: Flow, doubt: Doubt {
+    closed.doubts_about(flow).has(doubt) == ledger.has_cause(period, flow, doubt)
+  }
 }
 
 fn next_closed(ledger: Ledger, now: Moment) -> ClosedPeriod? {
+  claim if result is some(closed) { is_outcome(closed, ledger) }
+
   var closing = copy ledger
   closing.close_next(now)
 }
