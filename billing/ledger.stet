@@ -256,6 +256,10 @@ pub fn Ledger.close_next(edit self, now: Moment) -> ClosedPeriod? {
 
   inbox = @open.swap_remove(period) else Inbox.new()
   closed = inbox.reconcile(period, @awaited.keys(), @cycle.routes)
+  prove every doubt: Doubt {
+    closed.meter_doubts.has(doubt) == (old self).has_bad_meter(period, doubt)
+  }
+
   prove every flow: Flow, meter: MeterId {
     if (old self).expects(meter, period) and (old self).may_use(flow, meter, period) {
       closed.doubts_about(flow).has(:missing(meter)) == not inbox.readings.has(meter)

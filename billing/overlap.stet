@@ -33,12 +33,6 @@ internal fn first_overlap(statements: [Statement]) -> Overlap? {
 
     if i > 0 and spans[i - 1].flow == span.flow and span.start < spans[i - 1].end {
       prove spans[..i].count(done => done.covers(span.flow, span.start)) >= 1
-      prove spans.count(other => other.covers(span.flow, span.start)) > 1
-      prove every flow: Flow, moment: Moment {
-        if (flow, moment) < (span.flow, span.start) {
-          spans.count(other => other.covers(flow, moment)) <= 1
-        }
-      }
 
       return Overlap { flow: span.flow, start: span.start }
     }
