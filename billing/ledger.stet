@@ -195,6 +195,13 @@ pub fn Ledger.submit(edit self, take report: Report, arrived: Moment) fails Reje
 
 // Whether no clock that's within the skew of the ledger's can have seen the period drain.
 internal fn Ledger.is_early(self, period: Period, now: Moment) -> Bool {
+  spec schedule = @cycle.schedule
+  spec end = (period + 1) * schedule.period_length.micros()
+
+  claim result
+    == ((now + schedule.max_skew).micros()
+      < end + schedule.max_delay.micros() + schedule.max_skew.micros())
+
   period > @cycle.schedule.last_drained(now + @cycle.schedule.max_skew)
 }
 
