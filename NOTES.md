@@ -5,6 +5,9 @@
   packet that its wrong clock colored can be counted one period later or earlier than it entered.
   If the entry is off the route then, the flow settles, and that packet can hide a loss. Today it
   doesn't stay, since a leap's report looks like any reset's, and rule 12 would no longer hold.
+- Should a new meter have longer before it leaps? An idle one that's made at 653 s, with 60 s
+  periods, leaps if it's first read late in the time for its first whole period, 12, and reports
+  that as reset. Today the rule for leaps has no exception, so rule 11 needs it read from the start.
 
 ## Rules that must always hold
 1. In a period in which a flow settles, its bytes that entered equal those delivered plus those that
@@ -21,8 +24,7 @@
 9. A meter never reports a count from before its latest leap, nor figures for a period that had
    begun by that leap's time.
 10. One wrong time never makes a meter refuse timely packets for more than three periods.
-11. A meter with a right clock, read in time for every period, never leaps. That includes the
-    periods before its first whole one.
+11. A meter with a right clock, read in time for every period, never leaps.
 12. Within the stated bounds, a flow that keeps to its route, with no bad meter on it, settles with
     just what was delivered and lost, whichever other meters are missing or reset.
 13. Routes never change the figures of a flow that would settle without them, or leave it

@@ -175,7 +175,7 @@ matter. A meter that's neither used nor read for more than three periods leaps t
 
 A leap or a restart may have put a clock right, with wrongly colored packets still on their way. So
 a meter reports as reset every period that starts no later than `max_delay` plus twice `max_skew`
-after it leaps or is made. `reset` doesn't wait for those packets.
+after it leaps or is made. A `reset` that isn't a leap doesn't wait for those packets.
 
 The rule has four limits:
 - Smaller steps of the clock are taken on trust. So **a restart with the clock up to three periods
@@ -206,7 +206,7 @@ others.
 
 These rules have three limits:
 - **A fast clock's report that's held back until its period has drained is still taken,** and the
-  period can settle with its figures.
+  period can settle with its figures. So is a slow clock's, if the period that it names is open.
 - **Periods stay open while every meter is silent,** so no statement covers them yet.
 - **A wrong time that a meter and the ledger share is still believed.** The ledger takes that
   meter's report, and closes the periods before it as unverified, for good.
