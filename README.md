@@ -352,10 +352,9 @@ delay plus twice the skew.
 - That a silent meter costs no memory for each flow in each period. test/silent_meter.stet lets a
   ledger with 200,000 routes grow by at most 10 MB in 1,000 such periods. A flow that strays on and
   off does take room each time that changes its reasons.
-- That a month's statements for 200,000 routed flows take under 10 s, and that faults off a flow's
-  route don't slow its statement.
-- That a week of 1,000 meters' reports replays in under 10 s, and that more meters don't slow a call
-  to `close_next` that closes nothing.
+- That faults off a flow's route don't slow its statement, and that more meters don't slow a call to
+  `close_next` that closes nothing. A month's statements for 200,000 routed flows, and a week of
+  1,000 meters' reports, each take under 30 s in a build that isn't optimized.
 - The outer header's addresses, a report's encoding as bytes, and a statement's text.
 - That the example above runs in a project of its own.
 

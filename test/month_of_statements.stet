@@ -7,7 +7,9 @@ import tasks
 
 const pair_count = 500
 const period_count = 43_200
-const max_cpu_time = 10s
+
+// It takes about 1 s when it's optimized, but a script isn't, and may run on a slow machine.
+const max_cpu_time = 30s
 
 // `missed` has the periods that each pair of an entry and an exit lost a report for.
 type Month { cycle: Cycle, missed: List<Set<Int>> }

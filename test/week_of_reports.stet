@@ -5,7 +5,9 @@ import delivered { Ledger, MeterId, Report, Schedule }
 import tasks
 
 const period_count = 10_080
-const max_cpu_time = 10s
+
+// It takes about 1 s when it's optimized, but a script isn't, and may run on a slow machine.
+const max_cpu_time = 30s
 
 fn main() {
   for reports_per_try in [1000, 1] {
