@@ -1,14 +1,5 @@
 # Notes
 
-## Open questions
-- Should an entry stay on a flow's route for a period longer at each end, if it reports a reset? A
-  packet that its wrong clock colored can be counted one period later or earlier than it entered.
-  If the entry is off the route then, the flow settles, and that packet can hide a loss. Today it
-  doesn't stay, since a leap's report looks like any reset's, and rule 12 would no longer hold.
-- Should a new meter have longer before it leaps? An idle one that's made at 653 s, with 60 s
-  periods, leaps if it's first read late in the time for its first whole period, 12, and reports
-  that as reset. Today the rule for leaps has no exception, so rule 11 needs it read from the start.
-
 ## Rules that must always hold
 1. In a period in which a flow settles, its bytes that entered equal those delivered plus those that
    the network really lost, within the bounds and limits that README.md states.
@@ -30,17 +21,21 @@
 13. Routes never change the figures of a flow that would settle without them, or leave it
     unverified.
 14. A closed period never changes, even if a route is given for it or its missing report turns up.
-15. A meter that stays silent doesn't cost memory for each flow in each period.
+15. A meter that stays silent doesn't cost a ledger memory for each flow in each period, except that
+    a flow that strays on and off takes room each time that changes its reasons.
 16. An invoice's total is exactly the sum of its lines, in bytes and in packets.
 17. The order of the statements never changes an invoice, or the reason why they're refused.
 18. A report that arrives early never affects a bill, and one from a meter whose clock is within the
     skew of the ledger's is never early.
 19. Whatever time the ledger is given, it closes no period later than the latest one that it has
     taken a report for.
-20. A timely packet colored by an entry's wrong clock hides no loss once a restart puts that clock
-    right, just as after a leap.
+20. Once a leap or a restart puts an entry's clock right, no timely packet that it colored before is
+    counted in a period after the spoiled ones. Such a packet hides no loss if the entry is enrolled
+    and on the flow's route in the period that counts it, and hadn't already reported that period.
 
 ## Other rules
+- An entry stays on a route no longer than it's given, even if it reports a reset.
+- A new meter leaps by the same rule as any other, even before its first whole period.
 - A billed byte is one of the customer's IP packet, including its own header but no link padding.
 - A packet of more than 65,527 bytes doesn't fit in the tunnel, and is refused.
 - An exit refuses a fragment of a tunnel's packet. Fragments that a customer sends count as packets.
