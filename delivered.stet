@@ -4,6 +4,7 @@
 pub module
 
 import ./billing/cycle
+import ./billing/doubt
 import ./billing/invoice
 import ./billing/ledger
 import ./billing/overlap
@@ -42,7 +43,7 @@ pub type Ledger = ledger.Ledger
 pub type Rejection = ledger.Rejection
 pub type InvalidRoute = ledger.InvalidRoute
 pub type ClosedPeriod = reconcile.ClosedPeriod
-pub type Doubt = reconcile.Doubt
+pub type Doubt = doubt.Doubt
 pub type Cycle = cycle.Cycle
 pub type Statement = cycle.Statement
 pub type UnverifiedRun = cycle.UnverifiedRun

@@ -2,11 +2,12 @@
 
 import ../metering/schedule { Period, Schedule }
 import ../metering/tunnel { Flow }
+import ./doubt { Doubt, doubts_on }
 import ./meter_doubts { MeterDoubts, lists }
-import ./reconcile { ClosedPeriod, Doubt, doubts_on, usage_of }
+import ./reconcile { ClosedPeriod }
 import ./routes { Route, Routes }
 import ./timeline { FlowTimelines, Timeline }
-import ./usage { Total, Usage }
+import ./usage { Total, Usage, usage_of }
 
 // A run of consecutive periods, such as a month's. It keeps one total for each flow.
 pub type Cycle {

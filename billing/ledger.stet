@@ -4,9 +4,11 @@ import ../metering/report { MeterId, Report }
 import ../metering/schedule { Period, Schedule }
 import ../metering/tunnel { Flow }
 import ./cycle { Cycle }
-import ./reconcile { ClosedPeriod, Doubt, Inbox, usage_of }
+import ./doubt { Doubt }
+import ./reconcile { ClosedPeriod, Inbox }
 import ./roster { Roster }
 import ./routes { allows }
+import ./usage { usage_of }
 
 pub type Ledger {
   // The periods that have closed since the last `end_cycle`.

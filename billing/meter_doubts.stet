@@ -1,7 +1,7 @@
 // Which meters were bad in each period of a cycle, and what that meant for a route.
 
 import ../metering/schedule { Period }
-import ./reconcile { Doubt, are_in_order, doubts_on, have_one_order, in_order }
+import ./doubt { Doubt, are_in_order, doubts_on, have_one_order, in_order }
 import ./routes { Route }
 import ./timeline { Run, Timeline }
 

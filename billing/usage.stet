@@ -1,7 +1,7 @@
 // A flow's traffic, added up over meters and periods.
 
 import ../metering/report { Tally, Unit }
-import ../metering/tunnel { max_packet_size, min_packet_size }
+import ../metering/tunnel { Flow, max_packet_size, min_packet_size }
 
 // These are wider than a meter's counters, so no report's figures can overflow them.
 pub data Total { packets: i128 = 0, bytes: i128 = 0 }
@@ -53,3 +53,8 @@ internal spec fn Usage.amount(self, column: Column, unit: Unit) -> Int {
 
 // False if dropped packets can't be the reason for the difference between the two ends.
 internal fn Usage.is_consistent(self) -> Bool { @delivered.is_possible() and @lost().is_possible() }
+
+// A flow that isn't listed was idle.
+internal spec fn usage_of(flows: Map<Flow, Usage>, flow: Flow) -> Usage {
+  flows.get(flow) else Usage {}
+}

@@ -2,8 +2,9 @@
 
 import addr
 import ../billing/cycle { Statement }
+import ../billing/doubt { Doubt }
 import ../billing/invoice { InvalidInvoice, Invoice }
-import ../billing/reconcile { ClosedPeriod, Doubt }
+import ../billing/reconcile { ClosedPeriod }
 import ../metering/report { Reading, Tally }
 import ../metering/schedule { Schedule }
 import ../metering/tunnel { Flow, Tunnel }
