@@ -3,12 +3,12 @@
 
 pub module
 
+import ./billing/closed_period
 import ./billing/cycle
 import ./billing/doubt
 import ./billing/invoice
 import ./billing/ledger
 import ./billing/overlap
-import ./billing/reconcile
 import ./billing/usage
 import ./metering/bank
 import ./metering/edge
@@ -42,7 +42,7 @@ pub type Tally = report.Tally
 pub type Ledger = ledger.Ledger
 pub type Rejection = ledger.Rejection
 pub type InvalidRoute = ledger.InvalidRoute
-pub type ClosedPeriod = reconcile.ClosedPeriod
+pub type ClosedPeriod = closed_period.ClosedPeriod
 pub type Doubt = doubt.Doubt
 pub type Cycle = cycle.Cycle
 pub type Statement = cycle.Statement

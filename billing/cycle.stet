@@ -2,9 +2,9 @@
 
 import ../metering/schedule { Period, Schedule }
 import ../metering/tunnel { Flow }
+import ./closed_period { ClosedPeriod }
 import ./doubt { Doubt, doubts_on }
 import ./meter_doubts { MeterDoubts, lists }
-import ./reconcile { ClosedPeriod }
 import ./routes { Route, Routes }
 import ./timeline { FlowTimelines, Timeline }
 import ./usage { Total, Usage, usage_of }

@@ -4,8 +4,9 @@ import ../metering/report { MeterId, Report }
 import ../metering/schedule { Period, Schedule }
 import ../metering/tunnel { Flow }
 import ./cycle { Cycle }
+import ./closed_period { ClosedPeriod }
 import ./doubt { Doubt }
-import ./reconcile { ClosedPeriod, Inbox }
+import ./reconcile { Inbox }
 import ./roster { Roster }
 import ./routes { allows }
 import ./usage { usage_of }

@@ -6,11 +6,12 @@ import ../metering/report { MeterId, Report, Unit, delivered_in, entered_in }
 import ../metering/schedule { Period, Schedule }
 import ../metering/tunnel { Flow }
 import ./cycle { Cycle, Statement }
+import ./closed_period { ClosedPeriod }
 import ./doubt { Doubt }
 import ./invoice { InvalidInvoice, Invoice, InvoiceLine, amount_in, are_lines_of }
 import ./ledger { Ledger }
 import ./overlap { are_disjoint, times_covered }
-import ./reconcile { ClosedPeriod, has_traffic }
+import ./reconcile { has_traffic }
 import ./usage { usage_of }
 
 // Given one whole report from each enrolled meter, in any order, a period that has drained is

@@ -1,10 +1,10 @@
 // Packets, clocks and routers for the other tests.
 
 import addr
+import ../billing/closed_period { ClosedPeriod }
 import ../billing/cycle { Statement }
 import ../billing/doubt { Doubt }
 import ../billing/invoice { InvalidInvoice, Invoice }
-import ../billing/reconcile { ClosedPeriod }
 import ../metering/report { Reading, Tally }
 import ../metering/schedule { Schedule }
 import ../metering/tunnel { Flow, Tunnel }
