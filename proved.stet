@@ -1,12 +1,12 @@
 // This file is only here for its proofs, which join the meters to the bill. The main rule is that
 // what entered is what was delivered plus what the network dropped.
 
+import ./billing/inbox { has_traffic }
 import ./billing/ledger { Ledger }
 import ./billing/proved as billing {
   awaits, has_no_new_doubts, has_settled, is_in_time, is_needed, is_overdue, is_ready_for, settle,
   settle_flow, total_delivered, total_entered,
 }
-import ./billing/reconcile { has_traffic }
 import ./metering/history { Packet, are_whole_packets, traffic_in }
 import ./metering/proved as metering { Meters }
 import ./metering/report { MeterId, Report, Unit, delivered_in, entered_in }

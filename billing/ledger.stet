@@ -6,7 +6,8 @@ import ../metering/tunnel { Flow }
 import ./cycle { Cycle }
 import ./closed_period { ClosedPeriod }
 import ./doubt { Doubt }
-import ./reconcile { Inbox }
+import ./inbox { Inbox }
+import ./reconcile { is_billed_from, reconcile }
 import ./roster { Roster }
 import ./routes { allows }
 import ./usage { usage_of }
@@ -224,7 +225,7 @@ pub fn Ledger.close_next(edit self, now: Moment) -> ClosedPeriod? {
 
   // Each flow settles with the sums of the period's reports, unless there's cause for doubt.
   claim if result is some(closed) {
-    (old self).inbox(oldest).is_billed_by(closed) and every flow: Flow, doubt: Doubt {
+    is_billed_from(closed, (old self).inbox(oldest)) and every flow: Flow, doubt: Doubt {
       closed.doubts_about(flow).has(doubt) == (old self).has_cause(oldest, flow, doubt)
     }
   }
@@ -265,7 +266,7 @@ pub fn Ledger.close_next(edit self, now: Moment) -> ClosedPeriod? {
   if now < drained or (now < drained + @max_wait and not is_complete) { return none }
 
   inbox = @open.swap_remove(period) else Inbox.new()
-  closed = inbox.reconcile(period, @awaited.keys(), @cycle.routes)
+  closed = reconcile(inbox, period, @awaited.keys(), @cycle.routes)
   prove every doubt: Doubt {
     closed.meter_doubts.has(doubt) == (old self).has_bad_meter(period, doubt)
   }

@@ -8,10 +8,11 @@ import ../metering/tunnel { Flow }
 import ./cycle { Cycle, Statement }
 import ./closed_period { ClosedPeriod }
 import ./doubt { Doubt }
+import ./inbox { has_traffic }
 import ./invoice { InvalidInvoice, Invoice, InvoiceLine, amount_in, are_lines_of }
 import ./ledger { Ledger }
 import ./overlap { are_disjoint, times_covered }
-import ./reconcile { has_traffic }
+import ./reconcile { is_billed_from }
 import ./usage { usage_of }
 
 // Given one whole report from each enrolled meter, in any order, a period that has drained is
@@ -231,7 +232,7 @@ pub proof fn routes_do_no_harm(routed: Ledger, unrouted: Ledger, flow: Flow, now
 // It has the figures and the reasons that the ledger's oldest open period should close with.
 spec fn is_outcome(closed: ClosedPeriod, ledger: Ledger) -> Bool {
   period = ledger.cycle.end_period
-  ledger.inbox(period).is_billed_by(closed) and every flow: Flow, doubt: Doubt {
+  is_billed_from(closed, ledger.inbox(period)) and every flow: Flow, doubt: Doubt {
     closed.doubts_about(flow).has(doubt) == ledger.has_cause(period, flow, doubt)
   }
 }
