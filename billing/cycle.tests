@@ -1,14 +1,14 @@
-import ../metering/report { Reading }
+import ../metering/report { MeterId, Reading }
 import ../tests/helpers { counted, minutes, unverified_periods }
 import ./inbox { Inbox }
 import ./reconcile { reconcile }
 
 // Adds a period in which entry 1 and exit 1 gave these readings.
 fn Cycle.add_readings(edit self, entry: Reading, exit: Reading?) {
-  var inbox = Inbox.new()
+  var inbox = Inbox.new(), missing = List<MeterId>()
   inbox.add(:entry(1), entry)
-  if exit is some(reading) { inbox.add(:exit(1), reading) }
-  @add_period(reconcile(inbox, @end_period, [:entry(1), :exit(1)], @routes))
+  if exit is some(reading) { inbox.add(:exit(1), reading) } else { missing.push(:exit(1)) }
+  @add_period(reconcile(inbox, @end_period, missing, @routes))
 }
 
 fn three_periods() -> Cycle {

@@ -262,11 +262,14 @@ pub fn Ledger.close_next(edit self, now: Moment) -> ClosedPeriod? {
 
   period = @cycle.end_period
   drained = @cycle.schedule.drained_at(period)
+
+  // If no meter is enrolled, none is awaited either. So a period with no report at all waits out
+  // `max_wait`, in which a meter may still be enrolled for it, before it's taken for idle.
   is_complete = @awaited.is_empty() and @open.has(period)
   if now < drained or (now < drained + @max_wait and not is_complete) { return none }
 
   inbox = @open.swap_remove(period) else Inbox.new()
-  closed = reconcile(inbox, period, @awaited.keys(), @cycle.routes)
+  closed = reconcile(inbox, period, missing: @awaited.keys(), routes: @cycle.routes)
   prove every doubt: Doubt {
     closed.meter_doubts.has(doubt) == (old self).has_bad_meter(period, doubt)
   }

@@ -9,12 +9,15 @@ import ./inbox { Inbox }
 import ./routes { Route, Routes }
 import ./usage { Usage, usage_of }
 
+// `missing` has the enrolled meters that never reported.
 internal fn reconcile(
   inbox: Inbox,
   period: Period,
-  expected: [MeterId],
+  missing: [MeterId],
   routes: Routes,
 ) -> ClosedPeriod {
+  proved require every meter in missing { not inbox.readings.has(meter) }
+
   claim result.period == period and identical(result.routes, routes)
   claim is_billed_from(result, inbox)
   claim every flow: Flow {
@@ -23,11 +26,11 @@ internal fn reconcile(
 
   claim every flow: Flow, doubt: Doubt {
     result.doubts_about(flow).has(doubt)
-      == has_cause(inbox, expected, flow, routes.of(flow, period), doubt)
+      == has_cause(inbox, missing, flow, routes.of(flow, period), doubt)
   }
 
   claim every doubt: Doubt {
-    result.meter_doubts.has(doubt) == is_meter_doubt(inbox, expected, doubt)
+    result.meter_doubts.has(doubt) == is_meter_doubt(inbox, missing, doubt)
   }
 
   // Whatever the meters say, nobody is billed for more than they sent.
@@ -36,7 +39,7 @@ internal fn reconcile(
       and usage.delivered.packets <= usage.entered.packets
   }
 
-  meter_doubts = doubts_about_meters(inbox, expected)
+  meter_doubts = doubts_about_meters(inbox, missing)
   strays = inbox.strays(routes, period)
   var flows = without_doubted(inbox.totals(), meter_doubts, strays, routes, period)
   inconsistent = Set.of(flows.filter((_, usage) => not usage.is_consistent()).keys())
@@ -52,16 +55,15 @@ internal fn reconcile(
   ClosedPeriod.new(period, flows, meter_doubts, routes, strays, inconsistent)
 }
 
-fn doubts_about_meters(inbox: Inbox, expected: [MeterId]) -> List<Doubt> {
-  claim every doubt: Doubt { result.has(doubt) == is_meter_doubt(inbox, expected, doubt) }
+fn doubts_about_meters(inbox: Inbox, missing: [MeterId]) -> List<Doubt> {
+  claim every doubt: Doubt { result.has(doubt) == is_meter_doubt(inbox, missing, doubt) }
   claim are_in_order(result)
 
-  missing = expected.filter(meter => not inbox.readings.has(meter))
   reset = inbox.readings.filter((_, reading) => reading is :reset)
   doubts = missing.map(meter => Doubt.missing(meter))
     + reset.map((meter, _) => Doubt.reset(meter))
     + inbox.conflicting.map((meter, _) => Doubt.conflicting(meter))
-  prove every doubt in doubts { is_meter_doubt(inbox, expected, doubt) }
+  prove every doubt in doubts { is_meter_doubt(inbox, missing, doubt) }
   in_order(doubts)
 }
 
@@ -105,24 +107,24 @@ fn without_doubted(
 
 spec fn has_cause(
   inbox: Inbox,
-  expected: [MeterId],
+  missing: [MeterId],
   flow: Flow,
   route: read Route?,
   doubt: Doubt,
 ) -> Bool {
   is_stray = inbox.is_stray(flow, route)
   if doubt is not :inconsistent(other) {
-    return is_meter_doubt(inbox, expected, doubt) and (is_stray or doubt.is_on(route))
+    return is_meter_doubt(inbox, missing, doubt) and (is_stray or doubt.is_on(route))
   }
 
   other == flow and not inbox.is_explained_by_loss(flow) and every each: Doubt {
-    not (is_meter_doubt(inbox, expected, each) and (is_stray or each.is_on(route)))
+    not (is_meter_doubt(inbox, missing, each) and (is_stray or each.is_on(route)))
   }
 }
 
-spec fn is_meter_doubt(inbox: Inbox, expected: [MeterId], doubt: Doubt) -> Bool {
+spec fn is_meter_doubt(inbox: Inbox, missing: [MeterId], doubt: Doubt) -> Bool {
   match doubt {
-    :missing(meter) => expected.has(meter) and not inbox.readings.has(meter)
+    :missing(meter) => missing.has(meter)
     :reset(meter) => inbox.readings.get(meter) is some(:reset)
     :conflicting(meter) => inbox.conflicting.has(meter)
     :inconsistent(_) => false

@@ -12,8 +12,8 @@ fn inbox_of(readings: [Reading]) -> Inbox {
   inbox
 }
 
-fn close(inbox: Inbox, expected: [MeterId]) -> ClosedPeriod {
-  reconcile(inbox, 0, expected, Routes.new())
+fn close(inbox: Inbox, missing: [MeterId] = []) -> ClosedPeriod {
+  reconcile(inbox, 0, missing, Routes.new())
 }
 
 fn four_readings() -> List<Reading> {
@@ -21,7 +21,7 @@ fn four_readings() -> List<Reading> {
 }
 
 test "a flow that used several entries and exits is added up over them" {
-  closed = close(inbox_of(four_readings()), meters)
+  closed = close(inbox_of(four_readings()))
   expect closed.is_settled()
   expect closed.flows.keys() == [7]
   expect closed.flows[7].entered == Total { packets: 6, bytes: 600 }
@@ -31,7 +31,7 @@ test "a flow that used several entries and exits is added up over them" {
 
 test "each missing or reset counter is named" {
   inbox = inbox_of([counted(5, 500), :reset, counted(5, 500)])
-  expect is_void(close(inbox, meters), [:reset(:entry(2)), :missing(:exit(2))])
+  expect is_void(close(inbox, missing: [:exit(2)]), [:reset(:entry(2)), :missing(:exit(2))])
 }
 
 test "reasons are in order of entries and then exits, and a reset precedes a conflict" {
@@ -41,7 +41,7 @@ test "reasons are in order of entries and then exits, and a reset precedes a con
     inbox.add(meter, counted(1, 20))
   }
 
-  expect is_void(close(inbox, [:exit(3), :entry(11), :entry(9)]), [
+  expect is_void(close(inbox, missing: [:exit(3), :entry(11), :entry(9)]), [
     :missing(:entry(9)),
     :reset(:entry(10)),
     :conflicting(:entry(10)),
@@ -54,17 +54,17 @@ test "reasons are in order of entries and then exits, and a reset precedes a con
 
 test "a repeated report changes nothing, and one that differs is believed neither way" {
   var inbox = inbox_of(four_readings())
-  once = close(inbox, meters)
+  once = close(inbox)
   inbox.add(:exit(1), counted(1, 50))
-  expect close(inbox, meters) == once
+  expect close(inbox) == once
   inbox.add(:exit(1), each(counted(1, 51), Reading.reset))
-  expect is_void(close(inbox, meters), [:conflicting(:exit(1))])
+  expect is_void(close(inbox), [:conflicting(:exit(1))])
 }
 
 test "counts that loss can't explain are unverified" {
   delivered = each(counted(3, 150), counted(1, 201), counted(2, 150), counted(1, 200))
   inbox = inbox_of([counted(2, 200), :counted(Map()), delivered, :counted(Map())])
-  expect is_void(close(inbox, meters), [:inconsistent(7)])
+  expect is_void(close(inbox), [:inconsistent(7)])
 }
 
 // Shares the bytes evenly among the packets, and asks a real entry whether it would admit them.
@@ -92,33 +92,33 @@ test "counts settle just when real packets could have been delivered and lost to
   entered = counted(u64(packets + lost_packets), u64(bytes + lost_bytes))
   delivered = counted(u64(packets), u64(bytes))
   inbox = inbox_of([entered, :counted(Map()), delivered, :counted(Map())])
-  expect close(inbox, meters).is_settled()
+  expect close(inbox).is_settled()
     == (could_be_sent(packets, bytes) and could_be_sent(lost_packets, lost_bytes))
 }
 
 test "a flow that was delivered but never entered is unverified" {
   inbox = inbox_of([:counted(Map()), :counted(Map()), counted(1, 20), :counted(Map())])
-  expect is_void(close(inbox, meters), [:inconsistent(7)])
+  expect is_void(close(inbox), [:inconsistent(7)])
 }
 
 test "each flow that loss can't explain is named in order, and the others settle" {
   one = Tally { packets: 1, bytes: 20 }
   delivered = Reading.counted(Map<Flow, Tally>.of_pairs([(9, one), (7, one), (3, one)]))
   inbox = inbox_of([counted(1, 20), :counted(Map()), delivered, :counted(Map())])
-  closed = close(inbox, meters)
+  closed = close(inbox)
   expect not closed.is_settled() and closed.doubts() == [:inconsistent(3), :inconsistent(9)]
   expect closed.doubts_about(3) == [:inconsistent(3)] and closed.doubts_about(7).is_empty()
   expect closed.flows.keys() == [7]
 }
 
 test "a tally of nothing leaves its flow idle" {
-  closed = close(inbox_of(List.filled(4, counted(0, 0))), meters)
+  closed = close(inbox_of(List.filled(4, counted(0, 0))))
   expect closed.is_settled() and closed.flows.is_empty()
 }
 
 test "full counters add up without overflow" {
   inbox = inbox_of(List.filled(4, counted(1 << 50, 0xffff_ffff_ffff_ffff)))
-  closed = close(inbox, meters)
+  closed = close(inbox)
   expect closed.is_settled()
   expect "{closed.flows[7].delivered.bytes}" == "36893488147419103230"
 }
