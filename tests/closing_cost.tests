@@ -1,9 +1,9 @@
 // Asking a ledger to close a period that isn't due mustn't cost more for having many meters.
 
-import delivered { Ledger, MeterId, Report }
+import delivered { Ledger, MeterId }
 import random
 import tasks
-import ./helpers { minutes }
+import ./helpers { minutes, report_of }
 
 const meter_count = 5000
 
@@ -37,7 +37,7 @@ test "a try that closes nothing costs the same with many meters" {
       now = if holdup is :not_drained { minutes().start_of(0) } else { arrived }
       for meter in meters {
         if holdup is :changing_roster { replayed.enroll(meter, from: period) }
-        replayed.submit(Report { meter, schedule: minutes(), period, reading: :reset }, arrived)
+        replayed.submit(report_of(meter, period, :reset), arrived)
         while replayed.close_next(now) is not none {}
       }
     }

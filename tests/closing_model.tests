@@ -1,9 +1,9 @@
 // Compares which reports a ledger takes, and when it closes periods, with a slow model. The times
 // are on the edges of the rules, or wild.
 
-import delivered { Doubt, Ledger, MeterId, Rejection, Report }
+import delivered { Doubt, Ledger, MeterId, Rejection }
 import random
-import ./helpers { at, minutes }
+import ./helpers { at, minutes, report_of }
 
 const meters: List<MeterId> = [:entry(1), :exit(1), :exit(2)]
 const max_wait = 30s
@@ -47,7 +47,7 @@ fn Model.close_next(edit self, now: Moment) -> List<Doubt>? {
 }
 
 fn rejection(edit ledger: Ledger, meter: MeterId, period: Int, arrived: Moment) -> Rejection? {
-  report = Report { meter, schedule: minutes(), period, reading: :counted(Map()) }
+  report = report_of(meter, period, :counted(Map()))
   ledger.submit(report, arrived) catch reason { return reason }
   none
 }

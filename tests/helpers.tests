@@ -1,12 +1,13 @@
-// Packets, clocks and routers for the other tests.
+// Clocks, packets and reports for the other tests.
 
 import addr
 import ../billing/closed_period { ClosedPeriod }
 import ../billing/cycle { Statement }
 import ../billing/doubt { Doubt }
 import ../billing/invoice { InvalidInvoice, Invoice }
-import ../metering/report { Reading, Tally }
-import ../metering/schedule { Schedule }
+import ../billing/ledger { Ledger }
+import ../metering/report { MeterId, Reading, Report, Tally }
+import ../metering/schedule { Period, Schedule }
 import ../metering/tunnel { Flow, Tunnel }
 
 pub fn minutes() -> Schedule { Schedule.new(60s, max_delay: 5s, max_skew: 1s) }
@@ -48,9 +49,23 @@ pub fn detoured(frame: [u8], hops: Size) -> List<u8> {
   longer
 }
 
-// A reading in which only flow 7 has traffic.
-pub fn counted(packets: u64, bytes: u64) -> Reading {
-  :counted(Map<Flow, Tally>.of_pairs([(7, Tally { packets, bytes })]))
+// A reading in which only one flow has traffic.
+pub fn counted(packets: u64, bytes: u64, flow: Flow = 7) -> Reading {
+  :counted(Map<Flow, Tally>.of_pairs([(flow, Tally { packets, bytes })]))
+}
+
+pub fn report_of(meter: MeterId, period: Period, reading: Reading = counted(1, 100)) -> Report {
+  Report { meter, schedule: minutes(), period, reading }
+}
+
+// Hands a report in just as its period drains.
+pub fn submit_on_time(
+  edit ledger: Ledger,
+  meter: MeterId,
+  period: Period,
+  reading: Reading = counted(1, 100),
+) {
+  ledger.submit(report_of(meter, period, reading), minutes().drained_at(period))
 }
 
 pub fn unverified_periods(statement: Statement) -> List<Int> {

@@ -3,10 +3,9 @@
 // Exit 1 doesn't report period 11.
 
 import delivered {
-  Cycle, Flow, InvalidInvoice, Invoice, InvoiceLine, Ledger, MeterId, Overlap, Reading, Report,
-  Schedule, Statement, Tally, Total, Usage,
+  Cycle, InvalidInvoice, Invoice, InvoiceLine, Ledger, Overlap, Schedule, Statement, Total, Usage,
 }
-import ./helpers { at, minutes, refusal }
+import ./helpers { at, counted, minutes, refusal, submit_on_time }
 
 // The first cycle is periods 10 and 11, the second is 12 to 14, and the ledger's is still running.
 type Books { first: Cycle, second: Cycle, ledger: Ledger }
@@ -24,23 +23,14 @@ fn Books.new() -> Books {
 
 fn close(edit ledger: Ledger) {
   period = ledger.cycle.end_period
-  submit(edit ledger, :entry(1), 7, Tally { packets: 3, bytes: 300 })
+  submit_on_time(edit ledger, :entry(1), period, counted(3, 300))
   if period != 11 {
-    submit(edit ledger, :exit(1), 7, Tally { packets: 2, bytes: 200 })
+    submit_on_time(edit ledger, :exit(1), period, counted(2, 200))
   }
 
-  submit(edit ledger, :entry(2), 10, Tally { packets: 1, bytes: 1000 })
-  submit(edit ledger, :exit(2), 10, Tally { packets: 1, bytes: 1000 })
+  submit_on_time(edit ledger, :entry(2), period, counted(1, 1000, flow: 10))
+  submit_on_time(edit ledger, :exit(2), period, counted(1, 1000, flow: 10))
   _ = ledger.close_next(minutes().drained_at(period)) else panic("still open")
-}
-
-fn submit(edit ledger: Ledger, meter: MeterId, flow: Flow, tally: Tally) {
-  reading: Reading = :counted(Map.of_pairs([(flow, tally)]))
-  period = ledger.cycle.end_period
-  ledger.submit(
-    Report { meter, schedule: minutes(), period, reading },
-    minutes().drained_at(period),
-  )
 }
 
 // The test that calls this runs once for each order.
@@ -132,8 +122,7 @@ test "an invoice words its counts as a statement does" {
   close(edit books.ledger)
 
   // No meter reports the next 1,000 periods, but for exit 1 in the last.
-  report = Report { meter: :exit(1), schedule: minutes(), period: 1015, reading: :reset }
-  books.ledger.submit(report, minutes().drained_at(1015))
+  submit_on_time(edit books.ledger, :exit(1), 1015, :reset)
   while books.ledger.close_next(minutes().drained_at(1015)) is not none {}
   statement = books.ledger.cycle.statement(10)
   expect "{statement}".contains("1,000 periods")

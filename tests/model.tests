@@ -1,11 +1,9 @@
 // Compares the ledger with a slow model of its rules, which keeps every report and every flow's
 // route in every period. A second ledger gets the same reports, and no routes.
 
-import delivered {
-  ClosedPeriod, Cycle, Doubt, Flow, Ledger, MeterId, Reading, Report, Tally, Usage,
-}
+import delivered { ClosedPeriod, Cycle, Doubt, Flow, Ledger, MeterId, Reading, Tally, Usage }
 import random
-import ./helpers { minutes }
+import ./helpers { minutes, submit_on_time }
 
 const period_count = 16
 const flows: List<Flow> = [0, 1, 2, 1_048_575]
@@ -152,9 +150,8 @@ fn World.report(edit self, meter: MeterId, period: Int) {
 
   reading: Reading = if @rng.chance(0.08) { :reset } else { :counted(tallies) }
   for _ in 0..@rng.between(1, 2) {
-    report = Report { meter, schedule: minutes(), period, reading }
-    @ledger.submit(report, minutes().drained_at(period))
-    @unrouted.submit(report, minutes().drained_at(period))
+    submit_on_time(edit @ledger, meter, period, reading)
+    submit_on_time(edit @unrouted, meter, period, reading)
     @model.readings.get_or_insert((meter, period), []).push(reading)
   }
 }

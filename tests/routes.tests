@@ -1,10 +1,8 @@
 // Three flows over two entries and two exits, from period 10 on. Flow 7's route is entry 1 and exit
 // 1, and flow 8's is entry 2 and exit 2. Flow 9 has no route, and travels as flow 7 does.
 
-import delivered {
-  ClosedPeriod, Doubt, Flow, Ledger, MeterId, Period, Reading, Report, Tally, Total,
-}
-import ./helpers { minutes, unverified_periods }
+import delivered { ClosedPeriod, Doubt, Flow, Ledger, MeterId, Reading, Tally, Total }
+import ./helpers { minutes, submit_on_time, unverified_periods }
 
 const first_route: List<MeterId> = [:entry(1), :exit(1)]
 const second_route: List<MeterId> = [:entry(2), :exit(2)]
@@ -38,19 +36,12 @@ fn but(take readings: Readings, meter: MeterId, reading: Reading?) -> Readings {
   readings
 }
 
-fn submit(edit ledger: Ledger, meter: MeterId, reading: Reading) {
-  period = ledger.cycle.end_period
-  ledger.submit(
-    Report { meter, schedule: minutes(), period, reading },
-    minutes().drained_at(period),
-  )
-}
-
 // It only waits if a report is missing.
 fn close(edit ledger: Ledger, readings: Readings) -> ClosedPeriod {
-  for meter, reading in readings { submit(edit ledger, meter, reading) }
+  period = ledger.cycle.end_period
+  for meter, reading in readings { submit_on_time(edit ledger, meter, period, reading) }
   wait = if readings.size < 4 { 30s } else { 0s }
-  ledger.close_next(minutes().drained_at(ledger.cycle.end_period) + wait) else panic("still open")
+  ledger.close_next(minutes().drained_at(period) + wait) else panic("still open")
 }
 
 fn billed(ledger: Ledger, flow: Flow) -> i128 { ledger.cycle.statement(flow).usage.delivered.bytes }
@@ -123,7 +114,7 @@ test "a flow that strays has no route for that period alone" {
 
 test "reports that differ don't void a flow that neither shows" {
   var ledger = new_ledger()
-  submit(edit ledger, :exit(2), packets([(8, 1)]))
+  submit_on_time(edit ledger, :exit(2), 10, packets([(8, 1)]))
   closed = close(edit ledger, usual())
   expect closed.flows.keys() == [7] and closed.strayed().is_empty() and billed(ledger, 7) == 200
 }
@@ -132,7 +123,7 @@ test "a flow strays if any of the reports that differ shows it" {
   var ledger = new_ledger()
   var readings = [packets([(8, 2)]), packets([(8, 1)])].list()
   readings.insert(each(0, 1, 2), packets([(7, 1), (8, 2)]))
-  for reading in readings { submit(edit ledger, :exit(2), reading) }
+  for reading in readings { submit_on_time(edit ledger, :exit(2), 10, reading) }
   closed = close(edit ledger, but(usual(), :exit(2), none))
   expect closed.strayed() == [7]
   expect_unverified(ledger, closed, 7, "exit 2 sent reports that differ")
@@ -186,7 +177,7 @@ test "a route needs an entry and an exit, and enrolls neither" {
   expect ledger.set_route(9, [:exit(1)], from: 9) fails :no_entry
   expect ledger.set_route(9, [], from: 9) fails :no_entry
   ledger.set_route(9, [:entry(1), :exit(1), :exit(3)], from: 10)
-  expect submit(edit ledger, :exit(3), :reset) fails :not_enrolled
+  expect submit_on_time(edit ledger, :exit(3), 10, :reset) fails :not_enrolled
 
   closed = close(edit ledger, but(usual(), :exit(2), :reset))
   expect_unverified(ledger, closed, 9, "exit 2 was reset")

@@ -1,9 +1,9 @@
 // What a routed flow's statement costs mustn't depend on the meters that it doesn't use.
 
-import delivered { Ledger, MeterId, Reading, Report }
+import delivered { Ledger, MeterId, Reading }
 import random
 import tasks
-import ./helpers { counted, minutes }
+import ./helpers { counted, minutes, submit_on_time }
 
 const period_count = 1000
 const own_meters: List<MeterId> = [:entry(0), :exit(0)]
@@ -22,12 +22,7 @@ fn report(edit ledger: Ledger, meter: MeterId, fault: Fault?, reading: Reading =
     some(:conflicting) => [reading, :reset]
   }
 
-  for sent in readings {
-    ledger.submit(
-      Report { meter, schedule: minutes(), period, reading: sent },
-      minutes().drained_at(period),
-    )
-  }
+  for sent in readings { submit_on_time(edit ledger, meter, period, sent) }
 }
 
 // Going through the other meters' faults would be hundreds of times the work, so the limit has
