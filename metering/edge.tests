@@ -1,5 +1,7 @@
 import tasks
-import ../tests/helpers { at, backbone, counted, detoured, ipv4_packet, minutes, with_headroom }
+import ../tests/helpers {
+  at, backbone, counted, detoured, ipv4_packet, minutes, send, with_headroom,
+}
 import ./report { Reading }
 import ./tunnel { max_flows }
 
@@ -7,16 +9,10 @@ fn new_entry() -> Entry { Entry.new(1, minutes(), flow_count: 8, now: at(-30)) }
 
 fn new_exit() -> Exit { Exit.new(1, minutes(), flow_count: 8, now: at(-30)) }
 
-fn Entry.send(edit self, size: Size, now: Moment) -> List<u8> {
-  var frame = with_headroom(ipv4_packet(size))
-  frame.truncate(@admit(edit frame, 7, backbone(), now))
-  frame
-}
-
 test "a straggler is counted in the period that it entered in, though it's overtaken" {
   var entry = new_entry(), exit = new_exit()
-  straggler = entry.send(100, at(59))
-  expect exit.deliver(entry.send(300, at(60)), at(61)).period == 1
+  straggler = send(edit entry, at(59))
+  expect exit.deliver(send(edit entry, at(60), size: 300), at(61)).period == 1
   expect exit.deliver(straggler, at(64))
     == Delivery { flow: 7, period: 0, packet: ipv4_packet(100) }
 
@@ -41,15 +37,15 @@ test "a period can be read from when it drains until its color is reused" {
   expect entry.report(0, at(66) - 1us) fails :not_drained
   idle = Report { meter: :entry(1), schedule: minutes(), period: 0, reading: :counted(Map()) }
   expect entry.report(0, at(66)) == idle
-  _ = entry.send(100, at(119))
+  _ = send(edit entry, at(119))
   expect entry.report(0, at(119)) == idle
-  _ = entry.send(100, at(120))
+  _ = send(edit entry, at(120))
   expect entry.report(0, at(120)) fails :overwritten
 }
 
 test "an exit isn't read while the slowest packet could still arrive" {
   var entry = new_entry(), exit = new_exit()
-  slowest = entry.send(100, at(60) - 1us)
+  slowest = send(edit entry, at(60) - 1us)
   expect exit.report(0, each(at(60), at(61), at(66) - 1us)) fails :not_drained
   expect exit.deliver(slowest, at(66) - 1us).period == 0
   expect exit.report(0, at(66)).reading == counted(1, 100)
@@ -57,14 +53,14 @@ test "an exit isn't read while the slowest packet could still arrive" {
 
 test "a packet that comes after its period has drained isn't counted" {
   var entry = new_entry(), exit = new_exit()
-  expect exit.deliver(entry.send(100, at(59)), at(66)) fails :late
+  expect exit.deliver(send(edit entry, at(59)), at(66)) fails :late
   expect exit.report(0, at(67)).reading == :counted(Map())
 }
 
 test "a clock that steps back can't change what was reported" {
   var entry = new_entry()
   _ = entry.report(0, at(66))
-  expect entry.send(100, at(59)) fails :late
+  expect send(edit entry, at(59)) fails :late
 }
 
 test "a frame with no room for the headers is refused" {
@@ -74,11 +70,11 @@ test "a frame with no room for the headers is refused" {
 
 test "a reset or a restart spoils the current period and the unread one, but not the next" {
   var entry = new_entry(), exit = new_exit()
-  _ = exit.deliver(entry.send(100, at(30)), at(31))
+  _ = exit.deliver(send(edit entry, at(30)), at(31))
   if each(true, false) { exit.reset(at(62)) } else { exit = Exit.new(1, minutes(), 8, at(62)) }
-  _ = exit.deliver(entry.send(200, at(63)), at(64))
+  _ = exit.deliver(send(edit entry, at(63), size: 200), at(64))
   expect exit.report(0, at(66)).reading == :reset
-  _ = exit.deliver(entry.send(300, at(120)), at(121))
+  _ = exit.deliver(send(edit entry, at(120), size: 300), at(121))
   expect exit.report(1, at(126)).reading == :reset
   expect exit.report(2, at(186)).reading == counted(1, 300)
 }
@@ -110,7 +106,7 @@ test "a reset doesn't wait out wrong colors, or cut a restart's wait short" {
 
 test "a period that's read again after a reset has no figures" {
   var entry = new_entry()
-  _ = entry.send(100, at(30))
+  _ = send(edit entry, at(30))
   expect entry.report(0, at(66)).reading == counted(1, 100)
   entry.reset(at(67))
   expect entry.report(0, at(68)).reading == :reset
@@ -118,7 +114,7 @@ test "a period that's read again after a reset has no figures" {
 
 test "a reset that also sends the clock back is still reported" {
   var entry = Entry.new(1, minutes(), 8, at(590))
-  _ = entry.send(100, at(600))
+  _ = send(edit entry, at(600))
   entry.reset(each(at(0), at(500)))  // Only the first is a leap.
   expect entry.report(10, at(666)).reading == :reset
 }
@@ -127,7 +123,7 @@ test "a prefetch takes anything, and counts nothing" (flow: Flow, noise: List<u8
   var entry = new_entry(), exit = new_exit()
   entry.prefetch(flow, at(1))
   exit.prefetch(noise)
-  exit.prefetch(entry.send(100, at(1)))
+  exit.prefetch(send(edit entry, at(1)))
   expect entry.report(0, at(66)).reading == counted(1, 100)
   expect exit.report(0, at(66)).reading == :counted(Map())
 }

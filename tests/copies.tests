@@ -2,15 +2,14 @@
 // nobody may be billed for it.
 
 import delivered { Entry, Exit, Ledger }
-import ./helpers { at, backbone, ipv4_packet, is_void, minutes, with_headroom }
+import ./helpers { at, is_void, minutes, send }
 
 test "a copied packet isn't billed as a loss that's smaller than any packet" {
   var entry = Entry.new(1, minutes(), 8, at(-30)), exit = Exit.new(1, minutes(), 8, at(-30))
 
   // The counts end up 1 packet and 1 byte apart.
   for (size, copies) in [(100, 2), (81, 0), (20, 0)] {
-    var frame = with_headroom(ipv4_packet(size))
-    _ = entry.admit(edit frame, 7, backbone(), at(1))
+    frame = send(edit entry, at(1), size)
     for _ in 0..copies { _ = exit.deliver(frame, at(2)) }
   }
 

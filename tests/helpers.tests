@@ -6,6 +6,7 @@ import ../billing/cycle { Statement }
 import ../billing/doubt { Doubt }
 import ../billing/invoice { InvalidInvoice, Invoice }
 import ../billing/ledger { Ledger }
+import ../metering/edge { Entry }
 import ../metering/report { MeterId, Reading, Report, Tally }
 import ../metering/schedule { Period, Schedule }
 import ../metering/tunnel { Flow, Tunnel }
@@ -35,6 +36,13 @@ pub fn ipv6_packet(size: Size) -> List<u8> {
 }
 
 pub fn with_headroom(packet: [u8]) -> List<u8> { List.filled(48, u8(0xee)) + packet }
+
+// Has an entry admit an IPv4 packet, and returns the frame that it sends on.
+pub fn send(edit entry: Entry, now: Moment, size: Size = 100, flow: Flow = 7) -> List<u8> {
+  var frame = with_headroom(ipv4_packet(size))
+  frame.truncate(entry.admit(edit frame, flow, backbone(), now))
+  frame
+}
 
 // Inserts a routing header, as a router does to steer a packet around a failed link.
 pub fn detoured(frame: [u8], hops: Size) -> List<u8> {

@@ -1,34 +1,8 @@
 // Meters whose clocks are far out. Period 10 runs from 600 to 660, and drains at 666.
 
-import delivered { ClosedPeriod, Doubt, Entry, Exit, Flow, Ledger, Period, Reading, Total, Usage }
-import ./helpers { at, backbone, counted, ipv4_packet, is_void, minutes, with_headroom }
-
-fn new_entry(now: Moment) -> Entry { Entry.new(1, minutes(), flow_count: 100, now: now) }
-
-fn new_exit(now: Moment) -> Exit { Exit.new(1, minutes(), flow_count: 100, now: now) }
-
-fn send(edit entry: Entry, now: Moment, flow: Flow = 7) -> List<u8> {
-  var frame = with_headroom(ipv4_packet(100))
-  _ = entry.admit(edit frame, flow, backbone(), now)
-  frame
-}
-
-type Link { entry: Entry, exit: Exit, ledger: Ledger }
-
-fn Link.new() -> Link {
-  ledger = Ledger.new(minutes(), [:entry(1), :exit(1)], 10, max_wait: 30s)
-  Link { entry: new_entry(at(590)), exit: new_exit(at(590)), ledger }
-}
-
-// The packet takes a second to cross.
-fn Link.carry(edit self, now: Moment) { _ = @exit.deliver(send(edit @entry, now), now + 1s) }
-
-fn Link.close(edit self, period: Period) -> ClosedPeriod? {
-  now = minutes().drained_at(period)
-  @ledger.submit(@entry.report(period, now), now)
-  @ledger.submit(@exit.report(period, now), now)
-  @ledger.close_next(now)
-}
+import delivered { ClosedPeriod, Doubt, Entry, Flow, Period, Reading, Total, Usage }
+import ./helpers { at, counted, is_void, minutes, send }
+import ./link { Link, new_entry, new_exit }
 
 fn settles_one_packet(closed: ClosedPeriod?) -> Bool {
   total = Total { packets: 1, bytes: 100 }
@@ -37,7 +11,7 @@ fn settles_one_packet(closed: ClosedPeriod?) -> Bool {
 }
 
 test "a restart with the clock at 1970 makes its period unverified" {
-  var link = Link.new()
+  var link = Link {}
   link.carry(at(610))
   link.exit = new_exit(at(0))
   link.carry(at(630))
@@ -47,7 +21,7 @@ test "a restart with the clock at 1970 makes its period unverified" {
 }
 
 test "one wild time cuts nobody off" {
-  var link = Link.new()
+  var link = Link {}
   for seconds in [610, 6_000_000, 612] { _ = send(edit link.entry, at(seconds)) }
   expect is_void(link.close(10), [:reset(:entry(1))])
   link.carry(at(670))
@@ -87,7 +61,7 @@ test "a leap spoils the next period if a wrongly colored packet could still reac
 }
 
 test "neither a call that fails nor a prefetch is a leap" {
-  var link = Link.new()
+  var link = Link {}
   wild = at(6_000_000)
   link.carry(at(610))
   expect send(edit link.entry, wild, flow: 100) fails :unknown_flow
@@ -166,7 +140,7 @@ test "one wrong time refuses timely packets for at most three periods" (
   second: Second,
   wrong: WrongTime,
 ) {
-  var link = Link.new()
+  var link = Link {}
   now = at(600 + second)
   link.carry(now - 1s)
   wrong_time = match wrong {
@@ -183,7 +157,7 @@ test "one wrong time refuses timely packets for at most three periods" (
 
 test "a wrongly colored packet hides a loss only if its entry has left the route" {
   (moved_in, is_unverified) = each((10, false), (11, true))
-  var link = Link.new(), backup = Entry.new(2, minutes(), flow_count: 100, now: at(590))
+  var link = Link {}, backup = new_entry(at(590), number: 2)
   link.ledger.enroll(backup.id(), from: 11)
   link.ledger.set_route(7, [:entry(1), :exit(1), :entry(2)], from: 9)
   link.ledger.set_route(7, [:entry(2), :exit(1)], from: moved_in)
