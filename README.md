@@ -336,8 +336,8 @@ delay plus twice the skew.
   their statements with a record of every packet, under reordering, route changes, skewed clocks,
   resets, restarts, and lost or repeated reports. It also checks each period's figures under clocks
   that go far out, but for the last two limits under "When a clock leaps".
-  tests/model.tests compares closed periods and statements with a slow model of routes and strays.
-  tests/closing_model.tests does so for which reports are taken, and when periods close.
+  tests/settlement_model.tests compares closed periods and statements with a slow model of routes
+  and strays. tests/closing_model.tests does so for which reports are taken, and when periods close.
 - That one wrong time refuses timely packets for at most three periods, over a whole run of calls.
 - That updating a counter is one lookup. A test counts packets for the most flows that a meter can
   have, under a limit on CPU time that a scan of all the counters can't meet. It would miss a short

@@ -17,7 +17,7 @@ fn main() {
   for flow in 100_100..200_100 { ledger.set_route(flow, second_route, from: 9) }
 
   // All but flows 7, 8 and 9 are idle.
-  run(edit ledger, [packets([7, 9], 3), packets([8], 3), packets([8], 2)])
+  run(edit ledger, [uniform_reading([7, 9], 3), uniform_reading([8], 3), uniform_reading([8], 2)])
   expect_runs(ledger, 100, [(1000, "exit 1 didn't report")])
   expect_runs(ledger, 1_048_575, [(1000, "exit 1 didn't report")])
   expect_runs(ledger, 100_100, [])
@@ -27,7 +27,7 @@ fn main() {
   first_cycle = ledger.end_cycle()
   strays = List<Flow>.filled_by(2000, i => 100_100 + i)
   odd = List<Flow>.filled_by(2000, i => 150_000 + i)
-  run(edit ledger, [packets(strays, 3), packets([], 0), packets(odd, 2)])
+  run(edit ledger, [uniform_reading(strays, 3), uniform_reading([], 0), uniform_reading(odd, 2)])
   expect_runs(ledger, 100_100, [(1000, "exit 1 didn't report")])
   expect_runs(ledger, 150_000, [(1000, "loss can't explain the counts for flow 150000")])
 
@@ -56,7 +56,8 @@ fn run(edit ledger: Ledger, readings: [Reading; 3]) {
   if growth > max_growth { panic("the ledger grew too much") }
 }
 
-fn packets(flows: [Flow], count: u64) -> Reading {
+// A reading in which each of these flows has `count` packets of 100 bytes.
+fn uniform_reading(flows: [Flow], count: u64) -> Reading {
   :counted(Map.of(flows, flow => (flow, Tally { packets: count, bytes: 100 * count })))
 }
 

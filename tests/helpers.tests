@@ -6,6 +6,7 @@ import ../billing/cycle { Statement }
 import ../billing/doubt { Doubt }
 import ../billing/invoice { InvalidInvoice, Invoice }
 import ../billing/ledger { Ledger }
+import ../billing/usage { Total, Usage }
 import ../metering/edge { Entry }
 import ../metering/report { MeterId, Reading, Report, Tally }
 import ../metering/schedule { Period, Schedule }
@@ -80,6 +81,21 @@ pub fn unverified_periods(statement: Statement) -> List<Int> {
   statement.unverified.flat_map(run => {
     List.filled_by(run.end_period - run.first_period, i => run.first_period + i)
   })
+}
+
+pub fn words(doubts: [Doubt]) -> Text { doubts.map(doubt => "{doubt}").join("; ") }
+
+// Each unverified run's first period, its last, and its reasons.
+pub fn runs_of(statement: Statement) -> List<(Int, Int, Text)> {
+  statement.unverified.map(run => (Int(run.first_period), run.end_period - 1, words(run.doubts)))
+}
+
+// The usage of so many packets of 100 bytes.
+pub fn usage_of_packets(entered: Int, delivered: Int) -> Usage {
+  Usage {
+    entered: Total { packets: entered, bytes: 100 * entered },
+    delivered: Total { packets: delivered, bytes: 100 * delivered },
+  }
 }
 
 // Whether it closed with just these reasons, and billed nobody.

@@ -1,12 +1,11 @@
 // Meters whose clocks are far out. Period 10 runs from 600 to 660, and drains at 666.
 
-import delivered { ClosedPeriod, Doubt, Entry, Flow, Period, Reading, Total, Usage }
-import ./helpers { at, counted, is_void, minutes, send }
+import delivered { ClosedPeriod, Doubt, Entry, Flow, Period, Reading, Usage }
+import ./helpers { at, counted, is_void, minutes, send, usage_of_packets }
 import ./link { Link, new_entry, new_exit }
 
 fn settles_one_packet(closed: ClosedPeriod?) -> Bool {
-  total = Total { packets: 1, bytes: 100 }
-  flows = Map<Flow, Usage>.of_pairs([(7, Usage { entered: total, delivered: total })])
+  flows = Map<Flow, Usage>.of_pairs([(7, usage_of_packets(entered: 1, delivered: 1))])
   closed is some(period) and period.is_settled() and period.flows == flows
 }
 

@@ -1,8 +1,8 @@
 // Three flows over two entries and two exits, from period 10 on. Flow 7's route is entry 1 and exit
 // 1, and flow 8's is entry 2 and exit 2. Flow 9 has no route, and travels as flow 7 does.
 
-import delivered { ClosedPeriod, Doubt, Flow, Ledger, MeterId, Reading, Tally, Total }
-import ./helpers { minutes, submit_on_time, unverified_periods }
+import delivered { ClosedPeriod, Flow, Ledger, MeterId, Reading, Tally, Total }
+import ./helpers { minutes, submit_on_time, unverified_periods, words }
 
 const first_route: List<MeterId> = [:entry(1), :exit(1)]
 const second_route: List<MeterId> = [:entry(2), :exit(2)]
@@ -17,17 +17,17 @@ fn new_ledger() -> Ledger {
 }
 
 // So many packets of 100 bytes for each flow.
-fn packets(counts: [(Flow, u64)]) -> Reading {
+fn reading_of(counts: [(Flow, u64)]) -> Reading {
   :counted(Map.of(counts, ((flow, count)) => (flow, Tally { packets: count, bytes: 100 * count })))
 }
 
 // Each flow sends three packets, and two are delivered.
 fn usual() -> Readings {
   Readings.of_pairs([
-    (:entry(1), packets([(7, 3), (9, 3)])),
-    (:entry(2), packets([(8, 3)])),
-    (:exit(1), packets([(7, 2), (9, 2)])),
-    (:exit(2), packets([(8, 2)])),
+    (:entry(1), reading_of([(7, 3), (9, 3)])),
+    (:entry(2), reading_of([(8, 3)])),
+    (:exit(1), reading_of([(7, 2), (9, 2)])),
+    (:exit(2), reading_of([(8, 2)])),
   ])
 }
 
@@ -57,8 +57,6 @@ fn expect_unverified(ledger: Ledger, closed: ClosedPeriod, flow: Flow, reasons: 
   expect run.end_period == closed.period + 1 and words(run.doubts) == reasons
 }
 
-fn words(doubts: [Doubt]) -> Text { doubts.map(doubt => "{doubt}").join("; ") }
-
 test "a reset meter voids only the flows that may use it, even idle ones" {
   var ledger = new_ledger()
   ledger.set_route(21, second_route, from: 9)
@@ -83,7 +81,7 @@ test "a flow may use both routes in the period that its route changes" {
   var ledger = new_ledger()
   ledger.set_route(7, [:entry(1), :exit(2)], from: 11)
   if is_taken_away { ledger.remove_route(7, from: 12) }
-  moved = but(but(usual(), :exit(1), none), :exit(2), packets([(7, 2), (8, 2)]))
+  moved = but(but(usual(), :exit(1), none), :exit(2), reading_of([(7, 2), (8, 2)]))
 
   _ = close(edit ledger, usual())
   closed = close(edit ledger, moved)
@@ -95,7 +93,7 @@ test "a flow may use both routes in the period that its route changes" {
 }
 
 fn one_stray() -> Readings {
-  but(but(usual(), :exit(1), packets([(7, 1), (9, 2)])), :exit(2), packets([(7, 1), (8, 2)]))
+  but(but(usual(), :exit(1), reading_of([(7, 1), (9, 2)])), :exit(2), reading_of([(7, 1), (8, 2)]))
 }
 
 test "a flow that strays still settles if no meter is bad" {
@@ -114,15 +112,15 @@ test "a flow that strays has no route for that period alone" {
 
 test "reports that differ don't void a flow that neither shows" {
   var ledger = new_ledger()
-  submit_on_time(edit ledger, :exit(2), 10, packets([(8, 1)]))
+  submit_on_time(edit ledger, :exit(2), 10, reading_of([(8, 1)]))
   closed = close(edit ledger, usual())
   expect closed.flows.keys() == [7] and closed.strayed().is_empty() and billed(ledger, 7) == 200
 }
 
 test "a flow strays if any of the reports that differ shows it" {
   var ledger = new_ledger()
-  var readings = [packets([(8, 2)]), packets([(8, 1)])].list()
-  readings.insert(each(0, 1, 2), packets([(7, 1), (8, 2)]))
+  var readings = [reading_of([(8, 2)]), reading_of([(8, 1)])].list()
+  readings.insert(each(0, 1, 2), reading_of([(7, 1), (8, 2)]))
   for reading in readings { submit_on_time(edit ledger, :exit(2), 10, reading) }
   closed = close(edit ledger, but(usual(), :exit(2), none))
   expect closed.strayed() == [7]
@@ -130,7 +128,7 @@ test "a flow strays if any of the reports that differ shows it" {
 }
 
 test "counts that loss can't explain void only their flow, and only if no meter already does" {
-  too_many = but(usual(), :exit(1), packets([(7, 2), (9, 4)]))
+  too_many = but(usual(), :exit(1), reading_of([(7, 2), (9, 4)]))
   var ledger = new_ledger()
   var closed = close(edit ledger, too_many)
   expect closed.flows.keys().sorted() == [7, 8]

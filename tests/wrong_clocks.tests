@@ -1,7 +1,7 @@
 // What wrong clocks may do to a bill. Period 10 runs from 600 to 660, and drains at 666.
 
 import delivered { MeterId, Rejection, Statement, Total, Usage }
-import ./helpers { at, send, submit_on_time }
+import ./helpers { at, runs_of, send, submit_on_time, usage_of_packets }
 import ./link { Link, new_entry }
 
 // Flow 7's statement, and the second at which each rejected report arrived.
@@ -36,19 +36,10 @@ fn run_with_fast_clock(fast: MeterId, delivered: [Int], dropped: Int) -> Outcome
   Outcome { statement: link.ledger.cycle.statement(7), rejections }
 }
 
-fn packets(count: Int) -> Total { Total { packets: count, bytes: 100 * count } }
-
-// Each run's first period, its last, and its reasons.
-fn runs_of(statement: Statement) -> List<(Int, Int, Text)> {
-  statement.unverified.map(run => {
-    (Int(run.first_period), run.end_period - 1, run.doubts.map(doubt => "{doubt}").join("; "))
-  })
-}
-
 test "what a fast exit reported ahead of time isn't billed when that period comes" {
   outcome = run_with_fast_clock(:exit(1), delivered: [610, 670], dropped: 1270)
   statement = outcome.statement
-  expect statement.usage == Usage { entered: packets(1), delivered: packets(0) }
+  expect statement.usage == usage_of_packets(entered: 1, delivered: 0)
   expect runs_of(statement) == [(10, 11, "exit 1 didn't report"), (12, 13, "exit 1 was reset")]
   expect outcome.rejections == [(668, :early), (728, :early)]
 }
@@ -56,7 +47,7 @@ test "what a fast exit reported ahead of time isn't billed when that period come
 test "what a fast entry reported ahead of time hides no loss when that period comes" {
   outcome = run_with_fast_clock(:entry(1), delivered: [610, 670, 1270], dropped: 1280)
   statement = outcome.statement
-  expect statement.usage == Usage { entered: packets(2), delivered: packets(1) }
+  expect statement.usage == usage_of_packets(entered: 2, delivered: 1)
   expect runs_of(statement) == [(10, 11, "entry 1 didn't report"), (12, 13, "entry 1 was reset")]
 }
 
@@ -71,7 +62,7 @@ test "a wild time closes no period later than the latest that was reported" {
 
   for meter in [MeterId.entry(1), :exit(1)] { submit_on_time(edit link.ledger, meter, 13) }
   expect link.ledger.close_next(at(847))?.is_settled() == true
-  expect link.ledger.cycle.statement(7).usage.delivered == packets(1)
+  expect link.ledger.cycle.statement(7).usage.delivered == Total { packets: 1, bytes: 100 }
 }
 
 test "a packet that a wrong clock colored hides no loss once a restart puts the clock right" {

@@ -1,5 +1,6 @@
-// Compares the ledger with a slow model of its rules, which keeps every report and every flow's
-// route in every period. A second ledger gets the same reports, and no routes.
+// Compares which flows settle, and with what figures or reasons, with a slow model that keeps every
+// report and every flow's route in every period. A second ledger gets the same reports, and no
+// routes.
 
 import delivered { ClosedPeriod, Cycle, Doubt, Flow, Ledger, MeterId, Reading, Tally, Usage }
 import random
