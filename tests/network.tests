@@ -22,6 +22,9 @@ fn moment(tick: Int) -> Moment { Moment.epoch() + tick * 1us }
 // What goes wrong with the routers.
 type Fault = resets | wrong_clocks
 
+// The ways for a meter to lose its counters while its clock is right.
+type Wipe = reset_entry | reset_exit | restart_entry | restart_exit
+
 data Router {
   entry: Entry,
   exit: Exit,
@@ -41,17 +44,17 @@ fn Router.restart(edit self, number: Int, schedule: Schedule) {
   @exit = Exit.new(number, schedule, flow_count, @now())
 }
 
-data Trip {
-  arrives: Int,
-  entry: Int,
-  router: Int,
-  frame: List<u8>,
-  packet: List<u8>,
+// A customer's packet that an entry admitted. `period` is the one that it really entered in.
+data Packet {
+  bytes: List<u8>,
   flow: Flow,
+  entry: Int,
   period: Int,
   // Whether a wrong clock chose its color.
-  is_stray: Bool,
+  is_miscolored: Bool,
 }
+
+data Trip { packet: Packet, frame: List<u8>, exit: Int, arrives: Int }
 
 // A flow keeps to one entry and one exit, from some time in this period until its next route.
 data Route { from: Int, entry: Int, exit: Int }
@@ -76,11 +79,11 @@ type Network {
   truth: Map<Int, Map<Flow, Usage>> = Map(),
   dropped: Map<(Int, Flow), Total> = Map(),
   spoiled: Map<Int, List<MeterId>> = Map(),
-  // Periods that a stray could still be counted in, at an exit with a slower clock, when its entry
-  // had already reported them. No meter can tell, as README.md says.
+  // Periods that a miscolored packet could still be counted in, at an exit with a slower clock,
+  // when its entry had already reported them. No meter can tell, as README.md says.
   exposed: Set<Int> = Set(),
-  // The flow and the entry of each stray, by the period that its exit counted it in.
-  strays: Map<Int, List<(Flow, Int)>> = Map(),
+  // The miscolored packets that were delivered, by the period that their exit counted them in.
+  miscolored: Map<Int, List<Packet>> = Map(),
 }
 
 fn run(
@@ -129,7 +132,7 @@ fn Network.step(edit self) {
     @read_meters(number)
     if @rng.below(60 * @timing.period_length()) != 0 { continue }
     match @fault {
-      :resets => @reset_a_meter(number)
+      :resets => @wipe_a_meter(number)
       :wrong_clocks => @upset_clock(number)
     }
   }
@@ -164,11 +167,11 @@ fn Network.is_spoiled_for(self, flow: Flow, period: Int) -> Bool {
   @spoiled.get(period) is some(bad) and @may_use_any(flow, period, bad)
 }
 
-// Whether a stray was counted in this period, though its entry wasn't on its flow's route then. No
-// ledger can tell, as README.md says.
-fn Network.has_unseen_stray(self, period: Int) -> Bool {
-  strays = @strays.get(period) else return false
-  strays.any(((flow, entry)) => not @may_use_any(flow, period, [:entry(entry)]))
+// Whether a miscolored packet was counted in this period, though its entry wasn't on its flow's
+// route then. No ledger can tell, as README.md says.
+fn Network.has_unseen_wrong_color(self, period: Int) -> Bool {
+  packets = @miscolored.get(period) else return false
+  packets.any(packet => not @may_use_any(packet.flow, period, [:entry(packet.entry)]))
 }
 
 fn Network.may_use_any(self, flow: Flow, period: Int, meters: [MeterId]) -> Bool {
@@ -220,20 +223,21 @@ fn Network.post(edit self, report: Report) {
   }
 }
 
-fn Network.reset_a_meter(edit self, number: Int) {
+fn Network.wipe_a_meter(edit self, number: Int) {
   edit router = @routers[number]
   now = moment(router.clock)
-  how = @rng.below(4)
-  match how {
-    0 => router.entry.reset(now)
-    1 => router.exit.reset(now)
-    2 => router.entry = Entry.new(number, @schedule, flow_count, now)
-    else => router.exit = Exit.new(number, @schedule, flow_count, now)
+  wipe = Wipe.all[@rng.below(Wipe.all.size)]
+  match wipe {
+    :reset_entry => router.entry.reset(now)
+    :reset_exit => router.exit.reset(now)
+    :restart_entry => router.entry = Entry.new(number, @schedule, flow_count, now)
+    :restart_exit => router.exit = Exit.new(number, @schedule, flow_count, now)
   }
 
-  margin = if how < 2 { @timing.max_skew } else { @timing.max_delay + 2 * @timing.max_skew }
+  is_reset = wipe is :reset_entry | :reset_exit
+  margin = if is_reset { @timing.max_skew } else { @timing.max_delay + 2 * @timing.max_skew }
   last_spoiled = (router.clock + margin) / @timing.period_length()
-  meter: MeterId = if how % 2 == 0 { :entry(number) } else { :exit(number) }
+  meter = if wipe is :reset_entry | :restart_entry { router.entry.id() } else { router.exit.id() }
   for period in router.next_to_read..=last_spoiled { @spoil(period, [meter]) }
 }
 
@@ -262,75 +266,86 @@ fn Network.correct_clock(edit self, number: Int) {
   if @rng.chance(0.5) { router.restart(number, @schedule) }
 }
 
-// Each packet has its own overhead.
 fn Network.send_packet(edit self) {
   flow: Flow = @rng.below(flow_count)
   size = @rng.between(41, 90)
-  packet = if @rng.chance(0.5) { ipv4_packet(size) } else { ipv6_packet(size) }
-  var frame = with_headroom(packet) + @rng.bytes(@rng.below(4))
+  bytes = if @rng.chance(0.5) { ipv4_packet(size) } else { ipv6_packet(size) }
+  var frame = with_headroom(bytes) + @rng.bytes(@rng.below(4))
 
-  route: Route? = @routes.get(flow)?.last()
-  entry = route?.entry else @rng.below(router_count)
+  entry = @current_route(flow)?.entry else @rng.below(router_count)
+  if not @admit(entry, edit frame, flow) { return }
+
+  router = @routers[entry]
+  period = router.clock / @timing.period_length()
+  packet = Packet { bytes, flow, entry, period, is_miscolored: router.error != 0 }
+  @record_entry(packet)
+  if @rng.chance(0.2) { @record_drop(packet) } else { @start_trip(packet, frame) }
+}
+
+fn Network.current_route(self, flow: Flow) -> Route? { @routes.get(flow)?.last() }
+
+// Returns false if the entry refuses the packet.
+fn Network.admit(edit self, entry: Int, edit frame: List<u8>, flow: Flow) -> Bool {
   edit router = @routers[entry]
-  sent_size = router.entry.admit(edit frame, flow, backbone(), router.now()) catch :late {
+  size = router.entry.admit(edit frame, flow, backbone(), router.now()) catch :late {
     // From one wrong time to another, a clock may step back by less than a leap.
     expect router.error != 0
-    return
+    return false
   }
 
-  frame.truncate(sent_size)
-  is_stray = router.error != 0
-  period = router.clock / @timing.period_length()
-  if is_stray and @schedule.last_drained(moment(@tick)) < router.next_to_read - 1 {
-    @exposed.add(router.next_to_read - 1)
-  }
+  frame.truncate(size)
+  true
+}
 
-  record(edit @truth.get_or_insert(period, Map()).get_or_insert(flow, Usage {}).entered, size)
-
-  if @rng.chance(0.2) {
-    record(edit @dropped.get_or_insert((period, flow), Total {}), size)
-    return
-  }
-
+// Each packet has its own delay and overhead.
+fn Network.start_trip(edit self, packet: Packet, take frame: List<u8>) {
   arrives = @tick + @rng.between(0, @timing.max_delay + @excess_delay)
   if @rng.chance(0.5) { frame = detoured(frame, @rng.below(3)) }
-  @trips.push(Trip {
-    arrives,
-    entry,
-    router: route?.exit else @rng.below(router_count),
-    frame,
-    packet,
-    flow,
-    period,
-    is_stray,
-  })
+  exit = @current_route(packet.flow)?.exit else @rng.below(router_count)
+  @trips.push(Trip { packet, frame, exit, arrives })
 }
 
 fn Network.deliver_packets(edit self) {
-  for trip in @trips {
-    if trip.arrives != @tick { continue }
-    edit router = @routers[trip.router]
-    delivery = router.exit.deliver(trip.frame, router.now()) catch :late {
-      expect @excess_delay > 0 or trip.is_stray or router.error != 0
-      record(edit @dropped.get_or_insert((trip.period, trip.flow), Total {}), trip.packet.size)
-      continue
-    }
-
-    expect delivery.packet == trip.packet and delivery.flow == trip.flow
-    if trip.is_stray {
-      @strays.get_or_insert(delivery.period, []).push((trip.flow, trip.entry))
-    }
-
-    record(edit @truth[trip.period][trip.flow].delivered, trip.packet.size)
-  }
-
   tick = @tick
+  for trip in @trips.filter(trip => trip.arrives == tick) { @end_trip(trip) }
   @trips.retain(trip => trip.arrives > tick)
 }
 
-fn record(edit total: Total, size: Int) {
+fn Network.end_trip(edit self, trip: Trip) {
+  packet = trip.packet
+  edit router = @routers[trip.exit]
+  delivery = router.exit.deliver(trip.frame, router.now()) catch :late {
+    expect @excess_delay > 0 or packet.is_miscolored or router.error != 0
+    @record_drop(packet)
+    return
+  }
+
+  expect delivery.packet == packet.bytes and delivery.flow == packet.flow
+  @record_delivery(packet, counted_in: delivery.period)
+}
+
+fn Network.record_entry(edit self, packet: Packet) {
+  edit flows = @truth.get_or_insert(packet.period, Map())
+  record(edit flows.get_or_insert(packet.flow, Usage {}).entered, packet)
+
+  last_reported = @routers[packet.entry].next_to_read - 1
+  if packet.is_miscolored and @schedule.last_drained(moment(@tick)) < last_reported {
+    @exposed.add(last_reported)
+  }
+}
+
+fn Network.record_drop(edit self, packet: Packet) {
+  record(edit @dropped.get_or_insert((packet.period, packet.flow), Total {}), packet)
+}
+
+fn Network.record_delivery(edit self, packet: Packet, counted_in: Int) {
+  record(edit @truth[packet.period][packet.flow].delivered, packet)
+  if packet.is_miscolored { @miscolored.get_or_insert(counted_in, []).push(packet) }
+}
+
+fn record(edit total: Total, packet: Packet) {
   total.packets += 1
-  total.bytes += size
+  total.bytes += packet.bytes.size
 }
 
 fn Network.update_ledger(edit self) {
@@ -405,7 +420,7 @@ test "wrong clocks void only nearby periods, and the rest are exact" (timing: Ti
   for period, outcome in network.outcomes {
     if network.exposed.has(period) { continue }
     expect outcome.is_settled() or network.spoiled.has(period)
-    if not network.has_unseen_stray(period) { network.expect_exact(outcome) }
+    if not network.has_unseen_wrong_color(period) { network.expect_exact(outcome) }
   }
 }
 
