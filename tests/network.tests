@@ -167,11 +167,13 @@ fn Network.is_spoiled_for(self, flow: Flow, period: Int) -> Bool {
   @spoiled.get(period) is some(bad) and @may_use_any(flow, period, bad)
 }
 
-// Whether a miscolored packet was counted in this period, though its entry wasn't on its flow's
+// The flows that had a miscolored packet counted in this period, though its entry wasn't on their
 // route then. No ledger can tell, as README.md says.
-fn Network.has_unseen_wrong_color(self, period: Int) -> Bool {
-  packets = @miscolored.get(period) else return false
-  packets.any(packet => not @may_use_any(packet.flow, period, [:entry(packet.entry)]))
+fn Network.flows_with_unseen_wrong_color(self, period: Int) -> List<Flow> {
+  packets = @miscolored.get(period) else return []
+  packets
+    .filter(packet => not @may_use_any(packet.flow, period, [:entry(packet.entry)]))
+    .map(packet => packet.flow)
 }
 
 fn Network.may_use_any(self, flow: Flow, period: Int, meters: [MeterId]) -> Bool {
@@ -383,11 +385,13 @@ fn sum_of(totals: [Total]) -> Total {
   Total { packets: totals.sum(total => total.packets), bytes: totals.sum(total => total.bytes) }
 }
 
-// The flows that settled have their true figures, and the others have none.
-fn Network.expect_exact(self, closed: ClosedPeriod) {
+// The flows that settled have their true figures, unless they're excused, and the others have none.
+fn Network.expect_exact(self, closed: ClosedPeriod, excused: [Flow] = []) {
   truth = @truth.get(closed.period) else Map()
-  expect closed.flows == truth.filter((flow, _) => closed.doubts_about(flow).is_empty())
-  for flow, usage in closed.flows {
+  checked = closed.flows.filter((flow, _) => not excused.has(flow))
+  expect checked
+    == truth.filter((flow, _) => closed.doubts_about(flow).is_empty() and not excused.has(flow))
+  for flow, usage in checked {
     expect usage.lost() == (@dropped.get((closed.period, flow)) else Total {})
   }
 }
@@ -420,7 +424,7 @@ test "wrong clocks void only nearby periods, and the rest are exact" (timing: Ti
   for period, outcome in network.outcomes {
     if network.exposed.has(period) { continue }
     expect outcome.is_settled() or network.spoiled.has(period)
-    if not network.has_unseen_wrong_color(period) { network.expect_exact(outcome) }
+    network.expect_exact(outcome, excused: network.flows_with_unseen_wrong_color(period))
   }
 }
 
