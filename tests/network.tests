@@ -25,9 +25,30 @@ type Fault = resets | wrong_clocks
 // The ways for a meter to lose its counters while its clock is right.
 type Wipe = reset_entry | reset_exit | restart_entry | restart_exit
 
+// The times that an entry was given in its successful calls: the last, and the highest since it was
+// made or last leapt.
+data CallTimes { last: Moment, highest: Moment }
+
+fn CallTimes.new(made: Moment) -> CallTimes { CallTimes { last: made, highest: made } }
+
+fn CallTimes.is_leap(self, now: Moment, schedule: Schedule) -> Bool {
+  max(now - @last, @last - now) > schedule.period_length * 3
+}
+
+fn CallTimes.add(edit self, now: Moment, schedule: Schedule) {
+  @highest = if @is_leap(now, schedule) { now } else { max(@highest, now) }
+  @last = now
+}
+
+// Whether the clock has gone back by more than the skew, but by too little for a leap.
+fn CallTimes.has_stepped_back(self, now: Moment, schedule: Schedule) -> Bool {
+  @highest - now > schedule.max_skew and not @is_leap(now, schedule)
+}
+
 data Router {
   entry: Entry,
   exit: Exit,
+  entry_calls: CallTimes,
   clock: Int = 0,
   // How far its meters' time is from `clock`, until the tick at which that's put right.
   error: Int = 0,
@@ -35,13 +56,44 @@ data Router {
   next_to_read: Int = 0,
   // The last period that was read by a wrong clock.
   misread: Int? = none,
+  refused_count: Int = 0,
 }
 
 fn Router.now(self) -> Moment { moment(@clock + @error) }
 
-fn Router.restart(edit self, number: Int, schedule: Schedule) {
+fn Router.restart_entry(edit self, number: Int, schedule: Schedule) {
   @entry = Entry.new(number, schedule, flow_count, @now())
+  @entry_calls = CallTimes.new(@now())
+}
+
+fn Router.restart(edit self, number: Int, schedule: Schedule) {
+  @restart_entry(number, schedule)
   @exit = Exit.new(number, schedule, flow_count, @now())
+}
+
+fn Router.reset_entry(edit self, schedule: Schedule) {
+  @entry.reset(@now())
+  @entry_calls.add(@now(), schedule)
+}
+
+fn Router.read_entry(edit self, period: Int, schedule: Schedule) -> Report {
+  report = @entry.report(period, @now())
+  @entry_calls.add(@now(), schedule)
+  report
+}
+
+// Returns false if the entry refuses the packet. It may only do so when its clock has gone from one
+// wrong time back to another, by less than a leap.
+fn Router.admit(edit self, edit frame: List<u8>, flow: Flow, schedule: Schedule) -> Bool {
+  size = @entry.admit(edit frame, flow, backbone(), @now()) catch :late {
+    expect @error != 0 and @entry_calls.has_stepped_back(@now(), schedule)
+    @refused_count += 1
+    return false
+  }
+
+  @entry_calls.add(@now(), schedule)
+  frame.truncate(size)
+  true
 }
 
 // A customer's packet that an entry admitted. `period` is the one that it really entered in.
@@ -98,6 +150,7 @@ fn run(
   routers = List.filled_by(router_count, number => Router {
     entry: Entry.new(number, schedule, flow_count, moment(-length)),
     exit: Exit.new(number, schedule, flow_count, moment(-length)),
+    entry_calls: CallTimes.new(moment(-length)),
   })
 
   meters = routers.map(router => router.entry.id()) + routers.map(router => router.exit.id())
@@ -191,7 +244,7 @@ fn Network.may_use_any(self, flow: Flow, period: Int, meters: [MeterId]) -> Bool
 fn Network.read_meters(edit self, number: Int) {
   now = moment(@routers[number].clock)
   for period in @routers[number].next_to_read..=@schedule.last_drained(now) {
-    @post(@routers[number].entry.report(period, now))
+    @post(@routers[number].read_entry(period, @schedule))
     @post(@routers[number].exit.report(period, now))
     @routers[number].next_to_read = period + 1
   }
@@ -207,7 +260,7 @@ fn Network.misread_meters(edit self, number: Int) {
 
   // A clock that has stepped back may ask for a period whose color has been used again.
   reports = [
-    router.entry.report(period, now) catch :overwritten { return },
+    router.read_entry(period, @schedule) catch :overwritten { return },
     router.exit.report(period, now) catch :overwritten { return },
   ]
 
@@ -230,9 +283,9 @@ fn Network.wipe_a_meter(edit self, number: Int) {
   now = moment(router.clock)
   wipe = Wipe.all[@rng.below(Wipe.all.size)]
   match wipe {
-    :reset_entry => router.entry.reset(now)
+    :reset_entry => router.reset_entry(@schedule)
     :reset_exit => router.exit.reset(now)
-    :restart_entry => router.entry = Entry.new(number, @schedule, flow_count, now)
+    :restart_entry => router.restart_entry(number, @schedule)
     :restart_exit => router.exit = Exit.new(number, @schedule, flow_count, now)
   }
 
@@ -275,9 +328,9 @@ fn Network.send_packet(edit self) {
   var frame = with_headroom(bytes) + @rng.bytes(@rng.below(4))
 
   entry = @current_route(flow)?.entry else @rng.below(router_count)
-  if not @admit(entry, edit frame, flow) { return }
+  edit router = @routers[entry]
+  if not router.admit(edit frame, flow, @schedule) { return }
 
-  router = @routers[entry]
   period = router.clock / @timing.period_length()
   packet = Packet { bytes, flow, entry, period, is_miscolored: router.error != 0 }
   @record_entry(packet)
@@ -285,19 +338,6 @@ fn Network.send_packet(edit self) {
 }
 
 fn Network.current_route(self, flow: Flow) -> Route? { @routes.get(flow)?.last() }
-
-// Returns false if the entry refuses the packet.
-fn Network.admit(edit self, entry: Int, edit frame: List<u8>, flow: Flow) -> Bool {
-  edit router = @routers[entry]
-  size = router.entry.admit(edit frame, flow, backbone(), router.now()) catch :late {
-    // From one wrong time to another, a clock may step back by less than a leap.
-    expect router.error != 0
-    return false
-  }
-
-  frame.truncate(size)
-  true
-}
 
 // Each packet has its own delay and overhead.
 fn Network.start_trip(edit self, packet: Packet, take frame: List<u8>) {
@@ -419,13 +459,36 @@ test "a flow that keeps to its route is exact, unless a meter on it is bad" (
   }
 }
 
+fn Network.expect_exact_despite_wrong_clocks(self) {
+  for period, outcome in @outcomes {
+    if @exposed.has(period) { continue }
+    expect outcome.is_settled() or @spoiled.has(period)
+    @expect_exact(outcome, excused: @flows_with_unseen_wrong_color(period))
+  }
+}
+
 test "wrong clocks void only nearby periods, and the rest are exact" (timing: Timing, seed: u64) {
   network = run(timing, seed, fault: :wrong_clocks, routed_flows: each(0, flow_count - 1))
-  for period, outcome in network.outcomes {
-    if network.exposed.has(period) { continue }
-    expect outcome.is_settled() or network.spoiled.has(period)
-    network.expect_exact(outcome, excused: network.flows_with_unseen_wrong_color(period))
-  }
+  network.expect_exact_despite_wrong_clocks()
+}
+
+// Random runs seldom need either exception, so a long search found the seeds of these two tests.
+test "an entry whose wrong clock steps back refuses packets, and the rest are exact" {
+  network = run(Timing { max_delay: 4, max_skew: 2, slack: 1 }, 36_670, fault: :wrong_clocks)
+  expect network.routers.any(router => router.refused_count > 0)
+  network.expect_exact_despite_wrong_clocks()
+}
+
+test "an unseen wrong color can change its own flow's figures, and the rest are exact" {
+  timing = Timing { max_delay: 6, max_skew: 2, slack: 0 }
+  network = run(timing, 3044, fault: :wrong_clocks, routed_flows: flow_count - 1)
+  expect network.outcomes.any(outcome => {
+    network.flows_with_unseen_wrong_color(outcome.period).any(flow => {
+      outcome.flows.get(flow) is some(usage) and usage != network.true_usage(flow, [outcome.period])
+    })
+  })
+
+  network.expect_exact_despite_wrong_clocks()
 }
 
 test "a statement bills just what was delivered in unspoiled periods" (timing: Timing, seed: u64) {
