@@ -9,6 +9,7 @@ import ./billing/doubt
 import ./billing/invoice
 import ./billing/ledger
 import ./billing/overlap
+import ./billing/statement
 import ./billing/usage
 import ./metering/bank
 import ./metering/edge
@@ -45,8 +46,8 @@ pub type InvalidRoute = ledger.InvalidRoute
 pub type ClosedPeriod = closed_period.ClosedPeriod
 pub type Doubt = doubt.Doubt
 pub type Cycle = cycle.Cycle
-pub type Statement = cycle.Statement
-pub type UnverifiedRun = cycle.UnverifiedRun
+pub type Statement = statement.Statement
+pub type UnverifiedRun = statement.UnverifiedRun
 pub type Usage = usage.Usage
 pub type Total = usage.Total
 

@@ -6,8 +6,9 @@ import ./closed_period { ClosedPeriod }
 import ./doubt { Doubt, doubts_on }
 import ./meter_doubts { MeterDoubts, lists }
 import ./routes { Route, Routes }
+import ./statement { Statement, UnverifiedRun }
 import ./timeline { FlowTimelines, Timeline }
-import ./usage { Total, Usage, usage_of }
+import ./usage { Usage, usage_of }
 
 // A run of consecutive periods, such as a month's. It keeps one total for each flow.
 pub type Cycle {
@@ -194,21 +195,6 @@ spec fn is_sum(sum: Usage, a: Usage, b: Usage) -> Bool {
     and sum.delivered.bytes == a.delivered.bytes + b.delivered.bytes
 }
 
-// Consecutive periods that are unverified for the same reasons. `end_period` is the first one after
-// them.
-pub data UnverifiedRun { first_period: Period, end_period: Period, doubts: List<Doubt> }
-
-// `usage` covers only the settled periods from `start` up to `end`. `unverified` lists the others,
-// in order.
-pub data Statement {
-  flow: Flow,
-  schedule: Schedule,
-  start: Moment,
-  end: Moment,
-  usage: Usage,
-  unverified: List<UnverifiedRun>,
-}
-
 pub fn Cycle.statement(self, flow: Flow) -> Statement {
   claim result.usage == usage_of(@flows, flow)
   claim every period: Period { result.doubts_in(period) == @doubts_about(flow, period) }
@@ -268,38 +254,4 @@ fn Cycle.next_change(self, flow: Flow, period: Int) -> Int {
   route_ends = @routes.next_change(flow, period, limit: @end_period)
   straying_ends = @strays.next_change(flow, period, limit: route_ends)
   @flow_doubts.next_change(flow, period, limit: straying_ends)
-}
-
-spec fn Statement.doubts_in(self, period: Period) -> [Doubt] {
-  @unverified.first_where(run => run.first_period <= period < run.end_period)?.doubts else []
-}
-
-// How many periods its runs cover.
-pub fn Statement.unverified_count(self) -> Int {
-  @unverified.sum(run => run.end_period - run.first_period)
-}
-
-Statement is Shown {
-  fn text(self) -> Text {
-    var text = """
-      Flow {@flow}, {@start} to {@end}
-        entered    {amount(@usage.entered)}
-        lost       {amount(@usage.lost())}
-        delivered  {amount(@usage.delivered)}
-        unverified {@unverified_count().with_noun("period", "periods")}, not included
-      """
-
-    for run in @unverified {
-      times = "{@schedule.start_of(run.first_period)} to {@schedule.start_of(run.end_period)}"
-      reasons = run.doubts.map(doubt => "{doubt}").join("; ")
-      text.add("\n    {times}: {reasons}")
-    }
-
-    text
-  }
-}
-
-internal fn amount(total: Total) -> Text {
-  noun = if total.packets == 1 { "packet" } else { "packets" }
-  "{total.bytes} bytes, {total.packets} {noun}"
 }

@@ -60,5 +60,3 @@ test "counts that loss can't explain are only on their own flow's statement" {
     UnverifiedRun { first_period: 15, end_period: 16, doubts: [:reset(:entry(1))] },
   ]
 }
-
-expect amount(Total { packets: 1, bytes: 20 }) == "20 bytes, 1 packet"

@@ -2,8 +2,8 @@
 
 import ../metering/report { Unit }
 import ../metering/tunnel { Flow }
-import ./cycle { Statement, UnverifiedRun, amount }
 import ./overlap { Overlap, are_disjoint, first_overlap }
+import ./statement { Statement, UnverifiedRun }
 import ./usage { Column, Usage }
 
 // The sum of one flow's statements. The reasons for its unverified periods stay on those.
@@ -101,9 +101,9 @@ Invoice is Shown {
     """
       Invoice, {@start} to {@end}
         {@lines.map(line => "{line}").join("\n  ")}
-        entered    {amount(@total.entered)}
-        lost       {amount(@total.lost())}
-        delivered  {amount(@total.delivered)}
+        entered    {@total.entered.in_words()}
+        lost       {@total.lost().in_words()}
+        delivered  {@total.delivered.in_words()}
       """
   }
 }

@@ -5,7 +5,7 @@ import ../metering/history { Packet, are_whole_packets }
 import ../metering/report { MeterId, Report, Unit, delivered_in, entered_in }
 import ../metering/schedule { Period, Schedule }
 import ../metering/tunnel { Flow }
-import ./cycle { Cycle, Statement }
+import ./cycle { Cycle }
 import ./closed_period { ClosedPeriod }
 import ./doubt { Doubt }
 import ./inbox { has_traffic }
@@ -13,6 +13,7 @@ import ./invoice { InvalidInvoice, Invoice, InvoiceLine, amount_in, are_lines_of
 import ./ledger { Ledger }
 import ./overlap { are_disjoint, times_covered }
 import ./reconcile { is_billed_from }
+import ./statement { Statement }
 import ./usage { usage_of }
 
 // Given one whole report from each enrolled meter, in any order, a period that has drained is

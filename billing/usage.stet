@@ -13,6 +13,12 @@ internal fn Total.add(edit self, other: Total) {
   @bytes += other.bytes
 }
 
+// As statements and invoices word it. A Total isn't Shown, so callers' own text shows its fields.
+internal fn Total.in_words(self) -> Text {
+  noun = if @packets == 1 { "packet" } else { "packets" }
+  "{@bytes} bytes, {@packets} {noun}"
+}
+
 // Whether packets of the sizes that a meter counts can add up to this.
 fn Total.is_possible(self) -> Bool {
   @packets * min_packet_size <= @bytes <= @packets * max_packet_size

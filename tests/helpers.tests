@@ -2,10 +2,10 @@
 
 import addr
 import ../billing/closed_period { ClosedPeriod }
-import ../billing/cycle { Statement }
 import ../billing/doubt { Doubt }
 import ../billing/invoice { InvalidInvoice, Invoice }
 import ../billing/ledger { Ledger }
+import ../billing/statement { Statement }
 import ../billing/usage { Total, Usage }
 import ../metering/edge { Entry }
 import ../metering/report { MeterId, Reading, Report, Tally }
