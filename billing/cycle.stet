@@ -19,7 +19,9 @@ pub type Cycle {
   pub readonly flows: Map<Flow, Usage> = Map(),
   // A bad meter is recorded once for all flows, and a statement works out what it meant for one.
   meter_doubts: MeterDoubts = MeterDoubts.new(),
-  flow_doubts: FlowTimelines<Doubt> = FlowTimelines.new(),
+  // The periods in which loss couldn't explain a flow's counts.
+  inconsistent: FlowTimelines<Bool> = FlowTimelines.new(),
+  // The periods in which a flow strayed, at least where that gave it more reasons.
   strays: FlowTimelines<Bool> = FlowTimelines.new(),
   // These go on past `end_period`, and the next cycle inherits them.
   internal readonly routes: Routes = Routes.new(),
@@ -28,7 +30,7 @@ pub type Cycle {
   claim every flow: Flow, period: Int {
     @first_period <= period < @end_period
       or (@meter_doubts.at(period).is_empty()
-        and @flow_doubts.at(flow, period) is none
+        and @inconsistent.at(flow, period) is none
         and @strays.at(flow, period) is none)
   }
 
@@ -60,25 +62,6 @@ internal fn Cycle.remove_route(edit self, flow: Flow, from: Period) {
   @routes.remove(flow, from, first_open: @end_period)
 }
 
-// It covers the same periods, and every flow has the same totals and reasons.
-internal spec fn Cycle.has_same_past(self, before: Cycle) -> Bool {
-  @schedule == before.schedule
-    and @first_period == before.first_period
-    and @end_period == before.end_period
-    and identical(@flows, before.flows)
-    and every flow: Flow, period: Period {
-      @doubts_about(flow, period) == before.doubts_about(flow, period)
-    }
-}
-
-internal spec fn Cycle.is_empty_at(self, schedule: Schedule, period: Period) -> Bool {
-  @schedule == schedule
-    and @first_period == period
-    and @end_period == period
-    and @flows.is_empty()
-    and every flow: Flow, other: Period { @doubts_about(flow, other).is_empty() }
-}
-
 internal fn Cycle.add_period(edit self, closed: ClosedPeriod) {
   proved require closed.period == @end_period and identical(closed.routes, @routes)
 
@@ -86,7 +69,7 @@ internal fn Cycle.add_period(edit self, closed: ClosedPeriod) {
 
   add_usage(edit @flows, closed.flows)
   @meter_doubts.add(closed.period, closed.meter_doubts)
-  add_flow_doubts(edit @flow_doubts, closed)
+  add_inconsistent(edit @inconsistent, closed)
   add_strays(edit @strays, closed)
   @end_period += 1
 }
@@ -106,24 +89,24 @@ fn add_usage(edit totals: Map<Flow, Usage>, flows: Map<Flow, Usage>) {
   }
 }
 
-fn add_flow_doubts(edit doubts: FlowTimelines<Doubt>, closed: ClosedPeriod) {
-  proved require doubts.is_over_by(closed.period)
+fn add_inconsistent(edit inconsistent: FlowTimelines<Bool>, closed: ClosedPeriod) {
+  proved require inconsistent.is_over_by(closed.period)
 
   claim every flow: Flow, period: Int {
     spec is_added = period == closed.period and closed.inconsistent.has(flow)
-    doubts.at(flow, period)
-      == if is_added { Doubt.inconsistent(flow) } else { (old doubts).at(flow, period) }
+    inconsistent.at(flow, period)
+      == if is_added { true } else { (old inconsistent).at(flow, period) }
   }
 
   for flow in closed.inconsistent {
     invariant every other: Flow, period: Int {
       spec is_added =
         period == closed.period and closed.inconsistent.has(other) and not _rest.has(other)
-      doubts.at(other, period)
-        == if is_added { Doubt.inconsistent(other) } else { (old doubts).at(other, period) }
+      inconsistent.at(other, period)
+        == if is_added { true } else { (old inconsistent).at(other, period) }
     }
 
-    doubts.add(flow, closed.period, closed.period + 1, :inconsistent(flow))
+    inconsistent.add(flow, closed.period, closed.period + 1, true)
   }
 }
 
@@ -160,41 +143,6 @@ fn has_doubt_off_route(closed: ClosedPeriod, flow: Flow) -> Bool {
   closed.meter_doubts.any(doubt => not doubt.is_on(route))
 }
 
-// One more period is covered. Each flow gains just its usage and its reasons in that period.
-internal spec fn Cycle.is_after_adding(self, before: Cycle, closed: ClosedPeriod) -> Bool {
-  @schedule == before.schedule
-    and @first_period == before.first_period
-    and @end_period == before.end_period + 1
-    and identical(@routes, before.routes)
-    and (every flow: Flow {
-      is_sum(usage_of(@flows, flow), usage_of(before.flows, flow), usage_of(closed.flows, flow))
-    })
-    and every flow: Flow, period: Period {
-      if period == before.end_period {
-        @doubts_about(flow, period) == closed.doubts_about(flow)
-      } else {
-        @doubts_about(flow, period) == before.doubts_about(flow, period)
-      }
-    }
-}
-
-// Why a flow is unverified in a period. It's empty if the flow settled.
-internal spec fn Cycle.doubts_about(self, flow: Flow, period: Int) -> [Doubt] {
-  if @flow_doubts.at(flow, period) is some(doubt) { return [doubt] }
-  doubts_on(@route_in_force(flow, period), @meter_doubts.at(period))
-}
-
-fn Cycle.route_in_force(self, flow: Flow, period: Int) -> read Route? {
-  if @strays.at(flow, period) is none { @routes.of(flow, period) } else { none }
-}
-
-spec fn is_sum(sum: Usage, a: Usage, b: Usage) -> Bool {
-  sum.entered.packets == a.entered.packets + b.entered.packets
-    and sum.entered.bytes == a.entered.bytes + b.entered.bytes
-    and sum.delivered.packets == a.delivered.packets + b.delivered.packets
-    and sum.delivered.bytes == a.delivered.bytes + b.delivered.bytes
-}
-
 pub fn Cycle.statement(self, flow: Flow) -> Statement {
   claim result.usage == usage_of(@flows, flow)
   claim every period: Period { result.doubts_in(period) == @doubts_about(flow, period) }
@@ -220,6 +168,7 @@ pub fn Cycle.statement(self, flow: Flow) -> Statement {
   }
 }
 
+// The flow's reasons in each period in which it has any.
 fn Cycle.unverified(self, flow: Flow) -> Timeline<List<Doubt>> {
   claim every period: Int { lists(result, period, @doubts_about(flow, period)) }
 
@@ -231,8 +180,8 @@ fn Cycle.unverified(self, flow: Flow) -> Timeline<List<Doubt>> {
 
     // Only the meters' doubts change from `first` up to `end`.
     end = @next_change(flow, first)
-    if @flow_doubts.at(flow, first) is some(doubt) {
-      unverified.add(first, end, [doubt])
+    if @inconsistent.at(flow, first) is not none {
+      unverified.add(first, end, [:inconsistent(flow)])
     } else {
       @meter_doubts.list_in(edit unverified, @route_in_force(flow, first), first, end)
     }
@@ -243,15 +192,72 @@ fn Cycle.unverified(self, flow: Flow) -> Timeline<List<Doubt>> {
   unverified
 }
 
-// The next period in which a flow's route, its straying or its own doubt may differ.
+// A flow has no route in a period in which it strayed.
+fn Cycle.route_in_force(self, flow: Flow, period: Int) -> read Route? {
+  if @strays.at(flow, period) is none { @routes.of(flow, period) } else { none }
+}
+
+// The next period in which a flow's route may differ, or whether it strayed or was inconsistent.
 fn Cycle.next_change(self, flow: Flow, period: Int) -> Int {
   claim result <= @end_period and (result > period or @end_period <= period)
   claim every later in period..result {
     identical(@route_in_force(flow, later), @route_in_force(flow, period))
-      and identical(@flow_doubts.at(flow, later), @flow_doubts.at(flow, period))
+      and identical(@inconsistent.at(flow, later), @inconsistent.at(flow, period))
   }
 
   route_ends = @routes.next_change(flow, period, limit: @end_period)
   straying_ends = @strays.next_change(flow, period, limit: route_ends)
-  @flow_doubts.next_change(flow, period, limit: straying_ends)
+  @inconsistent.next_change(flow, period, limit: straying_ends)
+}
+
+// The claims above are written in terms of these definitions, which are never compiled.
+
+// Why a flow is unverified in a period. It's empty if the flow settled.
+internal spec fn Cycle.doubts_about(self, flow: Flow, period: Int) -> [Doubt] {
+  if @inconsistent.at(flow, period) is not none { return [Doubt.inconsistent(flow)] }
+  doubts_on(@route_in_force(flow, period), @meter_doubts.at(period))
+}
+
+// It covers the same periods, and every flow has the same totals and reasons.
+internal spec fn Cycle.has_same_past(self, before: Cycle) -> Bool {
+  @schedule == before.schedule
+    and @first_period == before.first_period
+    and @end_period == before.end_period
+    and identical(@flows, before.flows)
+    and every flow: Flow, period: Period {
+      @doubts_about(flow, period) == before.doubts_about(flow, period)
+    }
+}
+
+internal spec fn Cycle.is_empty_at(self, schedule: Schedule, period: Period) -> Bool {
+  @schedule == schedule
+    and @first_period == period
+    and @end_period == period
+    and @flows.is_empty()
+    and every flow: Flow, other: Period { @doubts_about(flow, other).is_empty() }
+}
+
+// One more period is covered. Each flow gains just its usage and its reasons in that period.
+internal spec fn Cycle.is_after_adding(self, before: Cycle, closed: ClosedPeriod) -> Bool {
+  @schedule == before.schedule
+    and @first_period == before.first_period
+    and @end_period == before.end_period + 1
+    and identical(@routes, before.routes)
+    and (every flow: Flow {
+      is_sum(usage_of(@flows, flow), usage_of(before.flows, flow), usage_of(closed.flows, flow))
+    })
+    and every flow: Flow, period: Period {
+      if period == before.end_period {
+        @doubts_about(flow, period) == closed.doubts_about(flow)
+      } else {
+        @doubts_about(flow, period) == before.doubts_about(flow, period)
+      }
+    }
+}
+
+spec fn is_sum(sum: Usage, a: Usage, b: Usage) -> Bool {
+  sum.entered.packets == a.entered.packets + b.entered.packets
+    and sum.entered.bytes == a.entered.bytes + b.entered.bytes
+    and sum.delivered.packets == a.delivered.packets + b.delivered.packets
+    and sum.delivered.bytes == a.delivered.bytes + b.delivered.bytes
 }
