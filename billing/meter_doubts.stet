@@ -58,7 +58,8 @@ internal fn MeterDoubts.add(edit self, period: Period, doubts: [Doubt]) {
   }
 }
 
-// Adds the doubts about the meters on a route, for the periods from `first` up to `end`.
+// Adds the doubts about the meters on a route, for the periods from `first` up to `end`. It goes
+// through the route's meters or the changes in all of them, whichever are fewer.
 internal fn MeterDoubts.list_in(
   self,
   edit unverified: Timeline<List<Doubt>>,
@@ -71,18 +72,28 @@ internal fn MeterDoubts.list_in(
   claim is_extended(unverified, old unverified, first, end)
   claim every period in first..end { lists(unverified, period, doubts_on(route, @at(period))) }
 
-  // It goes through the route's meters or the changes in all of them, whichever are fewer.
   runs = @by_period.overlapping(first, end)
   if route is some(meters) and meters.size < runs.size {
-    add_overlaid(edit unverified, @runs_on(meters, first, end), first, end)
-    prove every period in first..end {
-      lists(unverified, period, doubts_on(route, @at(period)))
-    } by {
-      have_one_order(unverified.at(period) else [], doubts_on(route, @at(period)))
-    }
-
-    return
+    @list_by_meter(edit unverified, meters, first, end)
+  } else {
+    @list_by_period(edit unverified, route, runs, first, end)
   }
+}
+
+// Takes each run of periods with the same bad meters, and keeps the doubts that are on the route.
+fn MeterDoubts.list_by_period(
+  self,
+  edit unverified: Timeline<List<Doubt>>,
+  route: read Route?,
+  runs: [Run<List<Doubt>>],
+  first: Int,
+  end: Int,
+) {
+  proved require first < end and unverified.is_over_by(first)
+  proved require identical(runs, @by_period.overlapping(first, end))
+
+  claim is_extended(unverified, old unverified, first, end)
+  claim every period in first..end { lists(unverified, period, doubts_on(route, @at(period))) }
 
   for done, run in runs {
     invariant every period: Int {
@@ -99,6 +110,25 @@ internal fn MeterDoubts.list_in(
     if not doubts.is_empty() {
       unverified.add(max(run.first, first), min(run.end, end), doubts)
     }
+  }
+}
+
+// Looks up when each of the route's meters was bad, and lays those runs over each other.
+fn MeterDoubts.list_by_meter(
+  self,
+  edit unverified: Timeline<List<Doubt>>,
+  route: Route,
+  first: Int,
+  end: Int,
+) {
+  proved require first < end and unverified.is_over_by(first)
+
+  claim is_extended(unverified, old unverified, first, end)
+  claim every period in first..end { lists(unverified, period, doubts_on(route, @at(period))) }
+
+  add_overlaid(edit unverified, @runs_on(route, first, end), first, end)
+  prove every period in first..end { lists(unverified, period, doubts_on(route, @at(period))) } by {
+    have_one_order(unverified.at(period) else [], doubts_on(route, @at(period)))
   }
 }
 
