@@ -4,10 +4,11 @@ import ../metering/schedule { Period, Schedule }
 import ../metering/tunnel { Flow }
 import ./closed_period { ClosedPeriod }
 import ./doubt { Doubt, doubts_on }
-import ./meter_doubts { MeterDoubts, lists }
+import ./doubt_timeline { DoubtTimeline, has_exact_doubts }
+import ./meter_doubts { MeterDoubts }
 import ./routes { Route, Routes }
 import ./statement { Statement, UnverifiedRun }
-import ./timeline { FlowTimelines, Timeline }
+import ./timeline { FlowTimelines }
 import ./usage { Usage, usage_of }
 
 // A run of consecutive periods, such as a month's. It keeps one total for each flow.
@@ -169,13 +170,15 @@ pub fn Cycle.statement(self, flow: Flow) -> Statement {
 }
 
 // The flow's reasons in each period in which it has any.
-fn Cycle.unverified(self, flow: Flow) -> Timeline<List<Doubt>> {
-  claim every period: Int { lists(result, period, @doubts_about(flow, period)) }
+fn Cycle.unverified(self, flow: Flow) -> DoubtTimeline {
+  claim every period: Int {
+    has_exact_doubts(result, period, @doubts_about(flow, period))
+  }
 
-  var unverified = Timeline<List<Doubt>>.new(), first: Int = @first_period
+  var unverified = DoubtTimeline.new(), first: Int = @first_period
   while first < @end_period {
     invariant every period: Int {
-      period >= first or lists(unverified, period, @doubts_about(flow, period))
+      period >= first or has_exact_doubts(unverified, period, @doubts_about(flow, period))
     }
 
     // Only the meters' doubts change from `first` up to `end`.

@@ -1,41 +1,29 @@
 // Which meters were bad in each period of a cycle, and what that meant for a route.
 
 import ../metering/schedule { Period }
-import ./doubt { Doubt, are_in_order, doubts_on, have_one_order, in_order }
+import ./doubt { Doubt, are_in_order, doubts_on, have_one_order }
+import ./doubt_timeline {
+  DoubtTimeline, add_overlaid, any_run_has_doubt, has_exact_doubts, is_extended,
+}
 import ./routes { Route }
 import ./timeline { Run, Timeline }
 
 // Each doubt is kept both ways, so that a route's can be found without going through the others.
 internal type MeterDoubts {
-  by_period: Timeline<List<Doubt>> = Timeline.new(),
+  by_period: DoubtTimeline = Timeline.new(),
   by_doubt: Map<Doubt, Timeline<Bool>> = Map(),
 }
   claim every period: Int {
-    lists(@by_period, period, @at(period)) and are_in_order(@at(period))
+    has_exact_doubts(@by_period, period, @at(period)) and are_in_order(@at(period))
   }
   claim every doubt: Doubt, period: Int {
-    holds(@by_doubt, doubt, period) == @at(period).has(doubt)
+    index_has_doubt(@by_doubt, doubt, period) == @at(period).has(doubt)
   }
 
 internal fn MeterDoubts.new() -> MeterDoubts {
   claim every period: Int { result.at(period).is_empty() }
 
   MeterDoubts {}
-}
-
-internal spec fn MeterDoubts.at(self, period: Int) -> [Doubt] { @by_period.at(period) else [] }
-
-spec fn holds(by_doubt: Map<Doubt, Timeline<Bool>>, doubt: Doubt, period: Int) -> Bool {
-  by_doubt.get(doubt) is some(timeline) and timeline.at(period) is not none
-}
-
-// A period with no doubts isn't listed at all.
-internal spec fn lists(timeline: Timeline<List<Doubt>>, period: Int, doubts: [Doubt]) -> Bool {
-  if timeline.at(period) is some(listed) {
-    listed == doubts and not doubts.is_empty()
-  } else {
-    doubts.is_empty()
-  }
 }
 
 internal fn MeterDoubts.add(edit self, period: Period, doubts: [Doubt]) {
@@ -50,8 +38,9 @@ internal fn MeterDoubts.add(edit self, period: Period, doubts: [Doubt]) {
   @by_period.add(period, period + 1, copy doubts)
   for done, doubt in doubts {
     invariant every each: Doubt, other: Int {
-      holds(@by_doubt, each, other)
-        == (holds(old @by_doubt, each, other) or (other == period and doubts[..done].has(each)))
+      index_has_doubt(@by_doubt, each, other)
+        == (index_has_doubt(old @by_doubt, each, other)
+          or (other == period and doubts[..done].has(each)))
     }
 
     @by_doubt.get_or_insert(doubt, Timeline.new()).add(period, period + 1, true)
@@ -62,7 +51,7 @@ internal fn MeterDoubts.add(edit self, period: Period, doubts: [Doubt]) {
 // through the route's meters or the changes in all of them, whichever are fewer.
 internal fn MeterDoubts.list_in(
   self,
-  edit unverified: Timeline<List<Doubt>>,
+  edit unverified: DoubtTimeline,
   route: read Route?,
   first: Int,
   end: Int,
@@ -70,7 +59,9 @@ internal fn MeterDoubts.list_in(
   proved require first < end and unverified.is_over_by(first)
 
   claim is_extended(unverified, old unverified, first, end)
-  claim every period in first..end { lists(unverified, period, doubts_on(route, @at(period))) }
+  claim every period in first..end {
+    has_exact_doubts(unverified, period, doubts_on(route, @at(period)))
+  }
 
   runs = @by_period.overlapping(first, end)
   if route is some(meters) and meters.size < runs.size {
@@ -83,7 +74,7 @@ internal fn MeterDoubts.list_in(
 // Takes each run of periods with the same bad meters, and keeps the doubts that are on the route.
 fn MeterDoubts.list_by_period(
   self,
-  edit unverified: Timeline<List<Doubt>>,
+  edit unverified: DoubtTimeline,
   route: read Route?,
   runs: [Run<List<Doubt>>],
   first: Int,
@@ -93,14 +84,16 @@ fn MeterDoubts.list_by_period(
   proved require identical(runs, @by_period.overlapping(first, end))
 
   claim is_extended(unverified, old unverified, first, end)
-  claim every period in first..end { lists(unverified, period, doubts_on(route, @at(period))) }
+  claim every period in first..end {
+    has_exact_doubts(unverified, period, doubts_on(route, @at(period)))
+  }
 
   for done, run in runs {
     invariant every period: Int {
       if period < first {
         identical(unverified.at(period), (old unverified).at(period))
       } else if done > 0 and period < min(runs[done - 1].end, end) {
-        lists(unverified, period, doubts_on(route, @at(period)))
+        has_exact_doubts(unverified, period, doubts_on(route, @at(period)))
       } else {
         unverified.at(period) is none
       }
@@ -116,7 +109,7 @@ fn MeterDoubts.list_by_period(
 // Looks up when each of the route's meters was bad, and lays those runs over each other.
 fn MeterDoubts.list_by_meter(
   self,
-  edit unverified: Timeline<List<Doubt>>,
+  edit unverified: DoubtTimeline,
   route: Route,
   first: Int,
   end: Int,
@@ -124,23 +117,15 @@ fn MeterDoubts.list_by_meter(
   proved require first < end and unverified.is_over_by(first)
 
   claim is_extended(unverified, old unverified, first, end)
-  claim every period in first..end { lists(unverified, period, doubts_on(route, @at(period))) }
+  claim every period in first..end {
+    has_exact_doubts(unverified, period, doubts_on(route, @at(period)))
+  }
 
   add_overlaid(edit unverified, @runs_on(route, first, end), first, end)
-  prove every period in first..end { lists(unverified, period, doubts_on(route, @at(period))) } by {
+  prove every period in first..end {
+    has_exact_doubts(unverified, period, doubts_on(route, @at(period)))
+  } by {
     have_one_order(unverified.at(period) else [], doubts_on(route, @at(period)))
-  }
-}
-
-// Only the periods from `first` up to `end` have been added to it.
-internal spec fn is_extended(
-  timeline: Timeline<List<Doubt>>,
-  before: Timeline<List<Doubt>>,
-  first: Int,
-  end: Int,
-) -> Bool {
-  timeline.is_over_by(end) and every period: Int {
-    period >= first or identical(timeline.at(period), before.at(period))
   }
 }
 
@@ -150,7 +135,7 @@ fn MeterDoubts.runs_on(self, route: Route, first: Int, end: Int) -> List<Run<Dou
 
   claim every doubt: Doubt, period: Int {
     if first <= period < end {
-      is_given(result, doubt, period) == (@at(period).has(doubt) and doubt.is_on(route))
+      any_run_has_doubt(result, doubt, period) == (@at(period).has(doubt) and doubt.is_on(route))
     }
   }
 
@@ -159,7 +144,7 @@ fn MeterDoubts.runs_on(self, route: Route, first: Int, end: Int) -> List<Run<Dou
     invariant every doubt: Doubt, period: Int {
       if first <= period < end {
         spec is_done = doubt.meter() is some(other) and route.has(other) and not _rest.has(other)
-        is_given(runs, doubt, period) == (@at(period).has(doubt) and is_done)
+        any_run_has_doubt(runs, doubt, period) == (@at(period).has(doubt) and is_done)
       }
     }
 
@@ -176,8 +161,9 @@ fn MeterDoubts.push_runs(self, edit runs: List<Run<Doubt>>, doubt: Doubt, first:
 
   claim every other: Doubt, period: Int {
     if first <= period < end {
-      is_given(runs, other, period)
-        == (is_given(old runs, other, period) or (other == doubt and @at(period).has(doubt)))
+      any_run_has_doubt(runs, other, period)
+        == (any_run_has_doubt(old runs, other, period)
+          or (other == doubt and @at(period).has(doubt)))
     }
   }
 
@@ -187,8 +173,8 @@ fn MeterDoubts.push_runs(self, edit runs: List<Run<Doubt>>, doubt: Doubt, first:
     invariant every other: Doubt, period: Int {
       if first <= period < end {
         spec is_done = done > 0 and period < found[done - 1].end
-        is_given(runs, other, period)
-          == (is_given(old runs, other, period)
+        any_run_has_doubt(runs, other, period)
+          == (any_run_has_doubt(old runs, other, period)
             or (other == doubt and is_done and timeline.at(period) is not none))
       }
     }
@@ -197,67 +183,10 @@ fn MeterDoubts.push_runs(self, edit runs: List<Run<Doubt>>, doubt: Doubt, first:
   }
 }
 
-spec fn is_given(runs: [Run<Doubt>], doubt: Doubt, period: Int) -> Bool {
-  any run in runs { run.value == doubt and run.first <= period < run.end }
-}
+// The claims above are written in terms of these definitions, which are never compiled.
 
-// A period is listed with just the doubts that these runs give it, in order.
-spec fn lists_given(timeline: Timeline<List<Doubt>>, period: Int, runs: [Run<Doubt>]) -> Bool {
-  doubts = timeline.at(period) else []
-  lists(timeline, period, doubts)
-    and are_in_order(doubts)
-    and every doubt: Doubt { doubts.has(doubt) == is_given(runs, doubt, period) }
-}
+internal spec fn MeterDoubts.at(self, period: Int) -> [Doubt] { @by_period.at(period) else [] }
 
-// Gives each period from `first` up to `end` the doubts of all the runs that it's in.
-fn add_overlaid(
-  edit unverified: Timeline<List<Doubt>>,
-  take runs: List<Run<Doubt>>,
-  first: Int,
-  end: Int,
-) {
-  proved require first < end and unverified.is_over_by(first)
-
-  claim is_extended(unverified, old unverified, first, end)
-  claim every period in first..end { lists_given(unverified, period, old runs) }
-
-  runs.sort_by(run => run.first)
-  prove every doubt: Doubt, period: Int {
-    is_given(runs, doubt, period) == is_given(old runs, doubt, period)
-  }
-
-  var from = first, begun = 0, current = List<Run<Doubt>>()
-  while from < end {
-    invariant first <= from <= end and is_extended(unverified, old unverified, first, from)
-    invariant every period in first..from { lists_given(unverified, period, runs) }
-    invariant 0 <= begun <= runs.size and are_current(current, runs, begun, from)
-
-    while begun < runs.size and runs[begun].first <= from {
-      invariant 0 <= begun <= runs.size and are_current(current, runs, begun, from)
-
-      current.push(runs[begun])
-      begun += 1
-    }
-
-    current.retain(run => run.end > from)
-    next_begins = min(runs.get(begun)?.first else end, end)
-    until = min(current.min_by(run => run.end)?.end else end, next_begins)
-    prove every doubt: Doubt, period: Int {
-      if from <= period < until {
-        is_given(runs, doubt, period) == current.map(run => run.value).has(doubt)
-      }
-    }
-
-    if not current.is_empty() {
-      unverified.add(from, until, in_order(current.map(run => run.value)))
-    }
-
-    from = until
-  }
-}
-
-// They've all begun by this period, and include each of the first `begun` runs that isn't over.
-spec fn are_current(current: [Run<Doubt>], runs: [Run<Doubt>], begun: Int, period: Int) -> Bool {
-  (every run in current { runs.has(run) and run.first <= period })
-    and every i, run in runs { i >= begun or run.end <= period or current.has(run) }
+spec fn index_has_doubt(by_doubt: Map<Doubt, Timeline<Bool>>, doubt: Doubt, period: Int) -> Bool {
+  by_doubt.get(doubt) is some(timeline) and timeline.at(period) is not none
 }
