@@ -91,7 +91,7 @@ internal fn Bank.read(edit self, period: Period) -> Map<Flow, Tally>? {
 internal fn Bank.clear(edit self) { @batch += 1 }
 
 // Makes it as good as new, so that it takes any period again.
-internal fn Bank.restart(edit self) { @start(before_all_periods) }
+internal fn Bank.renew(edit self) { @start(before_all_periods) }
 
 fn Bank.start(edit self, period: Period) {
   @clear()

@@ -9,7 +9,7 @@ import ./report { MeterId, Report }
 import ./schedule { Period, Schedule, color_of }
 import ./tunnel {
   Flow, Mark, Refusal, Tunnel, carries, fits_in_tunnel, headroom, inner_packet, ip_size,
-  is_as_admitted, is_routed, stated_size, unwrap,
+  is_as_admitted, is_forwarded, stated_size, unwrap,
 }
 
 // Colors and counts packets as they come into the network.
@@ -158,12 +158,12 @@ pub fn Exit.deliver(edit self, frame: [u8], now: Moment) -> Delivery fails Refus
 
   // It takes only a tunnel's own mark, so a customer can't forge one and have someone else billed.
   claim if succeeds {
-    any added: Size { is_routed(frame, added) }
+    any added: Size { is_forwarded(frame, added) }
   }
 
-  // Whenever it comes, it's counted under its own flow, without the headers that its route added.
+  // Whenever it comes, it's counted under its own flow, without the headers that routers added.
   claim every added: Size {
-    if succeeds and is_routed(frame, added) {
+    if succeeds and is_forwarded(frame, added) {
       result.packet == inner_packet(frame, added)
         and carries(frame[added..], Mark { flow: result.flow, color: color_of(result.period) })
     }
@@ -171,7 +171,7 @@ pub fn Exit.deliver(edit self, frame: [u8], now: Moment) -> Delivery fails Refus
 
   // A tunnel's packet whose color hasn't drained is refused only if the meter can't count it.
   claim every added: Size, flow: Flow, period: Period {
-    if is_routed(frame, added)
+    if is_forwarded(frame, added)
         and carries(frame[added..], Mark { flow, color: color_of(period) })
         and before.schedule.period_of_arrival(color_of(period), now) == period {
       succeeds == before.accepts(flow, period)

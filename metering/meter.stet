@@ -11,7 +11,7 @@ import ./tunnel { Flow, Mark, PacketSize, Refusal }
 internal type Meter {
   pub readonly id: MeterId,
   pub readonly schedule: Schedule,
-  // The meter started, leapt or was reset too late to have the right counts of any earlier period.
+  // The meter was made, leapt or was reset too late to have the right counts of any earlier period.
   pub readonly first_whole_period: Int,
   // The time of its last successful call, which tells whether the next one is a leap.
   pub readonly last_call: Moment,
@@ -84,9 +84,9 @@ internal fn Meter.count(edit self, flow: Flow, period: Period, size: PacketSize,
   }
 
   if @leaps_at(now) {
-    // A refusal mustn't change anything, and this is the only one that can follow a restart.
+    // A refusal mustn't change anything, and this is the only one that can follow a leap.
     if flow >= @flow_count() { fail :unknown_flow }
-    @restart(now)
+    @leap(now)
   }
 
   @banks[color_of(period)].count(flow, period, size)
@@ -109,7 +109,7 @@ internal fn Meter.report(edit self, period: Period, now: Moment) -> Report fails
   }
 
   if period > @schedule.last_drained(now) { fail :not_drained }
-  if @leaps_at(now) { @restart(now) }
+  if @leaps_at(now) { @leap(now) }
   tallies = @banks[color_of(period)].read(period) else fail :overwritten
   @last_call = now
   Report {
@@ -130,7 +130,7 @@ internal fn Meter.reset(edit self, now: Moment) {
     period < @first_whole_period or @tally(flow, period) == before.tally(flow, period)
   }
 
-  if @leaps_at(now) { @restart(now) }
+  if @leaps_at(now) { @leap(now) }
   newest_used = max(@banks[0].period, @banks[1].period)
   first_untouched = max(newest_used + 1, @schedule.first_not_begun(now))
   @first_whole_period = max(@first_whole_period, first_untouched)
@@ -141,14 +141,14 @@ internal fn Meter.reset(edit self, now: Moment) {
 
 internal fn Meter.leaps_at(self, now: Moment) -> Bool { @schedule.is_leap(@last_call, now) }
 
-// Starts again at a leap. A packet may be waiting, so this doesn't visit the counters.
-fn Meter.restart(edit self, now: Moment) {
+// Leaves it as a new meter would be. A packet may be waiting, so this doesn't visit the counters.
+fn Meter.leap(edit self, now: Moment) {
   proved require @leaps_at(now)
 
   @first_whole_period = @schedule.first_whole_period(now)
   @last_call = now
-  @banks[0].restart()
-  @banks[1].restart()
+  @banks[0].renew()
+  @banks[1].renew()
   @history = proof_only([])
 }
 

@@ -7,31 +7,32 @@ import ./meter { Meter }
 import ./report { MeterId, Report, Tally, Unit, delivered_in, entered_in }
 import ./schedule { Color, Period, Schedule, both_ends_agree }
 import ./tunnel {
-  Flow, Mark, Tunnel, are_route_headers, carries, fits_in_tunnel, inner_packet, is_as_admitted,
-  is_routed, stated_size,
+  Flow, Mark, Tunnel, are_transit_headers, carries, fits_in_tunnel, inner_packet, is_as_admitted,
+  is_forwarded, stated_size,
 }
 
-// What a route may do to a frame: rewrite its IPv6 header, add headers after that, and pad the end.
-pub type Route { outer: [u8; 40], added: List<u8>, padding: List<u8> }
-  claim @outer[0] >> 4 == 6 and are_route_headers(@outer[6], @added)
+// What may happen to a frame between its entry and its exit: routers rewrite its IPv6 header, add
+// headers after that, and pad the end.
+pub type Transit { outer: [u8; 40], added: List<u8>, padding: List<u8> }
+  claim @outer[0] >> 4 == 6 and are_transit_headers(@outer[6], @added)
 
-fn Route.forward(self, frame: [u8]) -> List<u8> {
+fn Transit.forward(self, frame: [u8]) -> List<u8> {
   proved require is_as_admitted(frame) and @has_room_for(frame[48..])
 
-  claim is_routed(result, @added.size) and inner_packet(result, @added.size) == frame[48..]
+  claim is_forwarded(result, @added.size) and inner_packet(result, @added.size) == frame[48..]
   claim every mark: Mark { carries(result[@added.size..], mark) == carries(frame, mark) }
 
-  var routed = @outer[..] + @added + frame[40..] + @padding
-  routed.store_be16(4, u16(@added.size + frame.size - 40))
-  routed
+  var forwarded = @outer[..] + @added + frame[40..] + @padding
+  forwarded.store_be16(4, u16(@added.size + frame.size - 40))
+  forwarded
 }
 
 // The outer header's length has 16 bits, so a router has to drop a frame that outgrows them.
-spec fn Route.has_room_for(self, packet: [u8]) -> Bool {
+spec fn Transit.has_room_for(self, packet: [u8]) -> Bool {
   not fits_in_tunnel(packet) or @added.size + 8 + stated_size(packet) <= 0xffff
 }
 
-// A packet that any entry admitted, and that reaches any exit in time by any route, is delivered.
+// A packet that any entry admitted, and that reaches any exit in time by any path, is delivered.
 // Both ends count just its own bytes, under the same flow and period.
 pub fn carry(
   edit entry: Entry,
@@ -39,7 +40,7 @@ pub fn carry(
   edit frame: [u8],
   flow: Flow,
   tunnel: Tunnel,
-  route: Route,
+  transit: Transit,
   entered: Moment,
   arrived: Moment,
 ) {
@@ -53,7 +54,7 @@ pub fn carry(
   proved require entry.meter.schedule == exit.meter.schedule
   proved require entry.meter.schedule.is_timely(entered, arrived)
   proved require exit_before.accepts(flow, period)
-  proved require route.has_room_for(sent)
+  proved require transit.has_room_for(sent)
 
   claim succeeds
   claim if is_admitted {
@@ -69,9 +70,9 @@ pub fn carry(
   }
 
   size = entry.admit(edit frame, flow, tunnel, entered) catch _ { return }
-  routed = route.forward(frame[..size])
+  forwarded = transit.forward(frame[..size])
   proof both_ends_agree(entry.meter.schedule, entered, arrived)
-  delivery = exit.deliver(routed, arrived)
+  delivery = exit.deliver(forwarded, arrived)
   prove delivery.flow == flow and delivery.period == period
 }
 

@@ -55,7 +55,7 @@ Refusal is Shown {
   fn text(self) -> Text { @reason }
 }
 
-// A path from an entry to an exit. To change a flow's route, send it through another Tunnel.
+// A path from an entry to an exit. To move a flow to another, send it through another Tunnel.
 pub type Tunnel { addresses: [u64; 4] }
 
 // Returns none unless both addresses are IPv6.
@@ -111,11 +111,11 @@ internal fn unwrap(frame: [u8]) -> Unwrapped fails Refusal {
   claim if succeeds { ipv4_header_size <= result.packet.size <= max_packet_size }
   claim if succeeds { result.packet.size == stated_size(result.packet) }
   claim if succeeds {
-    any added: Size { is_routed(frame, added) }
+    any added: Size { is_forwarded(frame, added) }
   }
 
   claim every added: Size {
-    if is_routed(frame, added) {
+    if is_forwarded(frame, added) {
       succeeds
         and carries(frame[added..], result.mark)
         and result.packet == inner_packet(frame, added)
@@ -134,12 +134,12 @@ internal fn unwrap(frame: [u8]) -> Unwrapped fails Refusal {
   // counted.
   if ip_size(packet) != packet.size { fail :malformed }
 
-  prove is_routed(frame, at - ipv6_header_size)
+  prove is_forwarded(frame, at - ipv6_header_size)
   bits = Int(frame.load_be32(at + 4))
   Unwrapped { mark: Mark { flow: bits >> 12, color: (bits >> 11) & 1 }, packet }
 }
 
-// Returns where the mark starts, past the extension headers that were added along the route.
+// Returns where the mark starts, past the extension headers that were added in transit.
 fn find_mark(frame: [u8]) -> Size fails Refusal {
   require frame.size >= ipv6_header_size
   claim if succeeds { ipv6_header_size <= result <= frame.size - mark_size }
@@ -153,13 +153,13 @@ fn find_mark(frame: [u8]) -> Size fails Refusal {
     decreases frame.size - at
     invariant every added: Size {
       if has_mark_after(frame, added) {
-        at <= 40 + added and are_route_headers(kind, frame[at..40 + added])
+        at <= 40 + added and are_transit_headers(kind, frame[at..40 + added])
       }
     }
 
     invariant every added: Size {
-      if at <= 40 + added <= frame.size and are_route_headers(kind, frame[at..40 + added]) {
-        are_route_headers(frame[6], frame[40..40 + added])
+      if at <= 40 + added <= frame.size and are_transit_headers(kind, frame[at..40 + added]) {
+        are_transit_headers(frame[6], frame[40..40 + added])
       }
     }
 
@@ -215,18 +215,18 @@ internal spec fn is_as_admitted(frame: [u8]) -> Bool {
 
 // Any number of whole hop-by-hop, routing or destination headers. Each names the kind of the next,
 // and the last names the mark's.
-pub spec fn are_route_headers(first_kind: u8, headers: [u8]) -> Bool {
+pub spec fn are_transit_headers(first_kind: u8, headers: [u8]) -> Bool {
   if headers.size < 8 { return headers.size == 0 and first_kind == 60 }
   size = 8 + 8 * Int(headers[1])
   first_kind is 0 | 43 | 60
     and size <= headers.size
-    and are_route_headers(headers[0], headers[size..])
+    and are_transit_headers(headers[0], headers[size..])
 }
 
-// An IPv6 header, then `added` bytes of the route's headers, and then the mark.
+// An IPv6 header, then `added` bytes of the routers' headers, and then the mark.
 spec fn has_mark_after(frame: [u8], added: Size) -> Bool {
   frame.size >= 48 + added
-    and are_route_headers(frame[6], frame[40..40 + added])
+    and are_transit_headers(frame[6], frame[40..40 + added])
     and frame[40 + added] is 4 | 41
     and frame[41 + added] == 0
     and frame.load_be16(42 + added) == 0x1204
@@ -237,8 +237,8 @@ internal spec fn inner_packet(frame: [u8], added: Size) -> [u8] {
   frame.slice(48 + added, stated_size(frame)) else []
 }
 
-// An admitted frame, once its route has added that many bytes of headers, and maybe padding.
-internal spec fn is_routed(frame: [u8], added: Size) -> Bool {
+// An admitted frame, once routers have added that many bytes of headers, and maybe padding.
+internal spec fn is_forwarded(frame: [u8], added: Size) -> Bool {
   packet = inner_packet(frame, added)
   has_mark_after(frame, added)
     and frame[0] >> 4 == 6
