@@ -76,7 +76,8 @@ pub fn carry(
   prove delivery.flow == flow and delivery.period == period
 }
 
-// A leap leaves no count, reading or reset behind. It spoils every period that has begun.
+// A leap leaves no count, reading or reset behind. It spoils the periods that have begun, and any
+// other that a packet from before the leap could still be counted in.
 pub proof fn a_leap_starts_again(meter: Meter, now: Moment, flow: Flow, period: Period) {
   require meter.leaps_at(now)
 
@@ -85,6 +86,7 @@ pub proof fn a_leap_starts_again(meter: Meter, now: Moment, flow: Flow, period: 
   claim after.id == meter.id and after.schedule == schedule and after.history.is_empty()
   claim after.tally(flow, period) == Tally {} and not after.has_moved_past(period)
   claim after.accepts(flow, period) == (flow < meter.flow_count())
+  claim (period < after.first_whole_period) == schedule.is_spoiled_by_start(period, now)
   claim if schedule.may_have_begun(period, now) { period < after.first_whole_period }
 }
 
