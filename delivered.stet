@@ -6,9 +6,9 @@ pub module
 import ./billing/closed_period
 import ./billing/cycle
 import ./billing/doubt
-import ./billing/invoice
+import ./billing/invoices/invoice
+import ./billing/invoices/overlap
 import ./billing/ledger
-import ./billing/overlap
 import ./billing/statement
 import ./billing/usage
 import ./metering/bank

@@ -3,7 +3,7 @@
 import addr
 import ../billing/closed_period { ClosedPeriod }
 import ../billing/doubt { Doubt }
-import ../billing/invoice { InvalidInvoice, Invoice }
+import ../billing/invoices/invoice { InvalidInvoice, Invoice }
 import ../billing/ledger { Ledger }
 import ../billing/statement { Statement }
 import ../billing/usage { Total, Usage }

@@ -1,10 +1,10 @@
 // Adds a customer's statements up into one invoice.
 
-import ../metering/report { Unit }
-import ../metering/tunnel { Flow }
+import ../../metering/report { Unit }
+import ../../metering/tunnel { Flow }
+import ../statement { Statement, UnverifiedRun }
+import ../usage { Column, Usage }
 import ./overlap { Overlap, are_disjoint, first_overlap }
-import ./statement { Statement, UnverifiedRun }
-import ./usage { Column, Usage }
 
 // The sum of one flow's statements. The reasons for its unverified periods stay on those.
 pub data InvoiceLine { flow: Flow, usage: Usage = Usage {}, unverified_count: Int = 0 }

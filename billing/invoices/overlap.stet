@@ -1,7 +1,7 @@
 // Finds time that two of one flow's statements both cover, which an invoice would bill twice.
 
-import ../metering/tunnel { Flow }
-import ./statement { Statement }
+import ../../metering/tunnel { Flow }
+import ../statement { Statement }
 
 // More than one of the flow's statements covers the period that starts at `start`.
 pub data Overlap { flow: Flow, start: Moment }
