@@ -4,8 +4,8 @@
 import ./billing/inbox { has_traffic }
 import ./billing/ledger { Ledger }
 import ./billing/proved as billing {
-  awaits, has_no_new_doubts, has_settled, is_in_time, is_needed, is_overdue, is_ready_for, settle,
-  settle_flow, total_delivered, total_entered,
+  awaits_at_least, awaits_exactly, has_no_new_doubts, has_settled, is_needed, is_not_early,
+  is_overdue, settle, settle_flow, total_delivered, total_entered,
 }
 import ./metering/history { Packet, are_whole_packets, traffic_in }
 import ./metering/proved as metering { Meters }
@@ -27,7 +27,8 @@ pub fn bill(
   spec admitted = (old meters).admitted()
   spec delivered = (old meters).delivered()
 
-  proved require meters.are_ready(before.schedule, period, now) and awaits(ledger, meters.ids())
+  proved require meters.are_ready(before.schedule, period, now)
+    and awaits_exactly(ledger, meters.ids())
   proved require now >= before.schedule.drained_at(period)
 
   // The network neither copies a packet nor makes one up. `carry` shows that an exit counts a
@@ -80,8 +81,8 @@ pub fn bill_flow(
   spec delivered = (old meters).delivered()
 
   proved require meters.are_ready(before.schedule, period, now) and is_overdue(ledger, now)
-  proved require is_in_time(ledger, now) and not (meters.ids().is_empty() and others.is_empty())
-  proved require is_ready_for(ledger, meters.ids() + others.map(report => report.meter))
+  proved require is_not_early(ledger, now) and not (meters.ids().is_empty() and others.is_empty())
+  proved require awaits_at_least(ledger, meters.ids() + others.map(report => report.meter))
   proved require every meter: MeterId { meters.ids().has(meter) == is_needed(ledger, flow, meter) }
   proved require every report in others {
     report.schedule == before.schedule

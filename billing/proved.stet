@@ -18,8 +18,8 @@ pub fn settle(edit ledger: Ledger, reports: [Report], now: Moment) {
   spec before = (old ledger).cycle
   spec period = before.end_period
 
-  proved require awaits(ledger, reports.map(report => report.meter))
-  proved require now >= before.schedule.drained_at(period) and is_in_time(ledger, now)
+  proved require awaits_exactly(ledger, reports.map(report => report.meter))
+  proved require now >= before.schedule.drained_at(period) and is_not_early(ledger, now)
   proved require every report in reports {
     report.schedule == before.schedule and report.period == period and report.reading is :counted(_)
   }
@@ -62,7 +62,7 @@ pub fn settle_flow(edit ledger: Ledger, reports: [Report], flow: Flow, now: Mome
   spec period = before.end_period
 
   proved require not reports.is_empty()
-  proved require would_take(ledger, reports, now) and is_overdue(ledger, now)
+  proved require takes_as_first_reports(ledger, reports, now) and is_overdue(ledger, now)
   proved require every meter: MeterId {
     if is_needed(ledger, flow, meter) { reports.map(report => report.meter).has(meter) }
   }
@@ -104,7 +104,7 @@ pub fn settle_flow(edit ledger: Ledger, reports: [Report], flow: Flow, now: Mome
 fn submit_all(edit ledger: Ledger, reports: [Report], now: Moment) {
   spec period = (old ledger).cycle.end_period
 
-  proved require would_take(ledger, reports, now)
+  proved require takes_as_first_reports(ledger, reports, now)
 
   claim succeeds and has_filed(ledger, old ledger, reports)
 
@@ -137,22 +137,24 @@ spec fn has_filed(ledger: Ledger, before: Ledger, reports: [Report]) -> Bool {
     }
 }
 
-// They're for the oldest open period, from different enrolled meters, and none has reported yet.
-spec fn would_take(ledger: Ledger, reports: [Report], now: Moment) -> Bool {
-  is_ready_for(ledger, reports.map(report => report.meter))
-    and is_in_time(ledger, now)
+// The oldest open period has no report yet. These are for it, from different enrolled meters, and
+// none is early.
+spec fn takes_as_first_reports(ledger: Ledger, reports: [Report], now: Moment) -> Bool {
+  awaits_at_least(ledger, reports.map(report => report.meter))
+    and is_not_early(ledger, now)
     and every report in reports {
       report.schedule == ledger.cycle.schedule and report.period == ledger.cycle.end_period
     }
 }
 
 // A report for the oldest open period wouldn't be early.
-pub spec fn is_in_time(ledger: Ledger, now: Moment) -> Bool {
+pub spec fn is_not_early(ledger: Ledger, now: Moment) -> Bool {
   not ledger.is_early(ledger.cycle.end_period, now)
 }
 
-// These are different meters that are enrolled for the oldest open period, and none has reported.
-pub spec fn is_ready_for(ledger: Ledger, meters: [MeterId]) -> Bool {
+// The oldest open period has no report yet, and these are different meters that are enrolled for
+// it.
+pub spec fn awaits_at_least(ledger: Ledger, meters: [MeterId]) -> Bool {
   period = ledger.cycle.end_period
   ledger.inbox(period).readings.is_empty()
     and ledger.inbox(period).conflicting.is_empty()
@@ -160,6 +162,14 @@ pub spec fn is_ready_for(ledger: Ledger, meters: [MeterId]) -> Bool {
     and every j in 0..meters.size {
       every i in 0..j { meters[i] != meters[j] }
     }
+}
+
+// The same, and no other meter is enrolled.
+// With no meters at all, a ledger would wait for `max_wait` and a later period's report.
+pub spec fn awaits_exactly(ledger: Ledger, meters: [MeterId]) -> Bool {
+  not meters.is_empty() and awaits_at_least(ledger, meters) and every meter: MeterId {
+    if ledger.expects(meter, ledger.cycle.end_period) { meters.has(meter) }
+  }
 }
 
 // The oldest open period has waited for its reports long enough.
@@ -171,14 +181,6 @@ pub spec fn is_overdue(ledger: Ledger, now: Moment) -> Bool {
 pub spec fn is_needed(ledger: Ledger, flow: Flow, meter: MeterId) -> Bool {
   period = ledger.cycle.end_period
   ledger.expects(meter, period) and ledger.is_on_route(flow, meter, period)
-}
-
-// These are the meters that are enrolled for the oldest open period, and none has reported yet.
-// With no meters at all, a ledger would wait for `max_wait` and a later period's report.
-pub spec fn awaits(ledger: Ledger, meters: [MeterId]) -> Bool {
-  not meters.is_empty() and is_ready_for(ledger, meters) and every meter: MeterId {
-    if ledger.expects(meter, ledger.cycle.end_period) { meters.has(meter) }
-  }
 }
 
 // Two ledgers have the same meters and reports, and only one has routes. A flow that settles in the
