@@ -52,6 +52,8 @@ pub fn settle(edit ledger: Ledger, reports: [Report], now: Moment) {
   prove every flow: Flow { ledger.inbox(period).is_explained_by_loss(flow) }
   prove every flow: Flow, doubt: Doubt { not ledger.has_cause(period, flow, doubt) }
   _closed = ledger.close_next(now)
+  prove _closed is some(closed)
+    and every flow: Flow, doubt: Doubt { not closed.doubts_about(flow).has(doubt) }
   prove _closed is some(closed) and every flow: Flow { closed.doubts_about(flow).is_empty() }
 }
 
@@ -98,6 +100,7 @@ pub fn settle_flow(edit ledger: Ledger, reports: [Report], flow: Flow, now: Mome
   prove ledger.inbox(period).is_explained_by_loss(flow)
   prove every doubt: Doubt { not ledger.has_cause(period, flow, doubt) }
   _closed = ledger.close_next(now)
+  prove _closed is some(closed) and every doubt: Doubt { not closed.doubts_about(flow).has(doubt) }
   prove _closed is some(closed) and closed.doubts_about(flow).is_empty()
 }
 
