@@ -26,9 +26,13 @@ pub proof fn order_never_matters(a: [Statement], b: [Statement]) {
       identical(first.lines, second.lines) and first.total == second.total
     }
   } by {
-    // Each has all of the other's lines, and there's only one way to put those in rising order.
+    // The second has all of the first's lines.
     lines_are_shared(first.lines, second.lines, a, b)
+
+    // The first has all of the second's.
     lines_are_shared(second.lines, first.lines, b, a)
+
+    // There's only one way to put those in rising order.
     same_members_sorted(first.lines, second.lines, (line, other) => line.flow < other.flow)
   }
 }
